@@ -2,7 +2,7 @@
 // is inside never depends on a float's rounding.
 import json { Json }
 
-type Millionths = Decimal(6)
+pub type Millionths = Decimal(6)
 
 // The range lets a product of three distances, which lining up needs, fit in an i128.
 pub type Coordinate = Millionths where -1_000_000 <= it <= 1_000_000

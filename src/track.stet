@@ -1,0 +1,106 @@
+// A recorded track, and reading one from a CSV file.
+import csv
+import ./geometry { Point }
+
+// Times are whole milliseconds, so they add up exactly, both here and as they're shown.
+pub type Seconds = Decimal(3)
+
+// The range is some 30,000 years, which keeps sums of times from overflowing.
+pub type Elapsed = Seconds where 0 <= it <= 1_000_000_000_000
+
+// A moment at which the tracker saw the mouse. `time` counts from the recording's first row.
+pub data Sample { time: Elapsed, position: Point }
+
+// Rows in which the tracker had lost the mouse aren't samples, but they do count toward `length`.
+pub data Track { samples: List<Sample>, length: Elapsed } where is_in_order(samples, length)
+
+fn is_in_order(samples: [Sample], length: Elapsed) -> Bool {
+  samples.all(sample => sample.time <= length)
+    and every i in 1..samples.size { samples[i - 1].time <= samples[i].time }
+}
+
+// Why a file isn't a track, in words for the technician.
+pub data BadTrack { reason: Text }
+
+data Columns { time: Size, x: Size, y: Size }
+
+const time_headings: List<Text> = ["time", "t", "time_s", "seconds"]
+const lost_marks: List<Text> = ["", "-", "na", "nan"]
+
+pub fn parse(text: Str) -> Track {
+  read_rows(text, csv.guess_separator(text)) catch csv.ParseError(problem) {
+    fail BadTrack { reason: "{problem}" }
+  }
+}
+
+fn read_rows(text: Str, separator: csv.Separator) -> Track {
+  var reader = csv.reader(text, separator)
+  if not reader.next() { fail BadTrack { reason: "the file is empty" } }
+  width = reader.row.size
+  columns = Columns {
+    time: find_column(reader.row, time_headings),
+    x: find_column(reader.row, ["x"]),
+    y: find_column(reader.row, ["y"]),
+  }
+
+  var samples = List<Sample>(), start: Seconds? = none, latest: Elapsed = 0
+  while reader.next() {
+    (row, line) = (reader.row[..], reader.line)
+    if row.all(cell => cell.is_blank()) { continue }
+    if row.size != width {
+      fail bad_line(line, "it has {row.size} cells, and not {width}")
+    }
+
+    stamp = parse_seconds(row[columns.time]) else fail bad_line(line, "the time isn't a number")
+    origin = start else stamp
+    elapsed = stamp.checked_sub(origin) else fail bad_line(line, "the time is out of range")
+    if elapsed < latest { fail bad_line(line, "the time goes backward") }
+    latest = Elapsed.of(elapsed) else fail bad_line(line, "the time is out of range")
+    start = origin
+
+    x = parse_coordinate(row[columns.x], line)
+    y = parse_coordinate(row[columns.y], line)
+    if x is some(seen_x) and y is some(seen_y) {
+      samples.push(Sample { time: latest, position: Point { x: seen_x, y: seen_y } })
+    }
+  }
+
+  if start is none {
+    fail BadTrack { reason: "there are no rows below the headings" }
+  }
+
+  Track { samples, length: latest }
+}
+
+fn find_column(headings: [Text], names: [Text]) -> Size {
+  cleaned = headings.map(heading => heading.trim().lower_ascii())
+  if cleaned.count(heading => names.has(heading)) > 1 {
+    fail BadTrack { reason: "more than one column could be {names[0]}" }
+  }
+
+  cleaned.find_where(heading => names.has(heading))
+    else fail BadTrack { reason: "no column is headed {names[0]}" }
+}
+
+fn bad_line(line: Size, reason: Str) -> BadTrack { BadTrack { reason: "line {line}: {reason}" } }
+
+// Returns none if the cell says that the tracker had lost the mouse.
+fn parse_coordinate(cell: Str, line: Size) -> geometry.Coordinate? {
+  if parse_number(cell) is some(number) and not number.is_nan() {
+    return geometry.coordinate(number) else fail bad_line(line, "a position is beyond ±1,000,000")
+  }
+
+  if not lost_marks.has(cell.trim().lower_ascii()) {
+    fail bad_line(line, "a position isn't a number")
+  }
+
+  none
+}
+
+// Rounds to the nearest millisecond.
+pub fn parse_seconds(text: Str) -> Seconds? { Seconds.from_float(try parse_number(text), :half_up) }
+
+// Accepts a decimal comma as well as a point.
+fn parse_number(text: Str) -> F64? {
+  text.trim().to_float() else text.trim().replace(",", ".").to_float()
+}

@@ -1,0 +1,57 @@
+import ./fixtures { at }
+
+fn reason(text: Str) -> Text {
+  _ = parse(text) catch problem { return problem.reason }
+  "it was accepted"
+}
+
+test "times count from the first row, and other columns are ignored" {
+  expect parse("frame, Y ,X,Time\r\n1,2,1,100.5\r\n\r\n2,4,3,100.5333333\r\n,,,\r\n") == Track {
+    samples: [Sample { time: 0, position: at(1, 2) }, Sample { time: 0.033, position: at(3, 4) }],
+    length: 0.033,
+  }
+}
+
+test "tabs, semicolons, decimal commas and exponents are read" {
+  text = each("t\tx\ty\n0\t1.5\t-2e-3\n", "\u{feff}t;x;y\n0;1,5;-0,002\n")
+  expect parse(text).samples == [Sample { time: 0, position: Point { x: 1.5, y: -0.002 } }]
+}
+
+test "a row where the mouse was lost has no sample, but counts toward the length" {
+  lost = each("", " ", "-", "NA", "NaN", "nan")
+  expect parse("time,x,y\n1,{lost},{lost}\n2,5,5\n3,5,{lost}\n4,{lost},5")
+    == Track { samples: [Sample { time: 1, position: at(5, 5) }], length: 3 }
+}
+
+test "two rows may have the same time" { expect parse("time,x,y\n1,0,0\n1,1,1").samples.size == 2 }
+
+test reason {
+  ""                              => "the file is empty"
+  "time,x,y\n"                    => "there are no rows below the headings"
+  "0,1,2\n1,1,2"                  => "no column is headed time"
+  "time,x,y,x\n0,1,2,3"           => "more than one column could be x"
+  "time,x,y\n0,1,2\n1,1"          => "line 3: it has 2 cells, and not 3"
+  "time,x,y\n0,1,2\n0,5,1,5,2,5"  => "line 3: it has 6 cells, and not 3"
+  "time,x,y\nsoon,1,2"            => "line 2: the time isn't a number"
+  "time,x,y\nnan,1,2"             => "line 2: the time isn't a number"
+  "time,x,y\n2,1,2\n1,,"          => "line 3: the time goes backward"
+  "time,x,y\n0,1,2\n2e12,1,2"     => "line 3: the time is out of range"
+  "time,x,y\n-9e15,1,2\n9e15,1,2" => "line 3: the time is out of range"
+  "time,x,y\n0,left,"             => "line 2: a position isn't a number"
+  "time,x,y\n0,1,1000001"         => "line 2: a position is beyond ±1,000,000"
+}
+
+test "broken quotes are reported with their line" {
+  expect reason("time,x,y\n0,\"1,2") == "a quote isn't closed, on line 2"
+}
+
+test "what a tracker writes is read back" (rows: List<(u16, Point)>) {
+  var text = "time,x,y\n0,,\n", samples = List<Sample>(), time: Elapsed = 0
+  for (step, position) in rows {
+    time += Seconds.units(step)
+    text.add("{time},{position.x},{position.y}\n")
+    samples.push(Sample { time, position })
+  }
+
+  expect parse(text) == Track { samples, length: time }
+}
