@@ -1,0 +1,96 @@
+// Cuts a recording into pieces of time that are inside a zone, outside it or unknown. Every number
+// that the program reports is a count or a sum of these pieces.
+import json { Json }
+import ./track { Elapsed, Sample, Seconds, Track }
+
+pub type SampleCount = Int where it >= 1, "must be 1 or more"
+pub type GapLimit = Elapsed where it > 0, "must be more than 0"
+
+pub data Rules is Json {
+  // It takes this many samples in a row to enter a zone, and as many to leave it.
+  min_samples: SampleCount = 5,
+  // More time than this between two samples is a long gap.
+  max_gap: GapLimit = 1,
+}
+
+pub type State = inside | outside | unknown
+
+// A piece has the samples `first..end`, and an unknown one has none. An inside piece is a visit.
+pub data Piece { state: State, first: Size, end: Size, from: Elapsed, to: Elapsed }
+
+pub fn Piece.duration(self) -> Seconds { @to - @from }
+
+// `is_inside` says of each sample whether its position is in the zone.
+pub fn cut(track: Track, is_inside: [Bool], rules: Rules) -> List<Piece> {
+  require is_inside.size == track.samples.size
+
+  samples = track.samples
+  var pieces = List<Piece>(), next: Size = 0, clock: Elapsed = 0
+  while next < samples.size {
+    if clock < samples[next].time { pieces.push(unknown(next, clock, samples[next].time)) }
+    piece = piece_at(samples, is_inside, rules, next)
+    pieces.push(piece)
+    (next, clock) = (piece.end, piece.to)
+  }
+
+  if clock < track.length { pieces.push(unknown(next, clock, track.length)) }
+  pieces
+}
+
+fn unknown(next: Size, from: Elapsed, to: Elapsed) -> Piece {
+  Piece { state: :unknown, first: next, end: next, from, to }
+}
+
+// Returns the inside or outside piece that begins at the sample `first`. A sample's position holds
+// until the next sample, unless a long gap comes between them.
+fn piece_at(samples: [Sample], is_inside: [Bool], rules: Rules, first: Size) -> Piece {
+  require first < samples.size and is_inside.size == samples.size
+
+  entry = next_entry(samples, is_inside, rules, first)
+  is_visit = entry == first
+  end = if is_visit { visit_end(samples, is_inside, rules, first) } else { entry }
+  is_cut_off = end == samples.size or follows_gap(samples, rules, end)
+  Piece {
+    state: if is_visit { :inside } else { :outside },
+    first,
+    end,
+    from: samples[first].time,
+    to: samples[if is_cut_off { end - 1 } else { end }].time,
+  }
+}
+
+// Returns the first sample of the next stay that's long enough, or else where the tracking stops.
+fn next_entry(samples: [Sample], is_inside: [Bool], rules: Rules, from: Size) -> Size {
+  require from < samples.size and is_inside.size == samples.size
+
+  var entry = from
+  for i in from..samples.size {
+    if i > from and follows_gap(samples, rules, i) { return i }
+    if not is_inside[i] {
+      entry = i + 1
+    } else if i + 1 - entry >= rules.min_samples {
+      return entry
+    }
+  }
+
+  samples.size
+}
+
+// Returns the position after the last inside sample of the visit that begins at `first`.
+fn visit_end(samples: [Sample], is_inside: [Bool], rules: Rules, first: Size) -> Size {
+  require first < samples.size and is_inside.size == samples.size
+
+  var end = first + 1
+  for i in first + 1..samples.size {
+    if follows_gap(samples, rules, i) { return end }
+    if is_inside[i] { end = i + 1 } else if i + 1 - end >= rules.min_samples { return end }
+  }
+
+  end
+}
+
+fn follows_gap(samples: [Sample], rules: Rules, i: Size) -> Bool {
+  require 0 < i < samples.size
+
+  samples[i].time - samples[i - 1].time > rules.max_gap
+}
