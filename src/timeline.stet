@@ -1,5 +1,7 @@
 // Cuts a recording into pieces of time that are inside a zone, outside it or unknown. Every number
 // that the program reports is a count or a sum of these pieces.
+part timeline_spec
+
 import json { Json }
 import ./track { Elapsed, Sample, Seconds, Track }
 
@@ -23,10 +25,42 @@ pub fn Piece.duration(self) -> Seconds { @to - @from }
 // `is_inside` says of each sample whether its position is in the zone.
 pub fn cut(track: Track, is_inside: [Bool], rules: Rules) -> List<Piece> {
   require is_inside.size == track.samples.size
+  claim every piece in result { follows_stays(piece, track.samples, is_inside, rules) }
+  claim every piece in result {
+    respects_gaps(piece, track, rules) and piece.from <= piece.to
+  }
+
+  claim reaches(result, track.samples.size, track.length)
+  claim result.sum(piece => piece.to.units - piece.from.units) == track.length.units
+
+  // The harm, by the clock: no moment of a long gap is counted as inside or outside.
+  claim every piece in result {
+    every i in 1..track.samples.size {
+      (lost, found) = (track.samples[i - 1].time, track.samples[i].time)
+      found - lost <= rules.max_gap
+        or piece.state is :unknown
+        or piece.to <= lost
+        or found <= piece.from
+    }
+  }
 
   samples = track.samples
   var pieces = List<Piece>(), next: Size = 0, clock: Elapsed = 0
   while next < samples.size {
+    invariant next <= samples.size and reaches(pieces, next, clock)
+    invariant every piece in pieces { follows_stays(piece, samples, is_inside, rules) }
+    invariant every piece in pieces {
+      respects_gaps(piece, track, rules) and piece.from <= piece.to
+    }
+
+    invariant pieces.sum(piece => piece.to.units - piece.from.units) == clock.units
+    invariant clock
+      == if next == 0 {
+        0
+      } else {
+        samples[if is_break(samples, rules, next) { next - 1 } else { next }].time
+      }
+
     if clock < samples[next].time { pieces.push(unknown(next, clock, samples[next].time)) }
     piece = piece_at(samples, is_inside, rules, next)
     pieces.push(piece)
@@ -45,6 +79,8 @@ fn unknown(next: Size, from: Elapsed, to: Elapsed) -> Piece {
 // until the next sample, unless a long gap comes between them.
 fn piece_at(samples: [Sample], is_inside: [Bool], rules: Rules, first: Size) -> Piece {
   require first < samples.size and is_inside.size == samples.size
+  claim result.first == first and result.state is not :unknown
+  claim is_tracked(result, samples, rules) and follows_stays(result, samples, is_inside, rules)
 
   entry = next_entry(samples, is_inside, rules, first)
   is_visit = entry == first
@@ -62,9 +98,17 @@ fn piece_at(samples: [Sample], is_inside: [Bool], rules: Rules, first: Size) -> 
 // Returns the first sample of the next stay that's long enough, or else where the tracking stops.
 fn next_entry(samples: [Sample], is_inside: [Bool], rules: Rules, from: Size) -> Size {
   require from < samples.size and is_inside.size == samples.size
+  claim from <= result <= samples.size and is_unbroken(samples, rules, from, result)
+  claim every i in from..result { not stays(samples, is_inside, rules, i, true) }
+  claim if result == from { stays(samples, is_inside, rules, from, true) }
 
   var entry = from
   for i in from..samples.size {
+    invariant from <= entry <= i < entry + rules.min_samples
+      and is_unbroken(samples, rules, from, i)
+    invariant every j in entry..i { is_inside[j] }
+    invariant every j in from..entry { not stays(samples, is_inside, rules, j, true) }
+
     if i > from and follows_gap(samples, rules, i) { return i }
     if not is_inside[i] {
       entry = i + 1
@@ -79,9 +123,17 @@ fn next_entry(samples: [Sample], is_inside: [Bool], rules: Rules, from: Size) ->
 // Returns the position after the last inside sample of the visit that begins at `first`.
 fn visit_end(samples: [Sample], is_inside: [Bool], rules: Rules, first: Size) -> Size {
   require first < samples.size and is_inside.size == samples.size
+  proved require stays(samples, is_inside, rules, first, true)
+  claim first + rules.min_samples <= result <= samples.size and is_inside[result - 1]
+  claim is_unbroken(samples, rules, first, result) and has_left(samples, is_inside, rules, result)
+  claim every i in first..result { not stays(samples, is_inside, rules, i, false) }
 
   var end = first + 1
   for i in first + 1..samples.size {
+    invariant first < end <= i < end + rules.min_samples and is_unbroken(samples, rules, first, i)
+    invariant is_inside[end - 1] and every j in end..i { not is_inside[j] }
+    invariant every j in first..end { not stays(samples, is_inside, rules, j, false) }
+
     if follows_gap(samples, rules, i) { return end }
     if is_inside[i] { end = i + 1 } else if i + 1 - end >= rules.min_samples { return end }
   }
