@@ -1,0 +1,96 @@
+// Lines the drawing up with a recording, by the shift, turn and scale that take two landmarks on
+// one to the same two on the other.
+import json { Json }
+import ./geometry { Circle, Offset, Point, Polygon, Ring, Shape }
+
+pub data Landmarks is Json { first: Point, second: Point }
+  where first != second, "the two landmarks must be apart"
+
+// A fit keeps the drawing's landmarks as they were when it was made, so choosing new ones later
+// doesn't move any zone.
+pub data Fit is Json { drawing: Landmarks, recording: Landmarks }
+
+// For a recording whose coordinates are the drawing's own.
+pub fn Fit.as_drawn() -> Fit {
+  landmarks = Landmarks { first: Point { x: 0, y: 0 }, second: Point { x: 1, y: 0 } }
+  Fit { drawing: landmarks, recording: landmarks }
+}
+
+pub fn Fit.reversed(self) -> Fit { Fit { drawing: @recording, recording: @drawing } }
+
+// Returns where a point of the drawing is in the recording, to the nearest millionth, or none if
+// that's beyond the range of coordinates.
+pub fn Fit.point(self, point: Point) -> Point? {
+  claim if point == @drawing.first { result == @recording.first }
+  claim if point == @drawing.second { result == @recording.second }
+  claim if @drawing == @recording { result == point }
+
+  (x, y) = turn_and_scale(
+    @drawing.first.offset_to(point),
+    @drawing.first.offset_to(@drawing.second),
+    @recording.first.offset_to(@recording.second),
+  )
+  Point.from_millionths(@recording.first.x.units + x, @recording.first.y.units + y)
+}
+
+// Does to `offset` what takes `drawn` to `recorded`.
+fn turn_and_scale(offset: Offset, drawn: Offset, recorded: Offset) -> (i128, i128) {
+  require drawn.x != 0 or drawn.y != 0
+  claim if offset.x == 0 and offset.y == 0 { result.0 == 0 and result.1 == 0 }
+  claim if offset == drawn { result.0 == recorded.x and result.1 == recorded.y }
+  claim if drawn == recorded { result.0 == offset.x and result.1 == offset.y }
+
+  // The offset goes along/whole of the way with `drawn`, and across/whole of its length to one
+  // side.
+  (along, across, whole) = (drawn.dot(offset), drawn.cross(offset), drawn.dot(drawn))
+  x = along * recorded.x - across * recorded.y
+  y = along * recorded.y + across * recorded.x
+  prove if offset == drawn { x == recorded.x * whole and y == recorded.y * whole }
+  prove if drawn == recorded { x == offset.x * whole and y == offset.y * whole }
+  proof divides_exactly(x, whole, recorded.x)
+  proof divides_exactly(y, whole, recorded.y)
+  proof divides_exactly(x, whole, offset.x)
+  proof divides_exactly(y, whole, offset.y)
+  proof divides_exactly(x, whole, 0)
+  proof divides_exactly(y, whole, 0)
+  (nearest(x, whole), nearest(y, whole))
+}
+
+fn nearest(numerator: i128, denominator: i128) -> i128 {
+  require denominator > 0
+
+  (2 * numerator + denominator).floor_div(2 * denominator)
+}
+
+proof fn divides_exactly(numerator: Int, denominator: Int, quotient: Int) {
+  require denominator > 0
+  claim if numerator == quotient * denominator {
+    (2 * numerator + denominator).floor_div(2 * denominator) == quotient
+  }
+}
+
+pub fn Fit.shape(self, shape: Shape) -> Shape? {
+  match shape {
+    :polygon(polygon) => {
+      var corners = List<Point>()
+      for corner in polygon.corners { corners.push(try @point(corner)) }
+      :polygon(Polygon { corners })
+    }
+    :circle(circle) =>
+      :circle(Circle { center: try @point(circle.center), rim: try @point(circle.rim) })
+    :ring(ring) => :ring(Ring {
+      center: try @point(ring.center),
+      rim: try @point(ring.rim),
+      other_rim: try @point(ring.other_rim),
+    })
+  }
+}
+
+// Also none if the drawing shrinks so much that the two fall together.
+pub fn Fit.landmarks(self, landmarks: Landmarks) -> Landmarks? {
+  Landmarks.between(try @point(landmarks.first), try @point(landmarks.second))
+}
+
+pub fn Landmarks.between(first: Point, second: Point) -> Landmarks? {
+  if first == second { none } else { Landmarks { first, second } }
+}
