@@ -1,0 +1,48 @@
+// The design: all that the technician decides, and all that the program saves.
+import json { Json }
+import ./fit { Fit, Landmarks }
+import ./geometry { Shape }
+import ./timeline { Rules }
+
+// The order of zones is written as "center > toy", so a name can't have that sign.
+pub type ZoneName = Text
+  where is_zone_name(it), "can't be blank, or have a > or a control character"
+
+fn is_zone_name(name: Str) -> Bool {
+  not name.is_blank() and not name.has('>') and not name.chars.any(c => c.is_unsafe_to_print())
+}
+
+pub data Zone { name: ZoneName, shape: Shape }
+
+// `file` is only a note for whoever reads the design.
+pub data LinedUp { file: Text, fit: Fit }
+
+pub data Design {
+  zones: List<Zone> = [],
+  rules: Rules = Rules {},
+  landmarks: Landmarks? = none,
+  // A recording is known by a hash of its contents. Trackers reuse names such as trial1.csv, and
+  // one day's camera position must never be applied to another day's file.
+  recordings: Map<Text, LinedUp> = Map(),
+} where has_distinct_names(zones), "two zones have the same name"
+
+pub Design is Json { is_saved = true }
+
+fn has_distinct_names(zones: [Zone]) -> Bool {
+  zones.all(zone => zones.count(other => other.name == zone.name) == 1)
+}
+
+pub fn Design.from_saved(bytes: [u8]) -> Design { json.decode_saved<Design>(bytes) }
+
+pub fn Design.to_saved(self) -> Text { "{json.pretty(json.encode(self))}\n" }
+
+pub fn Design.fit_of(self, fingerprint: Str) -> Fit? { @recordings.get(fingerprint)?.fit }
+
+pub fn Design.find_zone(self, name: Str) -> Size? { @zones.find_where(zone => zone.name == name) }
+
+// Returns each zone's shape in a recording's coordinates, or none if one lands out of range.
+pub fn Design.shapes(self, fit: Fit) -> List<Shape>? {
+  var shapes = List<Shape>()
+  for zone in @zones { shapes.push(try fit.shape(zone.shape)) }
+  shapes
+}

@@ -1,0 +1,44 @@
+import ./fixtures { at }
+import ./geometry { Point, Polygon }
+
+const sample = `
+  {
+    "zones": [
+      {"name": "toy", "shape": {"kind": "circle", "center": {"x": 1, "y": 2}, "rim": {"x": 3.5, "y": 2}}},
+      {"name": "wall", "shape": {"kind": "polygon", "corners": [{"x": 0, "y": 0}, {"x": 1, "y": 0}, {"x": 0, "y": 1}]}}
+    ],
+    "rules": {"min_samples": 3, "max_gap": 0.5},
+    "landmarks": {"first": {"x": 0, "y": 0}, "second": {"x": 9, "y": 9}}
+  }
+  `
+
+test "a design written by hand is read" {
+  design = Design.from_saved(sample)
+  expect design.zones.map(zone => zone.name) == ["toy", "wall"]
+  expect design.rules == Rules { min_samples: 3, max_gap: 0.5 }
+  expect design.landmarks == Landmarks { first: at(0, 0), second: at(9, 9) }
+}
+
+test "a design that breaks a rule, or has a field that a save would lose, is refused" {
+  (good, bad) = each(
+    (`"wall"`, `"toy"`),
+    (`"wall"`, `" "`),
+    (`"wall"`, `"a > b"`),
+    (`"min_samples": 3`, `"min_samples": 0`),
+    (`0.5`, `0`),
+    (`3.5`, `1000001`),
+    (`{"x": 9, "y": 9}`, `{"x": 0, "y": 0}`),
+    (`, {"x": 0, "y": 1}`, ""),
+    (`"rules"`, `"rulez"`),
+  )
+  expect Design.from_saved(sample.replace(good, bad)) fails json.Error { .. }
+}
+
+test "a saved design reads back the same" (design: Design) {
+  triangle = Polygon {
+    corners: [Point { x: 0, y: 0 }, Point { x: 1, y: 0 }, Point { x: 0, y: 0.5 }],
+  }
+
+  plain = Design { zones: [Zone { name: "wall", shape: :polygon(triangle) }] }
+  for saved in [design, plain] { expect Design.from_saved(saved.to_saved()) == saved }
+}
