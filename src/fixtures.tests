@@ -1,6 +1,62 @@
 // Short ways for tests to make values.
-import ./geometry { Point }
+import ./design { Design, LinedUp, Zone }
+import ./fit { Fit }
+import ./geometry { Circle, Point, Shape }
+import ./recording { Recording }
+import ./timeline { Rules }
 
 pub fn at(x: Int, y: Int) -> Point {
   Point.from_millionths(i128(x) * 1_000_000, i128(y) * 1_000_000) else panic("it's out of range")
+}
+
+// A mouse visits the nest, brushes past the toy, visits the toy, is lost for 5 s and goes home.
+pub const walk = """
+  time,x,y
+  0,5,5
+  1,6,8
+  2,20,10
+  3,28,30
+  4,20,35
+  5,30,30
+  6,31,31
+  7,32,30
+  8,,
+  12,20,20
+  13,8,4
+  14,2,2
+  15,0,0
+  """
+
+// The same walk, from a camera that's turned a quarter and has twice the scale.
+pub const turned_walk = """
+  time,x,y
+  0,90,10
+  1,84,12
+  2,80,40
+  3,40,56
+  4,30,40
+  5,40,60
+  6,38,62
+  7,40,64
+  8,,
+  12,60,40
+  13,92,16
+  14,96,4
+  15,100,0
+  """
+
+pub fn nest_and_toy() -> Design {
+  Design {
+    zones: [
+      Zone { name: "nest", shape: Shape.box(at(0, 0), at(10, 10)) },
+      Zone { name: "toy", shape: :circle(Circle { center: at(30, 30), rim: at(35, 30) }) },
+    ],
+    rules: Rules { min_samples: 2, max_gap: 1 },
+  }
+}
+
+pub fn lined_up(take design: Design, recording: Recording, fit: Fit = Fit.as_drawn()) -> Design {
+  :readable(file) = recording.contents else panic("it can't be read")
+  design.recordings[file.fingerprint] = LinedUp { file: recording.name, fit }
+  design
 }

@@ -1,0 +1,88 @@
+// Scores a recording under a design.
+import ./design { Design }
+import ./geometry { Shape }
+import ./recording { Recording }
+import ./timeline { Piece, Rules, State }
+import ./track { Elapsed, Seconds, Track }
+
+// The numbers that are reported for each zone, and the pieces that each is made from.
+pub table Measure | state: State | title: Str | column: Str {
+  visits          | :inside      | "Visits"   | "visits"
+  inside          | :inside      | "Inside"   | "inside_s"
+  outside         | :outside     | "Outside"  | "outside_s"
+  unknown         | :unknown     | "Unknown"  | "unknown_s"
+}
+
+pub type ZoneScore { pub readonly pieces: List<Piece>, pub readonly length: Elapsed }
+  claim @pieces.sum(piece => piece.to.units - piece.from.units) == @length.units
+
+pub fn ZoneScore.new(track: Track, shape: Shape, rules: Rules) -> ZoneScore {
+  claim result.length == track.length
+
+  is_inside = track.samples.map(sample => shape.contains(sample.position))
+  ZoneScore { pieces: timeline.cut(track, is_inside, rules), length: track.length }
+}
+
+// The pieces that a number is made from, which are also the ones to highlight for it.
+pub fn ZoneScore.behind(self, measure: Measure) -> List<Piece> {
+  @pieces.filter(piece => piece.state == measure.state)
+}
+
+pub fn ZoneScore.time(self, measure: Measure) -> Seconds {
+  Seconds.units(@behind(measure).sum(piece => piece.to.units - piece.from.units))
+}
+
+pub proof fn times_add_up(zone: ZoneScore) {
+  claim zone.time(:inside) + zone.time(:outside) + zone.time(:unknown) == zone.length
+}
+
+pub fn ZoneScore.number(self, measure: Measure) -> Text {
+  if measure is :visits { "{@behind(measure).size}" } else { "{@time(measure)}" }
+}
+
+// `zone` is a position in the design's zones.
+pub data Visit { zone: Size, piece: Piece }
+
+// `order` has every visit, by when it began. Visits that begin together are in the design's order.
+pub data Score { length: Elapsed, zones: List<ZoneScore>, order: List<Visit> }
+
+pub fn Score.new(track: Track, shapes: [Shape], rules: Rules) -> Score {
+  zones = shapes.map(shape => ZoneScore(track, shape, rules))
+  var order = List<Visit>()
+  for zone, scored in zones {
+    for piece in scored.behind(:visits) { order.push(Visit { zone, piece }) }
+  }
+
+  order.sort_by(visit => visit.piece.first)
+  Score { length: track.length, zones, order }
+}
+
+pub fn Score.order_text(self, design: Design) -> Text {
+  @order.map(visit => design.zones[visit.zone].name).join(" > ")
+}
+
+pub type Outcome = scored(Score) | not_lined_up | out_of_range | unreadable(Text)
+
+pub fn outcome(design: Design, recording: Recording) -> Outcome {
+  claim if result is :scored(_) {
+    recording.contents is :readable(file) and design.recordings.has(file.fingerprint)
+  }
+
+  match recording.contents {
+    :unreadable(reason) => :unreadable(reason)
+    :readable(file) => {
+      fit = design.fit_of(file.fingerprint) else return :not_lined_up
+      shapes = design.shapes(fit) else return :out_of_range
+      :scored(Score(file.track.value, shapes, design.rules))
+    }
+  }
+}
+
+pub fn Outcome.status(self) -> Text {
+  match self {
+    :scored(_) => "scored"
+    :not_lined_up => "not lined up"
+    :out_of_range => "its landmarks put a zone beyond ±1,000,000"
+    :unreadable(reason) => "unreadable: {reason}"
+  }
+}

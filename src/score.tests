@@ -1,0 +1,55 @@
+import ./design { Zone }
+import ./fit { Fit, Landmarks }
+import ./fixtures { at, lined_up, nest_and_toy, turned_walk, walk }
+
+fn scored(design: Design, recording: Recording) -> Score {
+  :scored(score) = outcome(design, recording) else panic("it wasn't scored")
+  score
+}
+
+fn numbers(zone: ZoneScore) -> Text { Measure.all.map(measure => zone.number(measure)).join(" ") }
+
+fn fit_to(first: geometry.Point, second: geometry.Point) -> Fit {
+  Fit {
+    drawing: Landmarks { first: at(0, 0), second: at(10, 0) },
+    recording: Landmarks { first, second },
+  }
+}
+
+test "a walk gets the same visits, times and order from either camera" {
+  (text, fit) = each((walk, Fit.as_drawn()), (turned_walk, fit_to(at(100, 0), at(100, 20))))
+  recording = Recording.parse("a.csv", text)
+  design = lined_up(nest_and_toy(), recording, fit)
+  score = scored(design, recording)
+  expect score.zones.map(numbers) == ["2 4.000 6.000 5.000", "1 2.000 8.000 5.000"]
+  expect score.length == 15 and score.order_text(design) == "nest > toy > nest"
+}
+
+test "zones that overlap are each scored by themselves" {
+  recording = Recording.parse("a.csv", walk)
+  var design = lined_up(nest_and_toy(), recording)
+  design.zones.push(Zone { name: "all", shape: Shape.box(at(0, 0), at(40, 40)) })
+  score = scored(design, recording)
+  expect numbers(score.zones[2]) == "2 10.000 0.000 5.000"
+  expect score.order_text(design) == "nest > all > toy > all > nest"
+}
+
+test "a recording that never saw the mouse is all unknown" {
+  recording = Recording.parse("a.csv", "time,x,y\n0,,\n0.5,,")
+  expect numbers(scored(lined_up(nest_and_toy(), recording), recording).zones[0])
+    == "0 0.000 0.000 0.500"
+}
+
+test "lining up goes with a file's contents, and not its name" {
+  design = lined_up(nest_and_toy(), Recording.parse("a.csv", walk))
+  expect outcome(design, Recording.parse("renamed.csv", walk)).status() == "scored"
+  expect outcome(design, Recording.parse("a.csv", turned_walk)).status() == "not lined up"
+}
+
+test "a recording that can't be scored says why" {
+  expect outcome(nest_and_toy(), Recording.parse("a.csv", "")).status()
+    == "unreadable: the file is empty"
+  recording = Recording.parse("a.csv", walk)
+  design = lined_up(nest_and_toy(), recording, fit_to(at(0, 0), at(900_000, 0)))
+  expect outcome(design, recording) is :out_of_range
+}
