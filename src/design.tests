@@ -1,5 +1,5 @@
 import ./fixtures { at }
-import ./geometry { Point, Polygon }
+import ./geometry { Corners, Point, Polygon }
 
 const sample = `
   {
@@ -35,10 +35,7 @@ test "a design that breaks a rule, or has a field that a save would lose, is ref
 }
 
 test "a saved design reads back the same" (design: Design) {
-  triangle = Polygon {
-    corners: [Point { x: 0, y: 0 }, Point { x: 1, y: 0 }, Point { x: 0, y: 0.5 }],
-  }
-
-  plain = Design { zones: [Zone { name: "wall", shape: :polygon(triangle) }] }
+  corners: Corners = [Point { x: 0, y: 0 }, Point { x: 1, y: 0 }, Point { x: 0, y: 0.5 }]
+  plain = Design { zones: [Zone { name: "wall", shape: :polygon(Polygon { corners }) }] }
   for saved in [design, plain] { expect Design.from_saved(saved.to_saved()) == saved }
 }

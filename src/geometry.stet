@@ -18,7 +18,9 @@ pub type Distance = Int where -2_000_000_000_000 <= it <= 2_000_000_000_000
 // just its points.
 pub type Shape = polygon(Polygon) | circle(Circle) | ring(Ring)
 
-pub data Polygon { corners: List<Point> } where corners.size >= 3, "needs three corners"
+pub type Corners = List<Point> where it.size >= 3, "needs three corners"
+
+pub data Polygon { corners: Corners }
 pub data Circle { center: Point, rim: Point }
 
 // Either rim may be the inner one.
