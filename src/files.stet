@@ -6,31 +6,31 @@ import ./recording { Recording }
 import ./results
 
 // In words for the technician.
-pub data FileProblem { message: LogLine }
+pub data Problem { message: LogLine }
 
 // Returns none if there's no such file yet.
 pub fn load_design(path: Path) -> Design? {
   bytes = io.read(path) catch e {
     if e.reason is :missing { return none }
-    fail FileProblem { message: "can't read the design: {e}" }
+    fail Problem { message: "can't read the design: {e}" }
   }
 
   Design.from_saved(bytes) catch e {
-    fail FileProblem { message: "{path.display()} isn't a valid design: {e}" }
+    fail Problem { message: "{path.display()} isn't a valid design: {e}" }
   }
 }
 
 // Reads the folder's .csv and .tsv files, in order of name, apart from tables of results.
 pub fn load_batch(folder: Path) -> List<Recording> {
   names = io.list_names(folder) catch e {
-    fail FileProblem { message: "can't list the recordings: {e}" }
+    fail Problem { message: "can't list the recordings: {e}" }
   }
 
   loaded =
     cores.map(names.filter(name => is_recording_name(name)), name => load_recording(folder, name))
   batch = loaded.filter_map(recording => recording)
   if batch.is_empty() {
-    fail FileProblem { message: "{folder.display()} has no .csv or .tsv recordings" }
+    fail Problem { message: "{folder.display()} has no .csv or .tsv recordings" }
   }
 
   batch

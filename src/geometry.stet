@@ -107,3 +107,25 @@ pub fn Shape.has_area(self) -> Bool {
       squared_distance(ring.center, ring.rim) != squared_distance(ring.center, ring.other_rim)
   }
 }
+
+// Returns points that reach as far as the shape does, up, down, left and right, or as far as
+// coordinates go.
+pub fn Shape.extremes(self) -> List<Point> {
+  match self {
+    :polygon(polygon) => polygon.corners
+    :circle(circle) => square_around(circle.center, circle.rim)
+    :ring(ring) => square_around(ring.center, ring.rim) + square_around(ring.center, ring.other_rim)
+  }
+}
+
+fn square_around(center: Point, rim: Point) -> List<Point> {
+  radius = F64(rim.x - center.x).hypot(F64(rim.y - center.y))
+  [-radius, radius].map(reach => Point {
+    x: nearest_coordinate(F64(center.x) + reach),
+    y: nearest_coordinate(F64(center.y) + reach),
+  })
+}
+
+fn nearest_coordinate(number: F64) -> Coordinate {
+  coordinate(number.clamp(-1_000_000.0, 1_000_000.0)) else panic("it's in range")
+}

@@ -7,8 +7,10 @@ import screen_io { ScreenIo }
 import terminal
 import extra/term_ui as ui
 import ./app { App }
-import ./files { FileProblem }
+import ./design { Design }
+import ./files { Problem }
 import ./results
+import ./study { Study }
 import ./view
 
 // Draws the zones in DESIGN over the recordings in FOLDER, and scores visits to them.
@@ -28,7 +30,8 @@ const time_to_stop = 5s
 // Takes over the terminal, runs the view until it ends, and then puts the terminal back.
 fn run_on_screen(edit app: App) -> ui.Ending {
   (ending, received) = terminal.full_screen(time_to_stop, screen => with ScreenIo = screen.io() {
-    ui.run(edit app, (edit draft, edit provider) => with ui.View = edit provider {
+    options = ui.Options { uses_mouse: false, uses_alt: false }
+    ui.run(edit app, options, (edit draft, edit provider) => with ui.View = edit provider {
       view.show(edit draft)
     })
   })
@@ -41,11 +44,11 @@ fn run_on_screen(edit app: App) -> ui.Ending {
 // The table is printed even if some recordings weren't scored, and then the exit code is 1.
 fn print_table(options: Options) -> u8 {
   design = files.load_design(options.design.path())
-    else fail FileProblem { message: "there's no design at {options.design}" }
+    else fail Problem { message: "there's no design at {options.design}" }
   batch = files.load_batch(options.folder.path())
   outcomes = results.outcomes(design, batch)
   io.write_stdout(results.to_csv(design, batch, outcomes)) catch e {
-    fail FileProblem { message: "can't print the table: {e}" }
+    fail Problem { message: "can't print the table: {e}" }
   }
 
   unscored = outcomes.count(outcome => outcome is not :scored(_))
@@ -53,20 +56,22 @@ fn print_table(options: Options) -> u8 {
   io.report(1, "arena: {unscored} of {batch.size} recordings weren't scored")
 }
 
-fn main() -> u8 {
-  options = cli.read<Options>("arena") catch e { return cli.report(e) }
-  if options.prints_table {
-    return print_table(options) catch problem { io.report(1, "arena: {problem.message}") }
-  }
-
-  var app = App.new()
+fn edit_design(options: Options) -> u8 {
+  saved = files.load_design(options.design.path())
+  var app = App(Study(saved else Design {}, files.load_batch(options.folder.path())))
   ending = run_on_screen(edit app) catch e {
-    return io.report(1, "arena: can't use the terminal: {e}")
+    fail Problem { message: "can't use the terminal: {e}" }
   }
 
-  // Save the user's work however it ended, but act on what they chose only after a quit.
   match ending {
     :quit => 0
     :interrupted => 130  // as a shell reports Ctrl-C
+  }
+}
+
+fn main() -> u8 {
+  options = cli.read<Options>("arena") catch e { return cli.report(e) }
+  (if options.prints_table { print_table(options) } else { edit_design(options) }) catch problem {
+    io.report(1, "arena: {problem.message}")
   }
 }

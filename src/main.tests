@@ -30,7 +30,7 @@ test "q quits, and the terminal is put back" {
   Stdin.after(1s, "+")
   Stdin.after(2s, "q")
   expect main() == 0 and Terminal.mode is :normal
-  expect Stdout.out.contains("Count")
+  expect Stdout.out.contains("a.csv")
 }
 
 test "Ctrl-C isn't a success" {

@@ -2,6 +2,7 @@
 //
 // Keep this to starting, a key or two and quitting. Test whole screens with a ui.Session.
 import exec
+import io
 import net
 import settings
 import tasks
@@ -25,12 +26,14 @@ fn main() {
     input_permit: exec.any_input(),
   }
 
+  io.make_folders("mice")
+  io.save("mice/a.csv", "time,x,y\n0,0,0\n1,40,40\n")
   :started(child) = exec.start("{program} design.json mice", options) else panic("it didn't start")
   terminal = Exec.stream(child, :input) else panic("it has no terminal")
   var screen = tui.Pane.new(80, 24, 0)
-  wait_for(terminal, edit screen, "Count: 0")
-  terminal.add("+".bytes)
-  wait_for(terminal, edit screen, "Count: 1")
+  wait_for(terminal, edit screen, "x 20  y 20")
+  terminal.add("\x1b[C".bytes)
+  wait_for(terminal, edit screen, "x 21  y 20")
   terminal.add("q".bytes)
 
   // Read to the end, since it can't end while the terminal's buffer is full.

@@ -1,0 +1,51 @@
+// The picture of the open recording: its track, the zones over it and the cursor.
+import extra/tui { Color, Frame, Style }
+import ./app { App }
+import ./geometry { Shape }
+import ./plot { Plot }
+import ./timeline { Rules }
+import ./track { Sample }
+import ./viewport { Viewport }
+
+const zone_colors: List<Color> = [:cyan, :green, :magenta, :red, :numbered(75), :numbered(208)]
+const track_style = Style { dim: true }
+const cursor_style = Style { bold: true }
+
+pub fn zone_style(zone: Size) -> Style { Style { color: zone_colors[zone % zone_colors.size] } }
+
+pub fn draw(edit frame: Frame, app: App) {
+  track = app.study.track() else return
+  var plot = Plot(frame.columns, frame.rows, app.viewport)
+  plot.pick_pen(track_style)
+  draw_track(edit plot, track.samples, app.study.design.rules)
+
+  shapes = app.study.shapes()
+  for zone, shape in shapes {
+    plot.pick_pen(zone_style(zone))
+    plot.outline(shape)
+  }
+
+  plot.pick_pen(cursor_style)
+  plot.crosshair(app.cursor)
+  plot.paint(edit frame)
+  for zone, shape in shapes {
+    draw_name(edit frame, plot, shape, app.study.design.zones[zone].name, zone_style(zone))
+  }
+}
+
+// No line is drawn across a long gap, since nobody knows where the mouse went.
+fn draw_track(edit plot: Plot, samples: [Sample], rules: Rules) {
+  for i, sample in samples {
+    is_joined = i > 0 and sample.time - samples[i - 1].time <= rules.max_gap
+    plot.line(samples[if is_joined { i - 1 } else { i }].position, sample.position)
+  }
+}
+
+// Writes the name on the top of the shape, where it hides the least.
+fn draw_name(edit frame: Frame, plot: Plot, shape: Shape, name: Str, style: Style) {
+  extremes = shape.extremes()
+  top = extremes.map(point => point.y).min() else panic("a shape has points")
+  (column, row) =
+    plot.cell_of(geometry.Point { ..Viewport.fitting(extremes).center(), y: top }) else return
+  frame.put(max(column - tui.display_width(name) / 2, 0), row, name, style)
+}
