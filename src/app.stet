@@ -1,14 +1,23 @@
 // The state of the interface, and what the technician can do to it. This module knows nothing
 // about keys or the screen.
-import ./geometry { Point }
-import ./study { Study }
+import ./geometry { Point, Shape }
+import ./sketch { Sketch, Tool }
+import ./study { Refusal, Study }
 import ./viewport { Viewport }
+
+// What a line of text is being typed for.
+pub type Question = position | new_name(Shape)
 
 pub data App {
   study: Study,
   viewport: Viewport,
   // In the open recording's coordinates.
   cursor: Point,
+  sketch: Sketch? = none,
+  question: Question? = none,
+  typed: Text = "",
+  // Shown until the next key.
+  notice: Text = "",
 }
 
 pub fn App.new(take study: Study) -> App {
@@ -49,3 +58,42 @@ fn App.put_cursor(edit self, point: Point) {
 }
 
 pub fn App.zoom(edit self, factor: F64) { @viewport.zoom(@cursor, factor) }
+
+pub fn App.begin_sketch(edit self, tool: Tool) {
+  _ = @study.ready_to_draw()
+  @sketch = Sketch { tool }
+}
+
+pub fn App.place_point(edit self) {
+  edit sketch = @sketch else return
+  shape = sketch.finished_by(@cursor) else return sketch.add(@cursor)
+  if not shape.has_area() { fail Refusal { reason: "That zone would have no area." } }
+  @ask(:new_name(shape))
+}
+
+pub fn App.take_back_point(edit self) {
+  if edit @sketch is some(sketch) { _ = sketch.points.pop() }
+}
+
+pub fn App.undo(edit self) { @study.undo() }
+
+pub fn App.ask(edit self, take question: Question) { (@question, @typed) = (question, "") }
+
+// If the answer is refused, the question stays open.
+pub fn App.answer(edit self) {
+  match @question else return {
+    :position => @put_cursor(parse_point(@typed)
+      else fail Refusal { reason: "Type two numbers, as in 12.5 30" })
+    :new_name(shape) => {
+      @study.add_zone(@typed, shape)
+      @sketch = none
+    }
+  }
+
+  @question = none
+}
+
+fn parse_point(text: Str) -> Point? {
+  [x, y] = text.replace(",", " ").words().map(word => word.to_float()) else return none
+  Point { x: try geometry.coordinate(try x), y: try geometry.coordinate(try y) }
+}

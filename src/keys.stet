@@ -2,21 +2,52 @@
 import extra/term_ui as ui
 import extra/tui { Key }
 import ./app { App }
+import ./sketch { Tool }
 
 // Each arrow, and how far it goes right and down.
 const arrows: [(Key, Int, Int); 4] = [(:left, -1, 0), (:right, 1, 0), (:up, 0, -1), (:down, 0, 1)]
 const stride = 5
 
-pub const hint = "arrows move  + - zoom  [ ] recording  q quit"
+const tool_keys: [(Char, Tool); 4] = [('b', :box), ('c', :circle), ('r', :ring), ('p', :polygon)]
+
+pub fn hint(app: App) -> Str {
+  if app.sketch is not none {
+    return "arrows move  j jump to x y  Enter place  Backspace take back  Esc cancel"
+  }
+
+  "b box  c circle  r ring  p polygon  u undo  [ ] recording  q quit"
+}
 
 fn is_typed(char: Char) -> Bool { ui.is_pressed(:char(char)) }
 
 pub fn handle(edit app: App) {
-  cursor_keys(edit app)
+  ui.intercept_keys(_ => {
+    app.notice.clear()
+    false
+  })
+
+  dispatch(edit app) catch refusal { app.notice = refusal.reason }
+}
+
+fn dispatch(edit app: App) {
   zoom_keys(edit app)
+  cursor_keys(edit app)
+  if app.sketch is not none { return sketch_keys(edit app) }
+
+  for (char, tool) in tool_keys {
+    if is_typed(char) { app.begin_sketch(tool) }
+  }
+
+  if is_typed('u') { app.undo() }
   if is_typed('[') { app.step_recording(-1) }
   if is_typed(']') { app.step_recording(1) }
   if is_typed('q') { ui.quit() }
+}
+
+fn sketch_keys(edit app: App) {
+  if ui.is_pressed(:enter) or is_typed(' ') { app.place_point() }
+  if ui.is_pressed(:backspace) { app.take_back_point() }
+  if ui.is_pressed(:escape) { app.sketch = none }
 }
 
 fn cursor_keys(edit app: App) {
@@ -24,6 +55,8 @@ fn cursor_keys(edit app: App) {
     if ui.is_pressed(key) { app.move_cursor(right, down) }
     if ui.is_pressed(key, mods: :shift) { app.move_cursor(stride * right, stride * down) }
   }
+
+  if is_typed('j') { app.ask(:position) }
 }
 
 fn zoom_keys(edit app: App) {

@@ -1,8 +1,9 @@
 // The picture of the open recording: its track, the zones over it and the cursor.
 import extra/tui { Color, Frame, Style }
 import ./app { App }
-import ./geometry { Shape }
+import ./geometry { Point, Shape }
 import ./plot { Plot }
+import ./sketch { Sketch }
 import ./timeline { Rules }
 import ./track { Sample }
 import ./viewport { Viewport }
@@ -26,6 +27,7 @@ pub fn draw(edit frame: Frame, app: App) {
   }
 
   plot.pick_pen(cursor_style)
+  if app.sketch is some(sketch) { draw_sketch(edit plot, sketch, app.cursor) }
   plot.crosshair(app.cursor)
   plot.paint(edit frame)
   for zone, shape in shapes {
@@ -41,11 +43,17 @@ fn draw_track(edit plot: Plot, samples: [Sample], rules: Rules) {
   }
 }
 
+// Shows what a point at the cursor would make.
+fn draw_sketch(edit plot: Plot, sketch: Sketch, cursor: Point) {
+  if sketch.finished_by(cursor) is some(shape) { return plot.outline(shape) }
+  if sketch.tool is :ring and sketch.points is [center] { return plot.circle(center, cursor) }
+  for i, point in sketch.points { plot.line(point, sketch.points.get(i + 1) else cursor) }
+}
+
 // Writes the name on the top of the shape, where it hides the least.
 fn draw_name(edit frame: Frame, plot: Plot, shape: Shape, name: Str, style: Style) {
   extremes = shape.extremes()
   top = extremes.map(point => point.y).min() else panic("a shape has points")
-  (column, row) =
-    plot.cell_of(geometry.Point { ..Viewport.fitting(extremes).center(), y: top }) else return
+  (column, row) = plot.cell_of(Point { ..Viewport.fitting(extremes).center(), y: top }) else return
   frame.put(max(column - tui.display_width(name) / 2, 0), row, name, style)
 }

@@ -1,6 +1,6 @@
 // A design and a batch of recordings, one of which is open. Every change to either goes through
 // this module, which scores the open recording again.
-import ./design { Design }
+import ./design { Design, LinedUp, Zone, ZoneName }
 import ./fit { Fit }
 import ./geometry { Shape }
 import ./recording { Recording }
@@ -12,7 +12,12 @@ pub type Study {
   pub readonly design: Design,
   pub readonly current: Size,
   pub readonly outcome: Frozen<Outcome>,
+  // Earlier designs, for undo.
+  history: List<Frozen<Design>> = [],
 }
+
+// Why a change can't be made, in words for the technician. A refused change changes nothing.
+pub data Refusal { reason: Text }
 
 pub fn Study.new(take design: Design, take batch: List<Recording>) -> Study {
   require not batch.is_empty()
@@ -46,3 +51,50 @@ pub fn Study.shown_fit(self) -> Fit { @fit() else Fit.as_drawn() }
 
 // Returns the zones' shapes as they're shown over the open recording.
 pub fn Study.shapes(self) -> List<Shape> { @design.shapes(@shown_fit()) else [] }
+
+fn Study.change(edit self, take design: Design) {
+  if design == @design { return }
+  @history.push(Frozen.of(replace(edit @design, design)))
+  @rescore()
+}
+
+pub fn Study.undo(edit self) {
+  earlier = @history.pop() else fail Refusal { reason: "There's nothing to undo." }
+  @design = earlier.value
+  @rescore()
+}
+
+fn Study.fingerprint(self) -> Text {
+  :readable(file) = @recording().contents
+    else fail Refusal { reason: "This recording can't be read." }
+  file.fingerprint
+}
+
+// Returns the design to draw on, and how it fits the open recording. A blank drawing takes the
+// coordinates of the recording that it's begun on.
+pub fn Study.ready_to_draw(self) -> (Design, Fit) {
+  fingerprint = @fingerprint()
+  if @fit() is some(fit) { return (@design, fit) }
+  if not @design.zones.is_empty() or @design.landmarks is not none {
+    fail Refusal { reason: "Line this recording up before you draw on it." }
+  }
+
+  only = LinedUp { file: @recording().name, fit: Fit.as_drawn() }
+  (Design { ..@design, recordings: Map.of_pairs([(fingerprint, only)]) }, only.fit)
+}
+
+// `shape` is in the open recording's coordinates.
+pub fn Study.add_zone(edit self, typed_name: Str, shape: Shape) {
+  (design, fit) = @ready_to_draw()
+  drawn = fit.reversed().shape(shape)
+    else fail Refusal { reason: "That's too far from the landmarks." }
+  zone = Zone { name: @free_name(typed_name), shape: drawn }
+  @change(Design { ..design, zones: design.zones + [zone] })
+}
+
+fn Study.free_name(self, typed: Str) -> ZoneName {
+  name = ZoneName.of(typed.trim())
+    else fail Refusal { reason: "A name can't be blank, or have a > or a control character." }
+  if @design.find_zone(name) is not none { fail Refusal { reason: "That name is taken." } }
+  name
+}

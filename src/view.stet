@@ -1,10 +1,12 @@
 // The layout of the screen.
 import extra/term_ui as ui
 import extra/tui { Style }
-import ./app { App }
+import ./app { App, Question }
 import ./geometry { Point }
 import ./keys
 import ./map
+
+const notice_style = Style { color: :yellow, bold: true }
 
 // This runs again after every key, so it changes the state only inside a handler.
 pub fn show(edit app: App) {
@@ -17,7 +19,34 @@ pub fn show(edit app: App) {
     ui.canvas((edit frame) => map.draw(edit frame, app))
   }
 
-  ui.label(keys.hint, style: ui.theme().muted)
+  status_line(app)
+  ui.label(keys.hint(app), style: ui.theme().muted)
+  if app.question is some(question) { question_dialog(edit app, prompt(question)) }
+}
+
+fn status_line(app: App) {
+  if app.question is none and not app.notice.is_empty() {
+    return ui.label(app.notice, style: notice_style)
+  }
+
+  ui.label(if app.sketch is some(sketch) { sketch.instruction() } else { "" })
+}
+
+table prompt(question: Question) -> Str {
+  :position    => "Jump to x and y"
+  :new_name(_) => "Name the new zone"
+}
+
+fn question_dialog(edit app: App, heading: Str) {
+  ui.dialog("question", heading, width: :fixed(62), () => {
+    if ui.text_input("answer", edit app.typed) {
+      app.answer() catch refusal { app.notice = refusal.reason }
+    }
+
+    if ui.is_pressed(:escape) { app.question = none }
+    if not app.notice.is_empty() { ui.text(app.notice, style: notice_style) }
+    ui.label("Enter accept  Esc cancel", style: ui.theme().muted)
+  })
 }
 
 fn title(app: App) {

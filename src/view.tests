@@ -1,6 +1,7 @@
 // A Session runs the view with no terminal.
 import ./design { Design }
 import ./fixtures { at, lined_up, nest_and_toy, turned_walk, walk }
+import ./geometry { Polygon, Ring, Shape }
 import ./recording { Recording }
 import ./study { Study }
 
@@ -8,6 +9,8 @@ const up = "\x1b[A"
 const down = "\x1b[B"
 const right = "\x1b[C"
 const left = "\x1b[D"
+const escape = "\x1b"
+const backspace = "\x7f"
 const shift_right = "\x1b[1;2C"
 
 type Desk { app: App, session: ui.Session }
@@ -34,6 +37,9 @@ fn Desk.press(edit self, keys: Str) -> Text {
   frame.text()
 }
 
+// The keys that place a point at each of these positions, such as "0 0".
+fn place(positions: [Str]) -> Text { positions.map(position => "j{position}\r\r").join("") }
+
 test "the track and the zones' names are drawn" {
   var desk = Desk.with_zones()
   screen = desk.press("")
@@ -53,6 +59,51 @@ test "the brackets go round the batch, and a bad file says what's wrong" {
   var desk = Desk.with_zones()
   expect desk.press("]").contains("b.csv (2 of 3)")
   expect desk.press("[[").contains("unreadable: the file is empty")
+}
+
+test "zones are drawn a point at a time, and named" {
+  var desk = Desk(Design {})
+  expect desk.press("b").contains("Box: place one corner.")
+  _ = desk.press("{place(["0 0", "10, 10"])}nest\rc{place(["30 30", "35 30"])} toy \r")
+  expect desk.app.study.design.zones == nest_and_toy().zones
+  expect desk.app.study.outcome.value is :scored(_)
+}
+
+test "a ring takes three points, and a polygon ends on its last or first corner" {
+  var desk = Desk(Design {})
+  _ = desk.press("r{place(["5 5", "6 5", "8 5"])}halo\r")
+  _ = desk.press(
+    "p{place(["0 0", "0 0", "9 0", "7 7"])}{backspace}{place(["0 9", each("0 9", "0 0")])}wedge\r"
+  )
+  expect desk.app.study.shapes() == [
+    Shape.ring(Ring { center: at(5, 5), rim: at(6, 5), other_rim: at(8, 5) }),
+    :polygon(Polygon { corners: [at(0, 0), at(9, 0), at(0, 9)] }),
+  ]
+}
+
+test "a slip is refused with the reason, and the design stays as it was" {
+  var desk = Desk.with_zones()
+  before = desk.app.study.design
+  (keys, reason) = each(
+    ("b\r{right}\r", "no area"),
+    ("c\r{right}\rtoy\r", "That name is taken."),
+    ("c\r{right}\ra>b\r", "A name can't"),
+    ("j1 2 3\r", "Type two numbers"),
+    ("j1 2e9\r", "Type two numbers"),
+    ("]b", "Line this recording up"),
+    ("[b", "can't be read"),
+    ("u", "nothing to undo"),
+  )
+  expect desk.press(keys).contains(reason) and desk.app.study.design == before
+  expect not desk.press(escape).contains(reason)
+}
+
+test "Esc drops a sketch, and u takes a zone back" {
+  var desk = Desk(Design {})
+  _ = desk.press("c\r{right}\rdot{escape}{escape}")
+  expect desk.app.sketch is none and desk.app.study.design == Design {}
+  _ = desk.press("c\r{right}\rdot\ru")
+  expect desk.app.study.design == Design {} and desk.app.study.outcome.value is :not_lined_up
 }
 
 test "a screen of any size can be drawn" (columns: u8, rows: u8) {
