@@ -18,6 +18,8 @@ pub data App {
   typed: Text = "",
   // Shown until the next key.
   notice: Text = "",
+  // Shown for as long as the design isn't saved.
+  alarm: Text = "",
 }
 
 pub fn App.new(take study: Study) -> App {

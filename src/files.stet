@@ -20,6 +20,22 @@ pub fn load_design(path: Path) -> Design? {
   }
 }
 
+pub type SaveFailure = changed_elsewhere | failed(Text)
+
+// If `expected` is given, a file that holds anything else is left alone.
+pub fn save_design(path: Path, design: Design, expected: Design?) {
+  io.update(path, wait: 2s, contents => {
+    if contents is some(bytes) and expected is some(known) {
+      found = Design.from_saved(bytes) catch _ { fail SaveFailure.changed_elsewhere }
+      if found != known and found != design { fail SaveFailure.changed_elsewhere }
+    }
+
+    design.to_saved().into_bytes()
+  }) catch io.Error(e) {
+    fail SaveFailure.failed("{e.unquoted()}")
+  }
+}
+
 // Reads the folder's .csv and .tsv files, in order of name, apart from tables of results.
 pub fn load_batch(folder: Path) -> List<Recording> {
   names = io.list_names(folder) catch e {

@@ -7,6 +7,7 @@ import screen_io { ScreenIo }
 import terminal
 import extra/term_ui as ui
 import ./app { App }
+import ./autosave { Autosave }
 import ./design { Design }
 import ./files { Problem }
 import ./results
@@ -27,14 +28,34 @@ Options is cli.Cli {
 // How long the program has to finish after a signal such as SIGTERM.
 const time_to_stop = 5s
 
+data State { app: App, autosave: Autosave }
+
+// The view knows nothing about files, so this writes them after it has handled a key.
+fn write_files(edit state: State, options: Options) {
+  state.autosave.keep(options.design.path(), state.app.study.design)
+  if state.autosave.failure is not none and ui.is_pressed(:char('w')) {
+    state.autosave.insist(options.design.path())
+  }
+
+  state.app.alarm = match state.autosave.failure {
+    none => ""
+    some(:changed_elsewhere) =>
+      "Not saved: something else changed the design's file. Press w to overwrite it."
+    some(:failed(reason)) => "Not saved: {reason}. Press w to try again."
+  }
+}
+
 // Takes over the terminal, runs the view until it ends, and then puts the terminal back.
-fn run_on_screen(edit app: App) -> ui.Ending {
+fn run_on_screen(edit state: State, options: Options) -> ui.Ending {
   (ending, received) = terminal.full_screen(time_to_stop, screen => with ScreenIo = screen.io() {
-    options = ui.Options { uses_mouse: false, uses_alt: false }
-    ui.run(edit app, options, (edit draft, edit provider) => with ui.View = edit provider {
-      view.show(edit draft)
+    keys_only = ui.Options { uses_mouse: false, uses_alt: false }
+    ui.run(edit state, keys_only, (edit draft, edit provider) => with ui.View = edit provider {
+      view.show(edit draft.app)
+      write_files(edit draft, options)
     })
-  })
+  }) catch e {
+    fail Problem { message: "can't use the terminal: {e}" }
+  }
 
   // If a signal stopped the program, it exits by that signal once main has returned.
   if received is some(signal) { Signals.exit_with_signal(signal) }
@@ -57,10 +78,13 @@ fn print_table(options: Options) -> u8 {
 }
 
 fn edit_design(options: Options) -> u8 {
-  saved = files.load_design(options.design.path())
-  var app = App(Study(saved else Design {}, files.load_batch(options.folder.path())))
-  ending = run_on_screen(edit app) catch e {
-    fail Problem { message: "can't use the terminal: {e}" }
+  design = files.load_design(options.design.path()) else Design {}
+  study = Study(design, files.load_batch(options.folder.path()))
+  var state = State { app: App(study), autosave: Autosave(design) }
+  ending = run_on_screen(edit state, options)
+  if state.autosave.failure is not none {
+    Console.print(state.app.study.design.to_saved())
+    fail Problem { message: "the design wasn't saved, so it's printed above" }
   }
 
   match ending {

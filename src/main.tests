@@ -51,6 +51,43 @@ test "it says so if there's no terminal" {
   expect main() == 1 and Log.lines.any(line => line.contains("can't use the terminal"))
 }
 
+const draw_dot = "c\rj20 20\r\rdot\r"
+
+fn saved_zones() -> List<Text> {
+  Design.from_saved(Fs.files["design.json"]).zones.map(zone => Text(zone.name))
+}
+
+test "a change is saved at once, so a signal loses nothing" {
+  run_as_written()
+  Stdin.after(1s, draw_dot)
+  Signals.after(2s, :term)
+  _ = main()
+  expect saved_zones() == ["nest", "toy", "dot"]
+}
+
+test "a new design's file is made by its first change" {
+  run_as_written()
+  _ = Fs.files.swap_remove("design.json")
+  is_drawn = each(false, true)
+  Stdin.after(1s, if is_drawn { "{draw_dot}q" } else { "q" })
+  expect main() == 0 and Fs.files.has("design.json") == is_drawn
+}
+
+test "a design that can't be saved is reported, and printed at the end" {
+  run_as_written()
+  Fs.free_bytes = 0
+  Stdin.after(1s, draw_dot)
+  Stdin.after(2s, "wq")
+  expect main() == 1 and saved_zones() == ["nest", "toy"]
+  expect Stdout.out.contains("Not saved") and Stdout.out.contains(`"name": "dot"`)
+}
+
+test "a file that isn't a design is left alone" {
+  run_as_written()
+  Env.arguments = ["mice/a.csv", "mice"]
+  expect main() == 1 and Fs.files["mice/a.csv"] == walk
+}
+
 test "--table prints a row for each recording, and fails if one wasn't scored" {
   Env.arguments.push("--table")
   expect main() == 1 and Log.lines == ["arena: 1 of 2 recordings weren't scored"]

@@ -6,12 +6,14 @@ import ./geometry { Point }
 import ./keys
 import ./map
 
+const alarm_style = Style { color: :red, bold: true }
 const notice_style = Style { color: :yellow, bold: true }
 
 // This runs again after every key, so it changes the state only inside a handler.
 pub fn show(edit app: App) {
   keys.handle(edit app)
   title(app)
+  if not app.alarm.is_empty() { ui.text(app.alarm, style: alarm_style) }
   if app.study.track() is none {
     ui.text(app.study.outcome.value.status(), style: ui.theme().error)
     ui.spacer()

@@ -1,0 +1,57 @@
+// These run whole copies of the program on one simulated machine.
+import extra/tui
+import server/scenarios { HostProcess, becomes_true, read_file, start_command, wait, write_file }
+import ./fixtures { lined_up, nest_and_toy, walk }
+import ./main
+import ./recording { Recording }
+
+fn shows(copy_of_program: HostProcess, text: Str) -> Bool {
+  becomes_true(5s, () => {
+    var pane = tui.Pane.new(80, 24, 0)
+    _ = pane.push(copy_of_program.terminal_output().bytes)
+    pane.frame(0).text().contains(text)
+  })
+}
+
+fn start() -> HostProcess {
+  started = start_command("design.json mice", has_terminal: true)
+  expect shows(started, "a.csv")
+  started
+}
+
+fn draw(name: Str) -> Text { "c\rj20 20\r\r{name}\r" }
+
+fn saved_names() -> List<Text> {
+  saved = read_file("design.json") else return []
+  Design.from_saved(saved).zones.map(zone => Text(zone.name))
+}
+
+test "of two technicians who draw at once, one is saved and the other is told" with scenarios {
+  scenarios.run(main.main, autostart: false, () => {
+    write_file("mice/a.csv", walk)
+    (ann, bo) = (start(), start())
+    ann.type_text(draw("ann"))
+    bo.type_text(draw("bo"))
+    expect becomes_true(5s, () => not saved_names().is_empty())
+
+    (loser, name) = if saved_names() == ["ann"] { (bo, "bo") } else { (ann, "ann") }
+    expect shows(loser, "Press w to overwrite it.") and not saved_names().has(name)
+    loser.type_text("wq")
+    expect loser.wait_for_exit(5s) == 0 and saved_names() == [name]
+  })
+}
+
+test "a crash or a bad disk during a save leaves the old design or the new one" with scenarios {
+  scenarios.run(main.main, autostart: false, () => {
+    write_file("mice/a.csv", walk)
+    design = lined_up(nest_and_toy(), Recording.parse("a.csv", walk))
+    write_file("design.json", design.to_saved())
+    program = start()
+    simulate(() => {
+      program.type_text("{draw("dot")}q")
+      wait(10s)
+    })
+
+    expect saved_names() == ["nest", "toy"] or saved_names() == ["nest", "toy", "dot"]
+  })
+}
