@@ -1,5 +1,6 @@
 // The state of the interface, and what the technician can do to it. This module knows nothing
 // about keys or the screen.
+import ./fit { Fit }
 import ./geometry { Point, Shape }
 import ./sketch { Sketch, Tool }
 import ./study { Refusal, Study }
@@ -31,8 +32,8 @@ pub fn App.new(take study: Study) -> App {
 fn whole_view(study: Study) -> Viewport {
   var points = List<Point>()
   if study.track() is some(track) { points = track.samples.map(sample => sample.position) }
-  if study.fit() is not none {
-    for shape in study.shapes() { points.append(shape.extremes()) }
+  if study.fit() is some(fit) and study.design.shapes(fit) is some(shapes) {
+    for shape in shapes { points.append(shape.extremes()) }
   }
 
   Viewport.fitting(points)
@@ -62,15 +63,40 @@ fn App.put_cursor(edit self, point: Point) {
 pub fn App.zoom(edit self, factor: F64) { @viewport.zoom(@cursor, factor) }
 
 pub fn App.begin_sketch(edit self, tool: Tool) {
-  _ = @study.ready_to_draw()
+  if tool is :line_up { _ = @study.ready_to_line_up() } else { _ = @study.ready_to_draw() }
   @sketch = Sketch { tool }
 }
 
 pub fn App.place_point(edit self) {
   edit sketch = @sketch else return
-  shape = sketch.finished_by(@cursor) else return sketch.add(@cursor)
-  if not shape.has_area() { fail Refusal { reason: "That zone would have no area." } }
-  @ask(:new_name(shape))
+  if sketch.landmarks_with(@cursor) is some(landmarks) {
+    if sketch.tool is :mark { @study.mark(landmarks) } else { @study.line_up(landmarks) }
+    @sketch = none
+  } else if sketch.finished_by(@cursor) is some(shape) {
+    if not shape.has_area() { fail Refusal { reason: "That zone would have no area." } }
+    @ask(:new_name(shape))
+  } else {
+    sketch.add(@cursor)
+  }
+}
+
+// While a recording is being lined up, the drawing follows the cursor.
+pub fn App.shown_fit(self) -> Fit {
+  if @sketch is some(sketch)
+      and sketch.tool is :line_up
+      and sketch.landmarks_with(@cursor) is some(recording)
+      and @study.design.landmarks is some(drawing) {
+    return Fit { drawing, recording }
+  }
+
+  @study.shown_fit()
+}
+
+pub fn App.accept(edit self, for_the_rest: Bool) {
+  before = @study.design.recordings.size
+  @study.accept(for_the_rest)
+  added = @study.design.recordings.size - before
+  @notice = "Lined up {added.with_noun("more recording", "more recordings")} with the drawing as it's shown."
 }
 
 pub fn App.take_back_point(edit self) {

@@ -8,14 +8,21 @@ import ./sketch { Tool }
 const arrows: [(Key, Int, Int); 4] = [(:left, -1, 0), (:right, 1, 0), (:up, 0, -1), (:down, 0, 1)]
 const stride = 5
 
-const tool_keys: [(Char, Tool); 4] = [('b', :box), ('c', :circle), ('r', :ring), ('p', :polygon)]
+const tool_keys: [(Char, Tool); 6] = [
+  ('b', :box),
+  ('c', :circle),
+  ('r', :ring),
+  ('p', :polygon),
+  ('m', :mark),
+  ('l', :line_up),
+]
 
 pub fn hint(app: App) -> Str {
   if app.sketch is not none {
     return "arrows move  j jump to x y  Enter place  Backspace take back  Esc cancel"
   }
 
-  "b box  c circle  r ring  p polygon  u undo  [ ] recording  q quit"
+  "b box  c circle  r ring  p polygon  m mark  l line up  [ ] recording  q quit"
 }
 
 fn is_typed(char: Char) -> Bool { ui.is_pressed(:char(char)) }
@@ -38,6 +45,8 @@ fn dispatch(edit app: App) {
     if is_typed(char) { app.begin_sketch(tool) }
   }
 
+  if is_typed('a') { app.accept(for_the_rest: false) }
+  if is_typed('A') { app.accept(for_the_rest: true) }
   if is_typed('u') { app.undo() }
   if is_typed('[') { app.step_recording(-1) }
   if is_typed(']') { app.step_recording(1) }

@@ -10,6 +10,7 @@ import ./viewport { Viewport }
 
 const zone_colors: List<Color> = [:cyan, :green, :magenta, :red, :numbered(75), :numbered(208)]
 const track_style = Style { dim: true }
+const landmark_style = Style { reverse: true }
 const cursor_style = Style { bold: true }
 
 pub fn zone_style(zone: Size) -> Style { Style { color: zone_colors[zone % zone_colors.size] } }
@@ -20,7 +21,8 @@ pub fn draw(edit frame: Frame, app: App) {
   plot.pick_pen(track_style)
   draw_track(edit plot, track.samples, app.study.design.rules)
 
-  shapes = app.study.shapes()
+  (design, fit) = (app.study.design, app.shown_fit())
+  shapes = design.shapes(fit) else []
   for zone, shape in shapes {
     plot.pick_pen(zone_style(zone))
     plot.outline(shape)
@@ -31,7 +33,15 @@ pub fn draw(edit frame: Frame, app: App) {
   plot.crosshair(app.cursor)
   plot.paint(edit frame)
   for zone, shape in shapes {
-    draw_name(edit frame, plot, shape, app.study.design.zones[zone].name, zone_style(zone))
+    draw_name(edit frame, plot, shape, design.zones[zone].name, zone_style(zone))
+  }
+
+  if design.landmarks is some(drawn) and fit.landmarks(drawn) is some(shown) {
+    for (number, point) in [("1", shown.first), ("2", shown.second)] {
+      if plot.cell_of(point) is some((column, row)) {
+        frame.put(column, row, number, landmark_style)
+      }
+    }
   }
 }
 

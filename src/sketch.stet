@@ -1,7 +1,8 @@
 // Something that's being drawn, a point at a time.
+import ./fit { Landmarks }
 import ./geometry { Circle, Point, Polygon, Ring, Shape }
 
-pub type Tool = box | circle | ring | polygon
+pub type Tool = box | circle | ring | polygon | mark | line_up
 
 pub data Sketch { tool: Tool, points: List<Point> = [] }
 
@@ -16,6 +17,10 @@ table instruction(tool: Tool, placed: Size) -> Str {
   :ring    | _     => "Ring: place a point on the outer edge."
   :polygon | 0..=2 => "Polygon: place a corner."
   :polygon | _     => "Polygon: place a corner, or press Enter again on the last to finish."
+  :mark    | 0     => "Mark landmark 1: a spot that you can find in every recording."
+  :mark    | _     => "Mark landmark 2: another such spot, far from the first."
+  :line_up | 0     => "Line up: where is landmark 1 in this recording?"
+  :line_up | _     => "Line up: where is landmark 2 in this recording?"
 }
 
 pub fn Sketch.instruction(self) -> Str { instruction(@tool, @points.size) }
@@ -30,6 +35,15 @@ pub fn Sketch.finished_by(self, cursor: Point) -> Shape? {
       if corners.size >= 3 and (corners.last() == cursor or corners[0] == cursor) =>
         :polygon(Polygon { corners })
     else => none
+  }
+}
+
+// Returns the landmarks if a point at the cursor would be the second of them.
+pub fn Sketch.landmarks_with(self, cursor: Point) -> Landmarks? {
+  if @tool is :mark | :line_up and @points is [first] {
+    Landmarks.between(first, cursor)
+  } else {
+    none
   }
 }
 

@@ -1,7 +1,7 @@
 // A design and a batch of recordings, one of which is open. Every change to either goes through
 // this module, which scores the open recording again.
 import ./design { Design, LinedUp, Zone, ZoneName }
-import ./fit { Fit }
+import ./fit { Fit, Landmarks }
 import ./geometry { Shape }
 import ./recording { Recording }
 import ./score { Outcome }
@@ -49,9 +49,6 @@ pub fn Study.fit(self) -> Fit? {
 // Until a recording is lined up, the drawing is shown in its own coordinates.
 pub fn Study.shown_fit(self) -> Fit { @fit() else Fit.as_drawn() }
 
-// Returns the zones' shapes as they're shown over the open recording.
-pub fn Study.shapes(self) -> List<Shape> { @design.shapes(@shown_fit()) else [] }
-
 fn Study.change(edit self, take design: Design) {
   if design == @design { return }
   @history.push(Frozen.of(replace(edit @design, design)))
@@ -90,6 +87,49 @@ pub fn Study.add_zone(edit self, typed_name: Str, shape: Shape) {
     else fail Refusal { reason: "That's too far from the landmarks." }
   zone = Zone { name: @free_name(typed_name), shape: drawn }
   @change(Design { ..design, zones: design.zones + [zone] })
+}
+
+// Chooses the drawing's landmarks, given in the open recording's coordinates. No zone moves.
+pub fn Study.mark(edit self, landmarks: Landmarks) {
+  (design, fit) = @ready_to_draw()
+  drawn = fit.reversed().landmarks(landmarks)
+    else fail Refusal { reason: "Those landmarks can't be put on the drawing." }
+  @change(Design { ..design, landmarks: drawn })
+}
+
+// Returns the drawing's landmarks.
+pub fn Study.ready_to_line_up(self) -> Landmarks {
+  _ = @fingerprint()
+  @design.landmarks else fail Refusal {
+    reason: "First press m to mark two landmarks, on a recording that's lined up.",
+  }
+}
+
+// `landmarks` says where the drawing's landmarks are in the open recording.
+pub fn Study.line_up(edit self, landmarks: Landmarks) {
+  @use_fit(Fit { drawing: @ready_to_line_up(), recording: landmarks }, for_the_rest: false)
+}
+
+// Accepts the drawing where it's shown. If the camera never moved, that can go for all the
+// recordings that aren't lined up yet.
+pub fn Study.accept(edit self, for_the_rest: Bool) { @use_fit(@shown_fit(), for_the_rest) }
+
+fn Study.use_fit(edit self, fit: Fit, for_the_rest: Bool) {
+  if @design.shapes(fit) is none {
+    fail Refusal { reason: "That would put a zone beyond ±1,000,000." }
+  }
+
+  var design = @design
+  design.recordings[@fingerprint()] = LinedUp { file: @recording().name, fit }
+  if for_the_rest {
+    for other in @batch.value {
+      if other.contents is :readable(file) and not design.recordings.has(file.fingerprint) {
+        design.recordings[file.fingerprint] = LinedUp { file: other.name, fit }
+      }
+    }
+  }
+
+  @change(design)
 }
 
 fn Study.free_name(self, typed: Str) -> ZoneName {

@@ -1,5 +1,6 @@
 // A Session runs the view with no terminal.
 import ./design { Design }
+import ./fit { Fit, Landmarks }
 import ./fixtures { at, lined_up, nest_and_toy, turned_walk, walk }
 import ./geometry { Polygon, Ring, Shape }
 import ./recording { Recording }
@@ -75,7 +76,7 @@ test "a ring takes three points, and a polygon ends on its last or first corner"
   _ = desk.press(
     "p{place(["0 0", "0 0", "9 0", "7 7"])}{backspace}{place(["0 9", each("0 9", "0 0")])}wedge\r"
   )
-  expect desk.app.study.shapes() == [
+  expect desk.app.study.design.zones.map(zone => zone.shape) == [
     Shape.ring(Ring { center: at(5, 5), rim: at(6, 5), other_rim: at(8, 5) }),
     :polygon(Polygon { corners: [at(0, 0), at(9, 0), at(0, 9)] }),
   ]
@@ -92,6 +93,9 @@ test "a slip is refused with the reason, and the design stays as it was" {
     ("j1 2e9\r", "Type two numbers"),
     ("]b", "Line this recording up"),
     ("[b", "can't be read"),
+    ("]l", "First press m"),
+    ("]m", "Line this recording up"),
+    ("[A", "can't be read"),
     ("u", "nothing to undo"),
   )
   expect desk.press(keys).contains(reason) and desk.app.study.design == before
@@ -104,6 +108,55 @@ test "Esc drops a sketch, and u takes a zone back" {
   expect desk.app.sketch is none and desk.app.study.design == Design {}
   _ = desk.press("c\r{right}\rdot\ru")
   expect desk.app.study.design == Design {} and desk.app.study.outcome.value is :not_lined_up
+}
+
+// Marks two landmarks on the first recording, and finds them in the second.
+fn line_up_second() -> Text { "m{place(["0 0", "40 0"])}]l{place(["100 0", "100 80"])}" }
+
+test "once it's lined up, a turned recording gets the same score" {
+  var desk = Desk.with_zones()
+  first = desk.app.study.outcome.value
+  _ = desk.press(line_up_second())
+  expect desk.app.study.current == 1 and desk.app.study.outcome.value == first
+  expect desk.app.study.design.zones == nest_and_toy().zones
+}
+
+test "a zone drawn over a turned recording goes on the drawing" {
+  var desk = Desk.with_zones()
+  _ = desk.press("{line_up_second()}b{place(["100 0", "80 20"])}den\r")
+  expect desk.app.study.design.zones[2].shape
+    == :polygon(Polygon { corners: [at(0, 0), at(0, 10), at(10, 10), at(10, 0)] })
+}
+
+test "marking new landmarks moves no zone" {
+  var desk = Desk.with_zones()
+  _ = desk.press(line_up_second())
+  before = desk.app.study.outcome.value
+  _ = desk.press("m{place(["40 60", "100 20"])}")
+  expect desk.app.study.design.landmarks == Landmarks { first: at(30, 30), second: at(10, 0) }
+  expect desk.app.study.outcome.value == before
+}
+
+test "the drawing follows the cursor while lining up, and Esc puts it back" {
+  var desk = Desk.with_zones()
+  _ = desk.press("m{place(["0 0", "40 0"])}]l{place(["100 0", "100 0"])}j100 80\r")
+  expect desk.app.shown_fit().point(at(30, 30)) == at(40, 60)
+  _ = desk.press(escape)
+  expect desk.app.shown_fit() == Fit.as_drawn() and desk.app.study.fit() is none
+}
+
+test "landmarks that would throw a zone out of range are refused" {
+  var desk = Desk.with_zones()
+  expect desk.press("m{place(["0 0", "1 0"])}]l{place(["0 0", "90000 0"])}").contains("beyond")
+  expect desk.app.study.fit() is none
+}
+
+test "a accepts one recording as shown, and A the rest, but none that's already lined up" {
+  var desk = Desk(nest_and_toy())
+  expect desk.press("a").contains("Lined up 1 more recording with")
+  expect desk.press("uA").contains("Lined up 2 more recordings")
+  _ = desk.press("{line_up_second()}[A]")
+  expect desk.app.study.fit()?.recording.first == at(100, 0)
 }
 
 test "a screen of any size can be drawn" (columns: u8, rows: u8) {
