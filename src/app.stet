@@ -2,6 +2,7 @@
 // about keys or the screen.
 import ./fit { Fit }
 import ./geometry { Point, Shape }
+import ./score { Measure }
 import ./sketch { Sketch, Tool }
 import ./study { Refusal, Study }
 import ./viewport { Viewport }
@@ -9,11 +10,21 @@ import ./viewport { Viewport }
 // What a line of text is being typed for.
 pub type Question = position | new_name(Shape)
 
+// Whether the selection is a zone's number or a visit in the order.
+pub type Highlight = nothing | number | visit
+
 pub data App {
   study: Study,
   viewport: Viewport,
   // In the open recording's coordinates.
   cursor: Point,
+  // Otherwise, the arrows move the selection.
+  is_on_map: Bool = true,
+  highlight: Highlight = :nothing,
+  // Each of these is 0 if there's nothing to select.
+  zone: Size = 0,
+  visit: Size = 0,
+  measure: Measure = :visits,
   sketch: Sketch? = none,
   question: Question? = none,
   typed: Text = "",
@@ -49,6 +60,45 @@ pub fn App.step_recording(edit self, steps: Int) {
   @study.open((@study.current + steps).floor_mod(@study.batch.size))
   @viewport = whole_view(@study)
   @cursor = @viewport.center()
+  @settle()
+}
+
+// Call this after changing the study, to keep the selection on something that exists.
+fn App.settle(edit self) {
+  (zones, visits) = (@study.design.zones.size, @visit_count())
+  @zone = max(min(@zone, zones - 1), 0)
+  @visit = max(min(@visit, visits - 1), 0)
+  if zones == 0 or (@highlight is :visit and visits == 0) {
+    (@highlight, @is_on_map) = (:nothing, true)
+  }
+}
+
+fn App.visit_count(self) -> Size {
+  if @study.score() is some(score) { score.order.size } else { 0 }
+}
+
+// Takes the arrows from the map to the scores, to the order and back.
+pub fn App.next_pane(edit self) {
+  @highlight = if @is_on_map { :number } else if @highlight is :number { :visit } else { :nothing }
+  @is_on_map = @highlight is :nothing
+  @settle()
+}
+
+// Goes back to the map, and from there, clears the highlight.
+pub fn App.back(edit self) {
+  if @is_on_map { @highlight = :nothing }
+  @is_on_map = true
+}
+
+pub fn App.move_selection(edit self, right: Int, down: Int) {
+  if @highlight is :visit {
+    @visit = max(@visit + down, 0)
+  } else {
+    @zone = max(@zone + down, 0)
+    @measure = Measure.all.get(Int(@measure) + right) else @measure
+  }
+
+  @settle()
 }
 
 pub fn App.move_cursor(edit self, right: Int, down: Int) {
@@ -64,7 +114,7 @@ pub fn App.zoom(edit self, factor: F64) { @viewport.zoom(@cursor, factor) }
 
 pub fn App.begin_sketch(edit self, tool: Tool) {
   if tool is :line_up { _ = @study.ready_to_line_up() } else { _ = @study.ready_to_draw() }
-  @sketch = Sketch { tool }
+  (@sketch, @is_on_map) = (Sketch { tool }, true)
 }
 
 pub fn App.place_point(edit self) {
@@ -72,6 +122,7 @@ pub fn App.place_point(edit self) {
   if sketch.landmarks_with(@cursor) is some(landmarks) {
     if sketch.tool is :mark { @study.mark(landmarks) } else { @study.line_up(landmarks) }
     @sketch = none
+    @settle()
   } else if sketch.finished_by(@cursor) is some(shape) {
     if not shape.has_area() { fail Refusal { reason: "That zone would have no area." } }
     @ask(:new_name(shape))
@@ -95,6 +146,7 @@ pub fn App.shown_fit(self) -> Fit {
 pub fn App.accept(edit self, for_the_rest: Bool) {
   before = @study.design.recordings.size
   @study.accept(for_the_rest)
+  @settle()
   added = @study.design.recordings.size - before
   @notice = "Lined up {added.with_noun("more recording", "more recordings")} with the drawing as it's shown."
 }
@@ -103,7 +155,10 @@ pub fn App.take_back_point(edit self) {
   if edit @sketch is some(sketch) { _ = sketch.points.pop() }
 }
 
-pub fn App.undo(edit self) { @study.undo() }
+pub fn App.undo(edit self) {
+  @study.undo()
+  @settle()
+}
 
 pub fn App.ask(edit self, take question: Question) { (@question, @typed) = (question, "") }
 
@@ -119,6 +174,7 @@ pub fn App.answer(edit self) {
   }
 
   @question = none
+  @settle()
 }
 
 fn parse_point(text: Str) -> Point? {

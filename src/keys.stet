@@ -7,6 +7,7 @@ import ./sketch { Tool }
 // Each arrow, and how far it goes right and down.
 const arrows: [(Key, Int, Int); 4] = [(:left, -1, 0), (:right, 1, 0), (:up, 0, -1), (:down, 0, 1)]
 const stride = 5
+const page = 10
 
 const tool_keys: [(Char, Tool); 6] = [
   ('b', :box),
@@ -22,6 +23,7 @@ pub fn hint(app: App) -> Str {
     return "arrows move  j jump to x y  Enter place  Backspace take back  Esc cancel"
   }
 
+  if not app.is_on_map { return "arrows select  Tab next  Esc map" }
   "b box  c circle  r ring  p polygon  m mark  l line up  [ ] recording  q quit"
 }
 
@@ -38,13 +40,15 @@ pub fn handle(edit app: App) {
 
 fn dispatch(edit app: App) {
   zoom_keys(edit app)
-  cursor_keys(edit app)
+  if app.is_on_map { cursor_keys(edit app) } else { selection_keys(edit app) }
   if app.sketch is not none { return sketch_keys(edit app) }
 
   for (char, tool) in tool_keys {
     if is_typed(char) { app.begin_sketch(tool) }
   }
 
+  if ui.is_pressed(:tab) { app.next_pane() }
+  if ui.is_pressed(:escape) { app.back() }
   if is_typed('a') { app.accept(for_the_rest: false) }
   if is_typed('A') { app.accept(for_the_rest: true) }
   if is_typed('u') { app.undo() }
@@ -66,6 +70,15 @@ fn cursor_keys(edit app: App) {
   }
 
   if is_typed('j') { app.ask(:position) }
+}
+
+fn selection_keys(edit app: App) {
+  for (key, right, down) in arrows {
+    if ui.is_pressed(key) { app.move_selection(right, down) }
+  }
+
+  if ui.is_pressed(:page_up) { app.move_selection(0, -page) }
+  if ui.is_pressed(:page_down) { app.move_selection(0, page) }
 }
 
 fn zoom_keys(edit app: App) {

@@ -4,7 +4,7 @@ import ./design { Design, LinedUp, Zone, ZoneName }
 import ./fit { Fit, Landmarks }
 import ./geometry { Shape }
 import ./recording { Recording }
-import ./score { Outcome }
+import ./score { Outcome, Score }
 import ./track { Track }
 
 pub type Study {
@@ -39,6 +39,10 @@ pub fn Study.recording(self) -> read Recording { @batch.value[@current] }
 
 pub fn Study.track(self) -> Frozen<Track>? {
   if @recording().contents is :readable(file) { file.track } else { none }
+}
+
+pub fn Study.score(self) -> read Score? {
+  if @outcome.value is :scored(score) { score } else { none }
 }
 
 // Returns none if the open recording isn't lined up.

@@ -5,6 +5,7 @@ import ./app { App, Question }
 import ./geometry { Point }
 import ./keys
 import ./map
+import ./panel
 
 const alarm_style = Style { color: :red, bold: true }
 const notice_style = Style { color: :yellow, bold: true }
@@ -14,12 +15,15 @@ pub fn show(edit app: App) {
   keys.handle(edit app)
   title(app)
   if not app.alarm.is_empty() { ui.text(app.alarm, style: alarm_style) }
-  if app.study.track() is none {
-    ui.text(app.study.outcome.value.status(), style: ui.theme().error)
-    ui.spacer()
-  } else {
-    ui.canvas((edit frame) => map.draw(edit frame, app))
-  }
+  ui.with_size((columns, rows) => ui.row(height: :fill, gap: 1, () => {
+    if app.study.track() is none {
+      ui.text(app.study.outcome.value.status(), style: ui.theme().error, width: :fill)
+    } else {
+      ui.canvas((edit frame) => map.draw(edit frame, app))
+    }
+
+    panel.show(app, columns, rows)
+  }))
 
   status_line(app)
   ui.label(keys.hint(app), style: ui.theme().muted)
@@ -54,8 +58,9 @@ fn question_dialog(edit app: App, heading: Str) {
 fn title(app: App) {
   study = app.study
   name = " {study.recording().name} ({study.current + 1} of {study.batch.size})"
+  length = if study.track() is some(track) { ", {track.length} s long" } else { "" }
   ui.row(style: Style { reverse: true }, () => {
-    ui.label(name, style: Style { reverse: true, bold: true }, width: :fill)
+    ui.label("{name}{length}", style: Style { reverse: true, bold: true }, width: :fill)
     ui.label("{point_text(app.cursor)} ", style: Style { reverse: true })
   })
 }

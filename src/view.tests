@@ -159,6 +159,33 @@ test "a accepts one recording as shown, and A the rest, but none that's already 
   expect desk.app.study.fit()?.recording.first == at(100, 0)
 }
 
+fn has_row(screen: Str, cells: Str) -> Bool {
+  screen.lines().any(line => line.words().list().join(" ").ends_with(cells))
+}
+
+test "the scores and the order of visits are beside the map" {
+  var desk = Desk.with_zones()
+  screen = desk.press("")
+  expect has_row(screen, "nest 2 4.000 6.000 5.000") and has_row(screen, "toy 1 2.000 8.000 5.000")
+  expect has_row(screen, "toy 2 5.000 7.000 2.000") and screen.contains("15.000 s long")
+}
+
+test "a recording that isn't lined up has no numbers, and says what to do" {
+  var desk = Desk.with_zones()
+  screen = desk.press("]")
+  expect has_row(screen, "nest - - - -") and screen.contains("isn't lined up")
+}
+
+test "Tab goes to the scores, the order and the map, and the selection stays in its table" {
+  var desk = Desk.with_zones()
+  _ = desk.press("\t{down}{down}{down}{left}{right}")
+  expect (desk.app.highlight, desk.app.zone, desk.app.measure) == (:number, 1, :inside)
+  _ = desk.press("\t{down.repeat(5)}")
+  expect desk.app.highlight is :visit and desk.app.visit == 2
+  _ = desk.press(each("\t", "]", escape.repeat(2)))
+  expect desk.app.highlight is :nothing and desk.app.is_on_map
+}
+
 test "a screen of any size can be drawn" (columns: u8, rows: u8) {
   var desk = Desk.with_zones()
   desk.session.resize((columns, rows))

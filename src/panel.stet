@@ -1,0 +1,112 @@
+// The numbers beside the map: each zone's scores, and the order of the visits.
+import extra/term_ui as ui
+import extra/tui { Run, Style }
+import ./app { App }
+import ./design { Design }
+import ./grid { Column }
+import ./map
+import ./score { Measure, Outcome, Score }
+import ./track { Elapsed }
+
+pub fn show(app: App, screen_columns: Size, screen_rows: Size) {
+  (design, scored) = (app.study.design, app.study.score())
+  longest = design.zones.map(zone => tui.display_width(zone.name)).max() else 0
+  name = Column { title: "Zone", width: max(min(longest, screen_columns / 8), 6), align: :left }
+  time_width = time_width_for(scored?.length else 0)
+  columns = [name] + measure_columns(time_width)
+  ui.column(width: :fixed(columns.sum(column => column.width + 1)), () => {
+    if not design.zones.is_empty() {
+      height = max(min(design.zones.size, screen_rows / 2), 1) + 1
+      grid.show(
+        columns,
+        design.zones.size,
+        app.zone,
+        :fixed(height),
+        (row, column) => score_cell(app, row, column),
+      )
+      ui.label("")
+    }
+
+    if scored is some(score) and not design.zones.is_empty() {
+      order_list(app, score, name, time_width)
+    } else {
+      ui.text(advice(design, app.study.outcome.value))
+      ui.spacer()
+    }
+
+    gap = design.rules.max_gap.text().without_trailing_zeros()
+    ui.label(
+      "Stay {design.rules.min_samples.with_noun("sample", "samples")}, gap over {gap} s",
+      style: ui.theme().muted,
+    )
+  })
+}
+
+// No time is longer than its recording.
+pub fn time_width_for(length: Elapsed) -> Size { max("{length}".size, "Unknown".size) }
+
+pub fn measure_columns(time_width: Size) -> List<Column> {
+  Measure.all.map(measure => Column {
+    title: measure.title,
+    width: if measure is :visits { 6 } else { time_width },
+  })
+}
+
+fn advice(design: Design, outcome: Outcome) -> Text {
+  if outcome is :unreadable(_) { return "This recording gets no numbers." }
+  if design.zones.is_empty() {
+    return "Draw a zone: press b for a box, c for a circle, r for a ring or p for a polygon."
+  }
+
+  if outcome is :out_of_range {
+    return "Its landmarks put a zone out of range. Press l to line it up again."
+  }
+
+  "This recording isn't lined up. Press l to find the two landmarks in it, or a to accept the drawing where it is."
+}
+
+fn zone_name(design: Design, zone: Size) -> Run {
+  Run { text: design.zones[zone].name, style: map.zone_style(zone) }
+}
+
+fn score_cell(app: App, zone: Size, column: Size) -> Run {
+  if column == 0 { return zone_name(app.study.design, zone) }
+  measure = Measure.all[column - 1]
+  is_selected = app.highlight is :number and zone == app.zone and measure == app.measure
+  Run {
+    text: if app.study.score() is some(score) { score.zones[zone].number(measure) } else { "-" },
+    style: if is_selected { selection_style(app) } else { Style {} },
+  }
+}
+
+fn order_list(app: App, score: Score, name: Column, time_width: Size) {
+  columns = [
+    name,
+    Column { title: "Order", width: 6 },
+    Column { title: "From", width: time_width },
+    Column { title: "To", width: time_width },
+    Column { title: "Dwell", width: time_width },
+  ]
+  grid.show(columns, score.order.size, app.visit, :fill, (row, column) => {
+    visit = score.order[row]
+    if column == 0 { return zone_name(app.study.design, visit.zone) }
+    Run {
+      text: match column {
+        1 => "{row + 1}"
+        2 => "{visit.piece.from}"
+        3 => "{visit.piece.to}"
+        else => "{visit.piece.duration()}"
+      },
+      style: if app.highlight is :visit and row == app.visit {
+        selection_style(app)
+      } else {
+        Style {}
+      },
+    }
+  })
+}
+
+// A selection stays lit while the arrows are back on the map, but less brightly.
+fn selection_style(app: App) -> Style {
+  Style { ..grid.selected_style, reverse: not app.is_on_map }
+}
