@@ -5,6 +5,7 @@ import ./geometry { Point, Shape }
 import ./score { Measure }
 import ./sketch { Sketch, Tool }
 import ./study { Refusal, Study }
+import ./timeline { Piece }
 import ./viewport { Viewport }
 
 // What a line of text is being typed for.
@@ -25,6 +26,8 @@ pub data App {
   zone: Size = 0,
   visit: Size = 0,
   measure: Measure = :visits,
+  // Narrows the highlight to one of the selection's pieces.
+  piece: Size? = none,
   sketch: Sketch? = none,
   question: Question? = none,
   typed: Text = "",
@@ -66,6 +69,7 @@ pub fn App.step_recording(edit self, steps: Int) {
 // Call this after changing the study, to keep the selection on something that exists.
 fn App.settle(edit self) {
   (zones, visits) = (@study.design.zones.size, @visit_count())
+  @piece = none
   @zone = max(min(@zone, zones - 1), 0)
   @visit = max(min(@visit, visits - 1), 0)
   if zones == 0 or (@highlight is :visit and visits == 0) {
@@ -86,7 +90,7 @@ pub fn App.next_pane(edit self) {
 
 // Goes back to the map, and from there, clears the highlight.
 pub fn App.back(edit self) {
-  if @is_on_map { @highlight = :nothing }
+  if @is_on_map { (@highlight, @piece) = (:nothing, none) }
   @is_on_map = true
 }
 
@@ -99,6 +103,33 @@ pub fn App.move_selection(edit self, right: Int, down: Int) {
   }
 
   @settle()
+}
+
+// The pieces of the recording that the selected number was made from.
+pub fn App.selected_pieces(self) -> List<Piece> {
+  score = @study.score() else return []
+  match @highlight {
+    :nothing => []
+    :number => score.zones[@zone].behind(@measure)
+    :visit => [score.order[@visit].piece]
+  }
+}
+
+pub fn App.highlighted(self) -> List<Piece> {
+  pieces = @selected_pieces()
+  if @piece is some(one) { [pieces[one]] } else { pieces }
+}
+
+// Goes through the selection's pieces one at a time, with all of them after the last.
+pub fn App.step_piece(edit self, steps: Int) {
+  pieces = @selected_pieces()
+  next = ((@piece else pieces.size) + steps).floor_mod(pieces.size + 1)
+  @piece = if next == pieces.size { none } else { next }
+  if pieces.get(next) is some(piece)
+      and @study.track() is some(track)
+      and piece.path(track.samples).first() is some(start) {
+    @put_cursor(start.position)
+  }
 }
 
 pub fn App.move_cursor(edit self, right: Int, down: Int) {

@@ -23,7 +23,10 @@ pub fn hint(app: App) -> Str {
     return "arrows move  j jump to x y  Enter place  Backspace take back  Esc cancel"
   }
 
-  if not app.is_on_map { return "arrows select  Tab next  Esc map" }
+  if not app.is_on_map {
+    return "arrows select  , . one piece at a time  Tab next  Esc map"
+  }
+
   "b box  c circle  r ring  p polygon  m mark  l line up  [ ] recording  q quit"
 }
 
@@ -49,6 +52,8 @@ fn dispatch(edit app: App) {
 
   if ui.is_pressed(:tab) { app.next_pane() }
   if ui.is_pressed(:escape) { app.back() }
+  if is_typed(',') { app.step_piece(-1) }
+  if is_typed('.') { app.step_piece(1) }
   if is_typed('a') { app.accept(for_the_rest: false) }
   if is_typed('A') { app.accept(for_the_rest: true) }
   if is_typed('u') { app.undo() }

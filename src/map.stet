@@ -10,6 +10,7 @@ import ./viewport { Viewport }
 
 const zone_colors: List<Color> = [:cyan, :green, :magenta, :red, :numbered(75), :numbered(208)]
 const track_style = Style { dim: true }
+pub const highlight_style = Style { color: :yellow, bold: true }
 const landmark_style = Style { reverse: true }
 const cursor_style = Style { bold: true }
 
@@ -28,9 +29,15 @@ pub fn draw(edit frame: Frame, app: App) {
     plot.outline(shape)
   }
 
+  plot.pick_pen(highlight_style)
+  for piece in app.highlighted() {
+    path = piece.path(track.samples)
+    for i, sample in path { plot.line(path[max(i - 1, 0)].position, sample.position) }
+  }
+
   plot.pick_pen(cursor_style)
   if app.sketch is some(sketch) { draw_sketch(edit plot, sketch, app.cursor) }
-  plot.crosshair(app.cursor)
+  if app.is_on_map { plot.crosshair(app.cursor) }
   plot.paint(edit frame)
   for zone, shape in shapes {
     draw_name(edit frame, plot, shape, design.zones[zone].name, zone_style(zone))

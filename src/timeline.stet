@@ -22,6 +22,19 @@ pub data Piece { state: State, first: Size, end: Size, from: Elapsed, to: Elapse
 
 pub fn Piece.duration(self) -> Seconds { @to - @from }
 
+// Returns the samples that the piece's time runs between. For unknown time, those are where the
+// mouse was lost and where it was found.
+pub fn Piece.path(self, samples: [Sample]) -> [Sample] {
+  require @first <= @end <= samples.size
+
+  if @state is :unknown {
+    return samples[max(@first - 1, 0)..min(@end + 1, samples.size)]
+  }
+
+  runs_on = @end < samples.size and samples[@end].time == @to
+  samples[@first..if runs_on { @end + 1 } else { @end }]
+}
+
 // `is_inside` says of each sample whether its position is in the zone.
 pub fn cut(track: Track, is_inside: [Bool], rules: Rules) -> List<Piece> {
   require is_inside.size == track.samples.size

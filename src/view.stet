@@ -6,6 +6,8 @@ import ./geometry { Point }
 import ./keys
 import ./map
 import ./panel
+import ./strip
+import ./timeline { Piece }
 
 const alarm_style = Style { color: :red, bold: true }
 const notice_style = Style { color: :yellow, bold: true }
@@ -25,6 +27,7 @@ pub fn show(edit app: App) {
     panel.show(app, columns, rows)
   }))
 
+  time_strip(app)
   status_line(app)
   ui.label(keys.hint(app), style: ui.theme().muted)
   if app.question is some(question) { question_dialog(edit app, prompt(question)) }
@@ -35,8 +38,41 @@ fn status_line(app: App) {
     return ui.label(app.notice, style: notice_style)
   }
 
-  ui.label(if app.sketch is some(sketch) { sketch.instruction() } else { "" })
+  ui.label(if app.sketch is some(sketch) { sketch.instruction() } else { caption(app) })
 }
+
+fn time_strip(app: App) {
+  ui.canvas(height: :fixed(1), (edit frame) => {
+    if app.highlight is not :nothing and app.study.score() is some(score) {
+      frame.put(
+        0,
+        0,
+        strip.text(app.highlighted(), score.length, frame.columns),
+        map.highlight_style,
+      )
+    }
+  })
+}
+
+// Says what's highlighted.
+fn caption(app: App) -> Text {
+  score = app.study.score() else return ""
+  (zones, pieces) = (app.study.design.zones, app.selected_pieces())
+  match app.highlight {
+    :nothing => ""
+    :visit => "Visit {app.visit + 1} of {score.order.size}, to {zones[score.order[app.visit].zone].name}: {span(pieces[0])}"
+    :number => {
+      subject = "{zones[app.zone].name}, {app.measure.name}"
+      if app.piece is some(one) {
+        return "{subject}: piece {one + 1} of {pieces.size}, {span(pieces[one])}"
+      }
+
+      "{subject}: {pieces.size.with_noun("piece", "pieces")}, {score.zones[app.zone].time(app.measure)} s in all"
+    }
+  }
+}
+
+fn span(piece: Piece) -> Text { "{piece.duration()} s, from {piece.from} to {piece.to}" }
 
 table prompt(question: Question) -> Str {
   :position    => "Jump to x and y"

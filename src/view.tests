@@ -186,6 +186,49 @@ test "Tab goes to the scores, the order and the map, and the selection stays in 
   expect desk.app.highlight is :nothing and desk.app.is_on_map
 }
 
+// The times of the samples along each highlighted piece.
+fn Desk.lit(self) -> List<List<Int>> {
+  track = @app.study.track() else return []
+  @app.highlighted()
+    .map(piece => piece.path(track.samples).map(sample => sample.time.to_int(:down)))
+}
+
+test "each number highlights the track that it came from" {
+  var desk = Desk.with_zones()
+  expect desk.press("\t").contains("nest, visits: 2 pieces, 4.000 s in all")
+  expect desk.lit() == [[0, 1, 2], [13, 14, 15]]
+  expect desk.press("{right}{right}").contains("nest, outside: 2 pieces, 6.000 s in all")
+  expect desk.lit() == [[2, 3, 4, 5, 6, 7], [12, 13]]
+  expect desk.press(right).contains("nest, unknown: 1 piece, 5.000 s in all")
+  expect desk.lit() == [[7, 12]]
+  expect desk.press("\t{down}").contains("Visit 2 of 3, to toy: 2.000 s, from 5.000 to 7.000")
+  expect desk.lit() == [[5, 6, 7]]
+}
+
+test "the pieces can be gone through one at a time" {
+  var desk = Desk.with_zones()
+  expect desk.press("\t..").contains("piece 2 of 2, 2.000 s, from 13.000 to 15.000")
+  expect desk.lit() == [[13, 14, 15]] and desk.app.cursor == at(8, 4)
+  _ = desk.press(each(".", ",,"))
+  expect desk.lit().size == 2
+}
+
+// Returns whether the map has highlighted dots in its top half, by the nest, and in its bottom
+// half, by the toy.
+fn lit_halves(keys: Str) -> (Bool, Bool) {
+  var desk = Desk.with_zones(), frame = tui.Frame.new((40, 20))
+  _ = desk.press(keys)
+  map.draw(edit frame, desk.app)
+  rows = frame.runs().map(row => row.any(run => run.style == map.highlight_style))
+  (rows[..10].has(true), rows[10..].has(true))
+}
+
+test "the highlight is painted where the mouse was" {
+  expect lit_halves("") == (false, false)
+  expect lit_halves("\t") == (true, false)
+  expect lit_halves("\t{down}") == (false, true)
+}
+
 test "a screen of any size can be drawn" (columns: u8, rows: u8) {
   var desk = Desk.with_zones()
   desk.session.resize((columns, rows))
