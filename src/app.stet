@@ -5,11 +5,12 @@ import ./geometry { Point, Shape }
 import ./score { Measure }
 import ./sketch { Sketch, Tool }
 import ./study { Refusal, Study }
-import ./timeline { Piece }
+import ./timeline { GapLimit, Piece, Rules, SampleCount }
+import ./track
 import ./viewport { Viewport }
 
 // What a line of text is being typed for.
-pub type Question = position | new_name(Shape)
+pub type Question = position | new_name(Shape) | other_name | min_samples | max_gap
 
 // Whether the selection is a zone's number or a visit in the order.
 pub type Highlight = nothing | number | visit
@@ -186,6 +187,12 @@ pub fn App.take_back_point(edit self) {
   if edit @sketch is some(sketch) { _ = sketch.points.pop() }
 }
 
+pub fn App.remove_zone(edit self) {
+  @notice = "Removed {@study.design.zones[@zone].name}. Press u to undo."
+  @study.remove_zone(@zone)
+  @settle()
+}
+
 pub fn App.undo(edit self) {
   @study.undo()
   @settle()
@@ -202,6 +209,17 @@ pub fn App.answer(edit self) {
       @study.add_zone(@typed, shape)
       @sketch = none
     }
+    :other_name => @study.rename_zone(@zone, @typed)
+    :min_samples => {
+      min_samples = parse_sample_count(@typed)
+        else fail Refusal { reason: "Type a whole number, 1 or more." }
+      @study.set_rules(Rules { ..@study.design.rules, min_samples })
+    }
+    :max_gap => {
+      max_gap = parse_gap(@typed)
+        else fail Refusal { reason: "Type a number of seconds, 0.001 or more." }
+      @study.set_rules(Rules { ..@study.design.rules, max_gap })
+    }
   }
 
   @question = none
@@ -212,3 +230,7 @@ fn parse_point(text: Str) -> Point? {
   [x, y] = text.replace(",", " ").words().map(word => word.to_float()) else return none
   Point { x: try geometry.coordinate(try x), y: try geometry.coordinate(try y) }
 }
+
+fn parse_sample_count(text: Str) -> SampleCount? { SampleCount.of(try text.trim().to_int()) }
+
+fn parse_gap(text: Str) -> GapLimit? { GapLimit.of(try track.parse_seconds(text)) }

@@ -56,6 +56,13 @@ fn dispatch(edit app: App) {
   if is_typed('.') { app.step_piece(1) }
   if is_typed('a') { app.accept(for_the_rest: false) }
   if is_typed('A') { app.accept(for_the_rest: true) }
+  if app.highlight is :number {
+    if is_typed('n') { app.ask(:other_name) }
+    if is_typed('x') { app.remove_zone() }
+  }
+
+  if is_typed('s') { app.ask(:min_samples) }
+  if is_typed('g') { app.ask(:max_gap) }
   if is_typed('u') { app.undo() }
   if is_typed('[') { app.step_recording(-1) }
   if is_typed(']') { app.step_recording(1) }

@@ -5,6 +5,7 @@ import ./fit { Fit, Landmarks }
 import ./geometry { Shape }
 import ./recording { Recording }
 import ./score { Outcome, Score }
+import ./timeline { Rules }
 import ./track { Track }
 
 pub type Study {
@@ -92,6 +93,24 @@ pub fn Study.add_zone(edit self, typed_name: Str, shape: Shape) {
   zone = Zone { name: @free_name(typed_name), shape: drawn }
   @change(Design { ..design, zones: design.zones + [zone] })
 }
+
+pub fn Study.rename_zone(edit self, zone: Size, typed_name: Str) {
+  require zone < @design.zones.size
+
+  var zones = @design.zones
+  if typed_name.trim() != zones[zone].name { zones[zone].name = @free_name(typed_name) }
+  @change(Design { ..@design, zones })
+}
+
+pub fn Study.remove_zone(edit self, zone: Size) {
+  require zone < @design.zones.size
+
+  var zones = @design.zones
+  _ = zones.remove(zone)
+  @change(Design { ..@design, zones })
+}
+
+pub fn Study.set_rules(edit self, rules: Rules) { @change(Design { ..@design, rules }) }
 
 // Chooses the drawing's landmarks, given in the open recording's coordinates. No zone moves.
 pub fn Study.mark(edit self, landmarks: Landmarks) {

@@ -77,6 +77,9 @@ fn span(piece: Piece) -> Text { "{piece.duration()} s, from {piece.from} to {pie
 table prompt(question: Question) -> Str {
   :position    => "Jump to x and y"
   :new_name(_) => "Name the new zone"
+  :other_name  => "Rename the selected zone"
+  :min_samples => "How many samples in a row make a stay?"
+  :max_gap     => "After how many seconds is a gap unknown time?"
 }
 
 fn question_dialog(edit app: App, heading: Str) {

@@ -96,6 +96,9 @@ test "a slip is refused with the reason, and the design stays as it was" {
     ("]l", "First press m"),
     ("]m", "Line this recording up"),
     ("[A", "can't be read"),
+    ("\tntoy\r", "That name is taken."),
+    ("s0\r", "Type a whole number"),
+    ("g0.0001\r", "Type a number of seconds"),
     ("u", "nothing to undo"),
   )
   expect desk.press(keys).contains(reason) and desk.app.study.design == before
@@ -227,6 +230,22 @@ test "the highlight is painted where the mouse was" {
   expect lit_halves("") == (false, false)
   expect lit_halves("\t") == (true, false)
   expect lit_halves("\t{down}") == (false, true)
+}
+
+test "a new stay or gap changes the scores at once" {
+  var desk = Desk.with_zones()
+  expect has_row(desk.press("s3\r"), "nest 1 2.000 8.000 5.000")
+  screen = desk.press("s1\rg5\r")
+  expect has_row(screen, "toy 2 8.000 7.000 0.000")
+    and screen.contains("Stay 1 sample, gap over 5 s")
+}
+
+test "only a selected zone is renamed or removed" {
+  var desk = Desk.with_zones()
+  expect has_row(desk.press("x\t{down}nball\r"), "ball 1 2.000 8.000 5.000")
+  expect desk.press("x").contains("Removed ball.") and desk.app.zone == 0
+  expect desk.press("x").contains("Draw a zone")
+  expect desk.press("uuu").contains("toy") and desk.app.study.design.zones == nest_and_toy().zones
 }
 
 test "a screen of any size can be drawn" (columns: u8, rows: u8) {
