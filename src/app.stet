@@ -2,7 +2,8 @@
 // about keys or the screen.
 import ./fit { Fit }
 import ./geometry { Point, Shape }
-import ./score { Measure }
+import ./results
+import ./score { Measure, Outcome }
 import ./sketch { Sketch, Tool }
 import ./study { Refusal, Study }
 import ./timeline { GapLimit, Piece, Rules, SampleCount }
@@ -29,6 +30,8 @@ pub data App {
   measure: Measure = :visits,
   // Narrows the highlight to one of the selection's pieces.
   piece: Size? = none,
+  // Every recording's outcome, while the table of them is open. The design can't change meanwhile.
+  batch_table: Frozen<List<Outcome>>? = none,
   sketch: Sketch? = none,
   question: Question? = none,
   typed: Text = "",
@@ -131,6 +134,25 @@ pub fn App.step_piece(edit self, steps: Int) {
       and piece.path(track.samples).first() is some(start) {
     @put_cursor(start.position)
   }
+}
+
+pub fn App.open_table(edit self) {
+  if @study.design.zones.is_empty() { fail Refusal { reason: "Draw a zone first." } }
+  @batch_table = Frozen.of(results.outcomes(@study.design, @study.batch.value))
+}
+
+pub fn App.move_in_table(edit self, right: Int, down: Int) {
+  @measure = Measure.all.get(Int(@measure) + right) else @measure
+  row = (@study.current + down).clamp(0, @study.batch.size - 1)
+  if row != @study.current { @step_recording(row - @study.current) }
+}
+
+pub fn App.next_zone(edit self) { @zone = (@zone + 1) % @study.design.zones.size }
+
+// Goes back to the map, with the track behind the selected number highlighted.
+pub fn App.close_table(edit self) {
+  (@batch_table, @highlight, @is_on_map) = (none, :number, false)
+  @settle()
 }
 
 pub fn App.move_cursor(edit self, right: Int, down: Int) {

@@ -19,6 +19,10 @@ const tool_keys: [(Char, Tool); 6] = [
 ]
 
 pub fn hint(app: App) -> Str {
+  if app.batch_table is not none {
+    return "arrows select  Tab next zone  Enter show on the map  q quit"
+  }
+
   if app.sketch is not none {
     return "arrows move  j jump to x y  Enter place  Backspace take back  Esc cancel"
   }
@@ -42,8 +46,15 @@ pub fn handle(edit app: App) {
 }
 
 fn dispatch(edit app: App) {
+  if app.batch_table is not none { return table_keys(edit app) }
+
   zoom_keys(edit app)
-  if app.is_on_map { cursor_keys(edit app) } else { selection_keys(edit app) }
+  if app.is_on_map {
+    cursor_keys(edit app)
+  } else {
+    selection_keys((right, down) => app.move_selection(right, down))
+  }
+
   if app.sketch is not none { return sketch_keys(edit app) }
 
   for (char, tool) in tool_keys {
@@ -63,9 +74,17 @@ fn dispatch(edit app: App) {
 
   if is_typed('s') { app.ask(:min_samples) }
   if is_typed('g') { app.ask(:max_gap) }
+  if is_typed('t') { app.open_table() }
   if is_typed('u') { app.undo() }
   if is_typed('[') { app.step_recording(-1) }
   if is_typed(']') { app.step_recording(1) }
+  if is_typed('q') { ui.quit() }
+}
+
+fn table_keys(edit app: App) {
+  selection_keys((right, down) => app.move_in_table(right, down))
+  if ui.is_pressed(:tab) { app.next_zone() }
+  if ui.is_pressed(:enter) or ui.is_pressed(:escape) or is_typed('t') { app.close_table() }
   if is_typed('q') { ui.quit() }
 }
 
@@ -84,13 +103,13 @@ fn cursor_keys(edit app: App) {
   if is_typed('j') { app.ask(:position) }
 }
 
-fn selection_keys(edit app: App) {
+fn selection_keys(move: fn(Int, Int)) {
   for (key, right, down) in arrows {
-    if ui.is_pressed(key) { app.move_selection(right, down) }
+    if ui.is_pressed(key) { move(right, down) }
   }
 
-  if ui.is_pressed(:page_up) { app.move_selection(0, -page) }
-  if ui.is_pressed(:page_down) { app.move_selection(0, page) }
+  if ui.is_pressed(:page_up) { move(0, -page) }
+  if ui.is_pressed(:page_down) { move(0, page) }
 }
 
 fn zoom_keys(edit app: App) {

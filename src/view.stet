@@ -2,6 +2,7 @@
 import extra/term_ui as ui
 import extra/tui { Style }
 import ./app { App, Question }
+import ./batch_view
 import ./geometry { Point }
 import ./keys
 import ./map
@@ -17,17 +18,14 @@ pub fn show(edit app: App) {
   keys.handle(edit app)
   title(app)
   if not app.alarm.is_empty() { ui.text(app.alarm, style: alarm_style) }
-  ui.with_size((columns, rows) => ui.row(height: :fill, gap: 1, () => {
-    if app.study.track() is none {
-      ui.text(app.study.outcome.value.status(), style: ui.theme().error, width: :fill)
+  ui.with_size((columns, rows) => {
+    if app.batch_table is some(outcomes) {
+      batch_view.show(app, outcomes.value, columns)
     } else {
-      ui.canvas((edit frame) => map.draw(edit frame, app))
+      recording_view(app, columns, rows)
     }
+  })
 
-    panel.show(app, columns, rows)
-  }))
-
-  time_strip(app)
   status_line(app)
   ui.label(keys.hint(app), style: ui.theme().muted)
   if app.question is some(question) { question_dialog(edit app, prompt(question)) }
@@ -56,6 +54,10 @@ fn time_strip(app: App) {
 
 // Says what's highlighted.
 fn caption(app: App) -> Text {
+  if app.batch_table is not none {
+    return if app.study.score() is none { app.study.outcome.value.status() } else { "" }
+  }
+
   score = app.study.score() else return ""
   (zones, pieces) = (app.study.design.zones, app.selected_pieces())
   match app.highlight {
@@ -92,6 +94,20 @@ fn question_dialog(edit app: App, heading: Str) {
     if not app.notice.is_empty() { ui.text(app.notice, style: notice_style) }
     ui.label("Enter accept  Esc cancel", style: ui.theme().muted)
   })
+}
+
+fn recording_view(app: App, columns: Size, rows: Size) {
+  ui.row(height: :fill, gap: 1, () => {
+    if app.study.track() is none {
+      ui.text(app.study.outcome.value.status(), style: ui.theme().error, width: :fill)
+    } else {
+      ui.canvas((edit frame) => map.draw(edit frame, app))
+    }
+
+    panel.show(app, columns, rows)
+  })
+
+  time_strip(app)
 }
 
 fn title(app: App) {

@@ -248,6 +248,23 @@ test "only a selected zone is renamed or removed" {
   expect desk.press("uuu").contains("toy") and desk.app.study.design.zones == nest_and_toy().zones
 }
 
+test "the table has every recording, for one zone at a time" {
+  var desk = Desk.with_zones()
+  screen = desk.press("t")
+  expect has_row(screen, "a.csv 2 4.000 6.000 5.000 15.000 nest > toy > nest")
+  expect has_row(screen, "b.csv - - - - - not lined up") and screen.contains("scored: 1 of 3")
+  expect has_row(
+    desk.press("\r{line_up_second()}t\t"),
+    "b.csv 1 2.000 8.000 5.000 15.000 nest > toy > nest",
+  )
+}
+
+test "a number in the table leads to its track" {
+  var desk = Desk.with_zones()
+  screen = desk.press("{line_up_second()}[t{down}\t{right}\r")
+  expect screen.contains("b.csv (2 of 3)") and desk.lit() == [[5, 6, 7]]
+}
+
 test "a screen of any size can be drawn" (columns: u8, rows: u8) {
   var desk = Desk.with_zones()
   desk.session.resize((columns, rows))

@@ -1,0 +1,64 @@
+// The results for the whole batch: a row for each recording, for one zone at a time.
+import extra/term_ui as ui
+import extra/tui { Run, Style }
+import ./app { App }
+import ./grid { Column }
+import ./map
+import ./panel
+import ./score { Measure, Outcome }
+
+pub fn show(app: App, outcomes: [Outcome], screen_columns: Size) {
+  (design, batch) = (app.study.design, app.study.batch.value)
+  scored = outcomes.count(outcome => outcome is :scored(_))
+  ui.styled_text([
+    Run { text: "Zone {app.zone + 1} of {design.zones.size}: " },
+    Run { text: design.zones[app.zone].name, style: map.zone_style(app.zone) },
+    Run { text: ". Recordings scored: {scored} of {batch.size}." },
+  ])
+
+  longest_name = batch.map(recording => tui.display_width(recording.name)).max() else 0
+  lengths =
+    outcomes.filter_map(outcome => if outcome is :scored(score) { score.length } else { none })
+  time_width = panel.time_width_for(lengths.max() else 0)
+  var columns = [
+    Column {
+      title: "Recording",
+      width: max(min(longest_name, screen_columns / 3), 9),
+      align: :left,
+    },
+  ]
+    + panel.measure_columns(time_width)
+    + [Column { title: "Length", width: time_width }]
+  rest = max(screen_columns - columns.sum(column => column.width + 1), 0)
+  columns.push(Column { title: "Order", width: rest, align: :left })
+  grid.show(
+    columns,
+    batch.size,
+    app.study.current,
+    :fill,
+    (row, column) => cell(app, outcomes[row], row, column),
+  )
+}
+
+fn cell(app: App, outcome: Outcome, row: Size, column: Size) -> Run {
+  is_current = row == app.study.current
+  if column == 0 {
+    return Run { text: app.study.batch.value[row].name, style: Style { bold: is_current } }
+  }
+
+  if Measure.all.get(column - 1) is some(measure) {
+    return Run {
+      text: if outcome is :scored(score) { score.zones[app.zone].number(measure) } else { "-" },
+      style: if is_current and measure == app.measure { grid.selected_style } else { Style {} },
+    }
+  }
+
+  is_length = column == Measure.all.size + 1
+  match outcome {
+    :scored(score) => Run {
+      text: if is_length { "{score.length}" } else { score.order_text(app.study.design) },
+    }
+    _ if is_length => Run { text: "-" }
+    else => Run { text: outcome.status(), style: ui.theme().error }
+  }
+}
