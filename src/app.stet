@@ -32,6 +32,8 @@ pub data App {
   piece: Size? = none,
   // Every recording's outcome, while the table of them is open. The design can't change meanwhile.
   batch_table: Frozen<List<Outcome>>? = none,
+  // Asks main to write that table to a file.
+  wants_export: Bool = false,
   sketch: Sketch? = none,
   question: Question? = none,
   typed: Text = "",
@@ -139,6 +141,12 @@ pub fn App.step_piece(edit self, steps: Int) {
 pub fn App.open_table(edit self) {
   if @study.design.zones.is_empty() { fail Refusal { reason: "Draw a zone first." } }
   @batch_table = Frozen.of(results.outcomes(@study.design, @study.batch.value))
+}
+
+// The table is opened too, so the technician sees what was written.
+pub fn App.export(edit self) {
+  if @batch_table is none { @open_table() }
+  @wants_export = true
 }
 
 pub fn App.move_in_table(edit self, right: Int, down: Int) {

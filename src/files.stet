@@ -36,6 +36,21 @@ pub fn save_design(path: Path, design: Design, expected: Design?) {
   }
 }
 
+pub data NotExported { reason: Text }
+
+// Replaces only an earlier table, so a slip on the command line can't cost a recording or a design.
+pub fn save_table(path: Path, table_text: Str) {
+  io.update(path, wait: 2s, contents => {
+    if contents is some(bytes) and not bytes.is_empty() and not results.is_table(bytes) {
+      fail NotExported { reason: "{path.display()} holds something else, so it was left alone" }
+    }
+
+    copy table_text.bytes
+  }) catch io.Error(e) {
+    fail NotExported { reason: "{e.unquoted()}" }
+  }
+}
+
 // Reads the folder's .csv and .tsv files, in order of name, apart from tables of results.
 pub fn load_batch(folder: Path) -> List<Recording> {
   names = io.list_names(folder) catch e {

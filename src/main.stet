@@ -18,8 +18,9 @@ import ./view
 data Options {
   design: cli.File,
   folder: cli.File,
+  out: cli.File?,      // where the e key writes the results table (default: results.csv)
   prints_table: Bool,  // print the results table, and don't open the screen
-}
+} where out is none or not prints_table, "--table prints the results, so it takes no --out"
 
 Options is cli.Cli {
   design as "DESIGN", folder as "FOLDER", prints_table as "--table"
@@ -32,6 +33,11 @@ data State { app: App, autosave: Autosave }
 
 // The view knows nothing about files, so this writes them after it has handled a key.
 fn write_files(edit state: State, options: Options) {
+  if replace(edit state.app.wants_export, false) {
+    state.app.notice =
+      export(state.app, if options.out is some(file) { file.path() } else { "results.csv" })
+  }
+
   state.autosave.keep(options.design.path(), state.app.study.design)
   if state.autosave.failure is not none and ui.is_pressed(:char('w')) {
     state.autosave.insist(options.design.path())
@@ -43,6 +49,14 @@ fn write_files(edit state: State, options: Options) {
       "Not saved: something else changed the design's file. Press w to overwrite it."
     some(:failed(reason)) => "Not saved: {reason}. Press w to try again."
   }
+}
+
+// Returns what to tell the technician.
+fn export(app: App, path: Path) -> Text {
+  outcomes = app.batch_table else panic("the table is opened before it's exported")
+  text = results.to_csv(app.study.design, app.study.batch.value, outcomes.value)
+  files.save_table(path, text) catch problem { return "Not exported: {problem.reason}." }
+  "Wrote the results to {path.display()}."
 }
 
 // Takes over the terminal, runs the view until it ends, and then puts the terminal back.

@@ -88,6 +88,27 @@ test "a file that isn't a design is left alone" {
   expect main() == 1 and Fs.files["mice/a.csv"] == walk
 }
 
+test "e writes the table, and replaces an earlier one" {
+  run_as_written()
+  Stdin.after(1s, "e\rs3\re")
+  Stdin.after(2s, "q")
+  expect main() == 0 and Stdout.out.contains("Wrote the results to results.csv.")
+  expect Fs.files["results.csv"].utf8_lossy().lines()[1..] == [
+    "a.csv,scored,3,1.000,15.000,1,2.000,8.000,5.000,1,2.000,8.000,5.000,toy > nest",
+    "b.CSV,not lined up,,,,,,,,,,,,",
+  ]
+}
+
+test "an export never replaces a recording or the design" {
+  run_as_written()
+  out = each("mice/a.csv", "design.json")
+  before = Fs.files[out]
+  Env.arguments.extend(["--out", out])
+  Stdin.after(1s, "e")
+  Stdin.after(2s, "q")
+  expect main() == 0 and Stdout.out.contains("Not exported") and Fs.files[out] == before
+}
+
 test "--table prints a row for each recording, and fails if one wasn't scored" {
   Env.arguments.push("--table")
   expect main() == 1 and Log.lines == ["arena: 1 of 2 recordings weren't scored"]
