@@ -37,6 +37,7 @@ pub data App {
   sketch: Sketch? = none,
   question: Question? = none,
   typed: Text = "",
+  shows_help: Bool = false,
   // Shown until the next key.
   notice: Text = "",
   // Shown for as long as the design isn't saved.

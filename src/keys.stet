@@ -18,20 +18,39 @@ const tool_keys: [(Char, Tool); 6] = [
   ('l', :line_up),
 ]
 
+// Every key, as the help lists them.
+pub const reference: [(Str, Str); 18] = [
+  ("arrows", "move the cursor, further with Shift"),
+  ("j", "jump to an x and y that you type"),
+  ("+ - 0", "zoom in, zoom out, show everything"),
+  ("b c r p", "draw a box, a circle, a ring or a polygon"),
+  ("Enter", "place a point (Backspace takes it back)"),
+  ("m", "mark two landmarks on the drawing"),
+  ("l", "line up: find those landmarks in this recording"),
+  ("a", "accept the drawing where it's shown"),
+  ("A", "the same, for all that aren't lined up yet"),
+  ("s g", "set the samples in a stay, or the longest gap"),
+  ("Tab", "go to the scores, the order and the map"),
+  (", .", "go through a number's pieces of track"),
+  ("n x", "rename or remove the zone selected in the scores"),
+  ("[ ]", "previous or next recording"),
+  ("t e", "show the table for the batch, or export it"),
+  ("u", "undo"),
+  ("Esc", "cancel, go back or clear the highlight"),
+  ("q", "quit (each change is saved as you make it)"),
+]
+
+// The keys that matter most at the moment.
 pub fn hint(app: App) -> Str {
   if app.batch_table is not none {
-    return "arrows select  Tab next zone  Enter show on the map  e export  q quit"
+    "arrows select  Tab next zone  Enter show on the map  e export  q quit"
+  } else if app.sketch is not none {
+    "arrows move  j jump  + - zoom  Enter place  Backspace take back  Esc cancel"
+  } else if app.is_on_map {
+    "b c r p draw  m mark  l line up  Tab scores  [ ] file  t table  ? help  q quit"
+  } else {
+    "arrows select  , . one piece at a time  + - zoom  Tab next  Esc map  ? help"
   }
-
-  if app.sketch is not none {
-    return "arrows move  j jump to x y  Enter place  Backspace take back  Esc cancel"
-  }
-
-  if not app.is_on_map {
-    return "arrows select  , . one piece at a time  Tab next  Esc map"
-  }
-
-  "b box  c circle  r ring  p polygon  m mark  l line up  [ ] recording  q quit"
 }
 
 fn is_typed(char: Char) -> Bool { ui.is_pressed(:char(char)) }
@@ -46,6 +65,7 @@ pub fn handle(edit app: App) {
 }
 
 fn dispatch(edit app: App) {
+  if is_typed('?') { app.shows_help = true }
   if app.batch_table is not none { return table_keys(edit app) }
 
   zoom_keys(edit app)

@@ -29,6 +29,14 @@ pub fn show(edit app: App) {
   status_line(app)
   ui.label(keys.hint(app), style: ui.theme().muted)
   if app.question is some(question) { question_dialog(edit app, prompt(question)) }
+  if app.shows_help { help_dialog(edit app) }
+}
+
+fn help_dialog(edit app: App) {
+  ui.dialog("help", "Keys (Esc closes this)", width: :fixed(64), () => {
+    for (key, action) in keys.reference { ui.label("{key.pad_end(9)}{action}") }
+    if ui.is_pressed(:escape) or ui.is_pressed(:char('?')) { app.shows_help = false }
+  })
 }
 
 fn status_line(app: App) {

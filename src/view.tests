@@ -4,6 +4,8 @@ import ./fit { Fit, Landmarks }
 import ./fixtures { at, lined_up, nest_and_toy, turned_walk, walk }
 import ./geometry { Polygon, Ring, Shape }
 import ./recording { Recording }
+import ./results
+import ./score
 import ./study { Study }
 
 const up = "\x1b[A"
@@ -265,8 +267,46 @@ test "a number in the table leads to its track" {
   expect screen.contains("b.csv (2 of 3)") and desk.lit() == [[5, 6, 7]]
 }
 
-test "a screen of any size can be drawn" (columns: u8, rows: u8) {
+test "? lists the keys" {
+  var desk = Desk.with_zones()
+  expect desk.press("?").contains("rename or remove") and not desk.press(escape).contains("rename")
+}
+
+test "each screen can be drawn at any size" (columns: u8, rows: u8, screen: u8) {
   var desk = Desk.with_zones()
   desk.session.resize((columns, rows))
-  _ = desk.press("")
+  _ = desk.press(["", "\t", "t", "?", "r\r", "s", "["][screen % 7])
+}
+
+test "whatever is pressed, the scores are those of the design and the recording" (
+  choices: List<u8>,
+) {
+  set_time_limit(120s)
+
+  // Single keys seldom finish anything, so whole jobs are among the steps.
+  jobs: List<Text> = [
+    "\r",
+    "\t",
+    escape,
+    backspace,
+    up,
+    down,
+    left,
+    right,
+    "s1\r",
+    "g9\r",
+    "name\r",
+    line_up_second(),
+    "c\r{shift_right}\r{choices.size}\r",
+  ]
+  steps = jobs + "bcrpmlaAjsgnxute[],.+-0?".char_list().map(key => "{key}")
+  var desk = Desk.with_zones()
+  for choice in choices {
+    _ = desk.press(steps[choice % steps.size])
+    study = desk.app.study
+    expect study.outcome.value == score.outcome(study.design, batch()[study.current])
+    if desk.app.batch_table is some(outcomes) {
+      expect outcomes.value == results.outcomes(study.design, batch())
+    }
+  }
 }
