@@ -16,14 +16,15 @@ const cursor_style = Style { bold: true }
 
 pub fn zone_style(zone: Size) -> Style { Style { color: zone_colors[zone % zone_colors.size] } }
 
+// From the bottom up: the track, the zones, the highlight, names, the cursor and the landmarks.
 pub fn draw(edit frame: Frame, app: App) {
   track = app.study.track() else return
-  var plot = Plot(frame.columns, frame.rows, app.viewport)
-  plot.pick_pen(track_style)
-  draw_track(edit plot, track.samples, app.study.design.rules)
-
   (design, fit) = (app.study.design, app.shown_fit())
   shapes = design.shapes(fit) else []
+
+  var plot = Plot(frame.columns, frame.rows, app.viewport)
+  plot.pick_pen(track_style)
+  draw_track(edit plot, track.samples, design.rules)
   for zone, shape in shapes {
     plot.pick_pen(zone_style(zone))
     plot.outline(shape)
@@ -35,21 +36,26 @@ pub fn draw(edit frame: Frame, app: App) {
     for i, sample in path { plot.line(path[max(i - 1, 0)].position, sample.position) }
   }
 
-  plot.pick_pen(cursor_style)
-  if app.sketch is some(sketch) { draw_sketch(edit plot, sketch, app.cursor) }
-  if app.is_on_map { plot.crosshair(app.cursor) }
   plot.paint(edit frame)
   for zone, shape in shapes {
     draw_name(edit frame, plot, shape, design.zones[zone].name, zone_style(zone))
   }
 
+  if app.is_on_map { draw_cursor(edit frame, app) }
   if design.landmarks is some(drawn) and fit.landmarks(drawn) is some(shown) {
     for (number, point) in [("1", shown.first), ("2", shown.second)] {
-      if plot.cell_of(point) is some((column, row)) {
-        frame.put(column, row, number, landmark_style)
-      }
+      (column, row) = plot.cell_of(point) else continue
+      frame.put(column, row, number, landmark_style)
     }
   }
+}
+
+fn draw_cursor(edit frame: Frame, app: App) {
+  var plot = Plot(frame.columns, frame.rows, app.viewport)
+  plot.pick_pen(cursor_style)
+  if app.sketch is some(sketch) { draw_sketch(edit plot, sketch, app.cursor) }
+  plot.crosshair(app.cursor)
+  plot.paint(edit frame)
 }
 
 // No line is drawn across a long gap, since nobody knows where the mouse went.

@@ -50,6 +50,12 @@ test "the track and the zones' names are drawn" {
   expect screen.chars.any(c => c is '⠁'..='⣿')
 }
 
+test "the cursor isn't hidden by a zone's name" {
+  var desk = Desk.with_zones()
+  expect desk.press("").lines().count(line => line.contains("toy")) == 3
+  expect desk.press("j30 25\r").lines().count(line => line.contains("toy")) == 2
+}
+
 test "the arrows move the cursor, and further with Shift" {
   var desk = Desk.with_zones()
   expect desk.press("").contains("x 17.5  y 17.5")
