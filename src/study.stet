@@ -91,6 +91,8 @@ pub fn Study.add_zone(edit self, typed_name: Str, shape: Shape) {
   drawn = fit.reversed().shape(shape)
     else fail Refusal { reason: "That's too far from the landmarks." }
   zone = Zone { name: @free_name(typed_name), shape: drawn }
+
+  // allow(slow-guard): a design has few zones.
   @change(Design { ..design, zones: design.zones + [zone] })
 }
 
@@ -99,7 +101,7 @@ pub fn Study.rename_zone(edit self, zone: Size, typed_name: Str) {
 
   var zones = @design.zones
   if typed_name.trim() != zones[zone].name { zones[zone].name = @free_name(typed_name) }
-  @change(Design { ..@design, zones })
+  @change(Design { ..@design, zones })  // allow(slow-guard): a design has few zones.
 }
 
 pub fn Study.remove_zone(edit self, zone: Size) {
@@ -107,7 +109,7 @@ pub fn Study.remove_zone(edit self, zone: Size) {
 
   var zones = @design.zones
   _ = zones.remove(zone)
-  @change(Design { ..@design, zones })
+  @change(Design { ..@design, zones })  // allow(slow-guard): a design has few zones.
 }
 
 pub fn Study.set_rules(edit self, rules: Rules) { @change(Design { ..@design, rules }) }

@@ -35,6 +35,13 @@ pub fn Piece.path(self, samples: [Sample]) -> [Sample] {
   samples[@first..if runs_on { @end + 1 } else { @end }]
 }
 
+// The track that's drawn for an inside or outside piece begins and ends just when its time does.
+pub proof fn path_spans_its_time(piece: Piece, samples: [Sample], rules: Rules) {
+  require piece.state is not :unknown and is_tracked(piece, samples, rules)
+  claim piece.path(samples).first()?.time == piece.from
+  claim piece.path(samples).last()?.time == piece.to
+}
+
 // `is_inside` says of each sample whether its position is in the zone.
 pub fn cut(track: Track, is_inside: [Bool], rules: Rules) -> List<Piece> {
   require is_inside.size == track.samples.size
