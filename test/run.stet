@@ -1,6 +1,6 @@
 // Types into the built program, PROGRAM, on a terminal of its own, and checks what it draws.
 //
-// Keep this to starting, a key or two and quitting. Test whole screens with a ui.Session.
+// This is one short job from start to finish. Whole screens are tested with a ui.Session.
 import exec
 import io
 import net
@@ -34,9 +34,19 @@ fn main() {
   wait_for(terminal, edit screen, "x 20  y 20")
   terminal.add("\x1b[C".bytes)
   wait_for(terminal, edit screen, "x 21  y 20")
+  terminal.add("s1\rb\rj40 40\r\rden\r".bytes)
+  wait_for(terminal, edit screen, "Order")
+  terminal.add("e".bytes)
+  wait_for(terminal, edit screen, "Wrote the results")
   terminal.add("q".bytes)
 
   // Read to the end, since it can't end while the terminal's buffer is full.
   while tasks.limit_waits(10s, () => terminal.next()) is not none {}
   if not exec.wait_for_end(child) is :exited(0) { panic("it didn't end cleanly") }
+
+  if not io.read_text("design.json").contains("den") { panic("the zone wasn't saved") }
+  if not io.read_text("results.csv")
+      .contains("a.csv,scored,1,1.000,1.000,1,0.000,1.000,0.000,den") {
+    panic("the results are wrong")
+  }
 }
