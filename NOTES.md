@@ -22,3 +22,47 @@ SPEC.md is a brief, so these were decided without the lab. Each one changes the 
 6. Lining up puts the drawing's landmarks exactly on the recording's, and a recording that nobody
    has lined up gets no numbers.
 7. My recordings are never written over, and my design is never lost without my being told.
+
+## Other rules
+### Recordings
+- Headings may be in any order or case, and other columns are ignored. `t`, `time_s` and `seconds`
+  also mean time. Commas, semicolons and tabs all separate cells, and a decimal comma is read.
+- `-`, `NA` and `NaN` in x or y also mean that the mouse was lost. A stand-in such as -1 or 0 is
+  taken as a real position.
+- Times are rounded to a millisecond, and count from the first row. Positions are rounded to a
+  millionth of a unit, and must be within ±1,000,000.
+- Two rows may have the same time. A time that goes backward, a cell that isn't a number or a row
+  of the wrong width makes the file unreadable. It's still listed, with the reason.
+- Hidden files, subfolders' files and exported tables in the folder aren't recordings.
+
+### Scores
+- A recording's length runs from its first row to its last, even if the mouse was lost in those.
+- A position holds until the next sample. A gap is long if the time between two samples is more
+  than the setting, and then all of that time is unknown. Lost rows in a shorter gap neither count
+  toward a stay nor interrupt it.
+- A visit's time ends at the first sample outside that it doesn't come back from. If a gap or the
+  end comes first, it ends at its last sample, so with a stay of 1 a visit can take no time.
+- A border is inside its zone. A ring leaves out its hole. Where a polygon crosses itself, a part
+  that it encloses twice is outside.
+- Zones may overlap, and each is scored by itself. The order lists every visit by when it began, and
+  visits that begin together in the order that their zones were drawn.
+
+### The design
+- Lining up belongs to a file's contents. It survives a new name, and has to be done again after
+  any edit to the file.
+- The recording that a blank drawing is begun on is lined up already. Any other has to be lined up
+  before it can be drawn on.
+- Marking new landmarks moves no zone, and recordings that were lined up stay so.
+- Zones' names are distinct, and can't contain `>`.
+- Undo goes back through every change since the program was started.
+- If something else has changed the design's file, it isn't overwritten until the technician presses
+  `w`. A design that's still unsaved at the end is printed, and the exit code is 1.
+
+### The screen and the table
+- As in a video, y grows downward.
+- Unknown time is highlighted as a straight line from where the mouse was lost to where it was
+  found. Otherwise no line is drawn there.
+- The table has a row for every recording. One that wasn't scored has the reason and blank cells,
+  and `--table` then exits with 1.
+- The table is written for spreadsheets: it begins with a byte-order mark, and a name that could run
+  as a formula gets a leading `'`.
