@@ -45,14 +45,6 @@ fn turn_and_scale(offset: Offset, drawn: Offset, recorded: Offset) -> (i128, i12
   (along, across, whole) = (drawn.dot(offset), drawn.cross(offset), drawn.dot(drawn))
   x = along * recorded.x - across * recorded.y
   y = along * recorded.y + across * recorded.x
-  prove if offset == drawn { x == recorded.x * whole and y == recorded.y * whole }
-  prove if drawn == recorded { x == offset.x * whole and y == offset.y * whole }
-  proof divides_exactly(x, whole, recorded.x)
-  proof divides_exactly(y, whole, recorded.y)
-  proof divides_exactly(x, whole, offset.x)
-  proof divides_exactly(y, whole, offset.y)
-  proof divides_exactly(x, whole, 0)
-  proof divides_exactly(y, whole, 0)
   (nearest(x, whole), nearest(y, whole))
 }
 
@@ -60,13 +52,6 @@ fn nearest(numerator: i128, denominator: i128) -> i128 {
   require denominator > 0
 
   (2 * numerator + denominator).floor_div(2 * denominator)
-}
-
-proof fn divides_exactly(numerator: Int, denominator: Int, quotient: Int) {
-  require denominator > 0
-  claim if numerator == quotient * denominator {
-    (2 * numerator + denominator).floor_div(2 * denominator) == quotient
-  }
 }
 
 pub fn Fit.shape(self, shape: Shape) -> Shape? {

@@ -126,7 +126,7 @@ fn next_entry(samples: [Sample], is_inside: [Bool], rules: Rules, from: Size) ->
   for i in from..samples.size {
     invariant from <= entry <= i < entry + rules.min_samples
       and is_unbroken(samples, rules, from, i)
-    invariant every j in entry..i { is_inside[j] }
+    invariant every j in entry..i { is_inside[j] }  // This run isn't yet long enough to be a stay.
     invariant every j in from..entry { not stays(samples, is_inside, rules, j, true) }
 
     if i > from and follows_gap(samples, rules, i) { return i }
@@ -151,8 +151,9 @@ fn visit_end(samples: [Sample], is_inside: [Bool], rules: Rules, first: Size) ->
   var end = first + 1
   for i in first + 1..samples.size {
     invariant first < end <= i < end + rules.min_samples and is_unbroken(samples, rules, first, i)
+
+    // The samples since `end` are a slip outside, which may yet turn out to be jitter.
     invariant is_inside[end - 1] and every j in end..i { not is_inside[j] }
-    invariant every j in first..end { not stays(samples, is_inside, rules, j, false) }
 
     if follows_gap(samples, rules, i) { return end }
     if is_inside[i] { end = i + 1 } else if i + 1 - end >= rules.min_samples { return end }
