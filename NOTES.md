@@ -1,16 +1,7 @@
 # Notes
 
 ## Open questions
-SPEC.md is a brief, so these were decided without the lab. Each one changes the numbers.
-
-- **Does leaving need the same number of samples as entering?** Assumed yes, or jitter would split
-  one visit into many. A shorter slip across the border counts as time inside.
-- **Does a visit's time start at its first sample, or once it's confirmed?** Assumed the first, so
-  that a stricter setting doesn't shave time off every visit.
-- **Is it one visit or two if the mouse is inside on both sides of a long gap?** Assumed two, since
-  nobody knows where it was. The second has to be confirmed afresh.
-- **Can a recording be a mirror image of the drawing?** Assumed not. Two landmarks fix a shift, a
-  turn and a scale, and can't show a mirror or a tilted camera.
+None.
 
 ## Rules that must always hold
 1. A visit counts only after the mouse has stayed inside for the chosen number of samples, and
@@ -40,6 +31,10 @@ SPEC.md is a brief, so these were decided without the lab. Each one changes the 
 - A position holds until the next sample. A gap is long if the time between two samples is more
   than the setting, and then all of that time is unknown. Lost rows in a shorter gap neither count
   toward a stay nor interrupt it.
+- Leaving takes as many samples as entering. A shorter slip across the border counts as time inside.
+- A visit is timed from its first sample, and not from the one that confirms it.
+- A long gap splits a visit, even if the mouse is inside on both sides of it. The second visit has
+  to be confirmed afresh.
 - A visit's time ends at the first sample outside that it doesn't come back from. If a gap or the
   end comes first, it ends at its last sample, so with a stay of 1 a visit can take no time.
 - A border is inside its zone. A ring leaves out its hole. Where a polygon crosses itself, a part
