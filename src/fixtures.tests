@@ -60,3 +60,27 @@ pub fn lined_up(take design: Design, recording: Recording, fit: Fit = Fit.as_dra
   design.recordings[file.fingerprint] = LinedUp { file: recording.name, fit }
   design
 }
+
+// This file is as the first version saved it, so it also shows that such designs still open.
+pub const demo_design: [u8] = embed "../demo/design.json"
+const demo_mice = embed "../demo/mice/"
+
+pub fn demo_batch() -> List<Recording> {
+  demo_mice.map(((name, bytes)) => Recording.parse(name, bytes))
+}
+
+// A mouse spends a second at the middle of each side of the box from 150 100 to 250 200.
+pub fn edge_walk(first_second: Int = 0) -> Text {
+  var text = "time,x,y\n"
+  for second, position in ["200,100", "250,150", "200,200", "150,150"] {
+    for tenth in 0..10 { text.add("{first_second + second}.{tenth},{position}\n") }
+  }
+
+  text
+}
+
+// The keys that place a point at each of these positions, such as "0 0".
+pub fn place(positions: [Str]) -> Text { positions.map(position => "j{position}\r\r").join("") }
+
+// The keys that line a recording up as README.md does the demo's third mouse.
+pub fn line_up_at_an_angle() -> Text { "l{place(["150 40", "470 500"])}" }

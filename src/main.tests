@@ -2,7 +2,9 @@
 import sockets { FakeSignals }
 import system { FakeDisk, FakeEnv, FakeLog, FakeStdin, FakeStdout }
 import unix { FakeTerminal }
-import ./fixtures { lined_up, nest_and_toy, turned_walk, walk }
+import ./fixtures {
+  edge_walk, line_up_at_an_angle, lined_up, nest_and_toy, place, turned_walk, walk,
+}
 import ./recording { Recording }
 
 // Only the first recording is lined up.
@@ -116,6 +118,26 @@ test "--table prints a row for each recording, and fails if one wasn't scored" {
     "a.csv,scored,2,1.000,15.000,2,4.000,6.000,5.000,1,2.000,8.000,5.000,nest > toy > nest",
     "b.CSV,not lined up,,,,,,,,,,,,",
   ]
+}
+
+test "a zone keeps its border through A, new landmarks, an export and quitting" {
+  run_as_written()
+  Fs.files["design.json"] = copy fixtures.demo_design
+  Fs.files["edges/edge.csv"] = edge_walk().into_bytes()
+  Fs.files["edges/later.csv"] = edge_walk(10).into_bytes()
+  Env.arguments = ["design.json", "edges"]
+  Stdin.after(1s, "{line_up_at_an_angle()}b{place(["150 100", "250 200"])}new\rA")
+  Stdin.after(2s, "m{place(["160 70", "433 481"])}e")
+  Stdin.after(3s, "q")
+  expect main() == 0
+
+  Stdout.out.clear()
+  Env.arguments.push("--table")
+  expect main() == 0 and Fs.files["results.csv"] == Stdout.out
+
+  // The new zone's four cells come just before the order.
+  boxes = Stdout.out.lines()[1..].map(row => row.split(',').list().last_items(5)[..4].join(" "))
+  expect boxes == ["1 3.900 0.000 0.000", "1 3.900 0.000 0.000"]
 }
 
 test "an earlier table or a hidden file in the folder isn't taken for a recording" {

@@ -1,11 +1,11 @@
 // A Session runs the view with no terminal.
 import ./design { Design }
 import ./fit { Fit, Landmarks }
-import ./fixtures { at, lined_up, nest_and_toy, turned_walk, walk }
+import ./fixtures { at, line_up_at_an_angle, lined_up, nest_and_toy, place, turned_walk, walk }
 import ./geometry { Polygon, Ring, Shape }
 import ./recording { Recording }
 import ./results
-import ./score
+import ./score { Measure }
 import ./study { Study }
 
 const up = "\x1b[A"
@@ -26,8 +26,8 @@ fn batch() -> List<Recording> {
   ]
 }
 
-fn Desk.new(design: Design) -> Desk {
-  Desk { app: App(Study(design, batch())), session: ui.Session.new((80, 24)) }
+fn Desk.new(design: Design, recordings: List<Recording> = batch()) -> Desk {
+  Desk { app: App(Study(design, recordings)), session: ui.Session.new((80, 24)) }
 }
 
 // The nest and the toy are drawn, and the first recording is lined up.
@@ -39,9 +39,6 @@ fn Desk.press(edit self, keys: Str) -> Text {
   frame = @session.render((edit provider) => with ui.View = edit provider { show(edit @app) })
   frame.text()
 }
-
-// The keys that place a point at each of these positions, such as "0 0".
-fn place(positions: [Str]) -> Text { positions.map(position => "j{position}\r\r").join("") }
 
 test "the track and the zones' names are drawn" {
   var desk = Desk.with_zones()
@@ -185,6 +182,76 @@ test "a recording that isn't lined up has no numbers, and says what to do" {
   var desk = Desk.with_zones()
   screen = desk.press("]")
   expect has_row(screen, "nest - - - -") and screen.contains("isn't lined up")
+}
+
+fn Desk.with_demo(recordings: List<Recording> = fixtures.demo_batch()) -> Desk {
+  Desk(Design.from_saved(fixtures.demo_design), recordings)
+}
+
+// The demo's design, over two walks along the edge of a box. The first is lined up at an angle.
+fn Desk.on_edge() -> Desk {
+  var desk = Desk.with_demo([
+    Recording.parse("edge.csv", fixtures.edge_walk()),
+    Recording.parse("later.csv", fixtures.edge_walk(10)),
+  ])
+  _ = desk.press(line_up_at_an_angle())
+  desk
+}
+
+// Types the keys, and returns a zone's visits and its time inside, outside and unknown.
+fn Desk.numbers_after(edit self, keys: Str, name: Str = "new") -> Text {
+  _ = @press(keys)
+  zone = @app.study.design.find_zone(name) else panic("there's no such zone")
+  scored = @app.study.score() else panic("it wasn't scored")
+  Measure.all.map(measure => scored.zones[zone].number(measure)).join(" ")
+}
+
+fn draw(tool: Str, positions: [Str]) -> Text { "{tool}{place(positions)}new\r" }
+
+test "the demo's design gives the numbers that it did when it was saved" {
+  var desk = Desk.with_demo()
+  expect desk.numbers_after("", "center") == "3 18.300 68.200 3.500"
+  expect desk.numbers_after("]", "center") == "2 4.800 83.200 2.000"
+}
+
+test "a box on the third mouse holds its border, and is on the other mice too" {
+  var desk = Desk.with_demo()
+  _ = desk.press("]]{line_up_at_an_angle()}")
+  expect desk.numbers_after(draw("b", ["190 230", "290 330"])) == "1 2.500 83.500 4.000"
+  expect desk.press("\t{down.repeat(6)}.").contains("2.500 s, from 75.200 to 77.700")
+  expect desk.numbers_after("]") == "2 3.700 82.800 3.500"
+  expect desk.numbers_after("]") == "0 0.000 88.000 2.000"
+}
+
+test "a box on the third mouse loses no sample from any of several visits" {
+  var desk = Desk.with_demo()
+  _ = desk.press("]]{line_up_at_an_angle()}")
+  expect desk.numbers_after(draw("b", ["350 170", "450 270"])) == "7 25.200 60.800 4.000"
+}
+
+test "each shape that's drawn on a lined-up recording holds its border" {
+  var desk = Desk.on_edge()
+  keys = each(
+    draw("b", ["150 100", "250 200"]),
+    draw("c", ["200 150", "250 150"]),
+    draw("r", ["200 150", "250 150", "280 150"]),
+    draw("p", ["200 100", "250 150", "200 200", "150 150", "150 150"]),
+  )
+  expect desk.numbers_after(keys) == "1 3.900 0.000 0.000"
+}
+
+test "a zone holds nothing that's a millionth beyond its border" {
+  var desk = Desk.on_edge()
+  keys = draw("b", ["150.000001 100.000001", "249.999999 199.999999"])
+  expect desk.numbers_after(keys) == "0 0.000 3.900 0.000"
+}
+
+test "a zone follows a fresh lining up, and has its border again when that's put back" {
+  var desk = Desk.on_edge()
+  _ = desk.press(draw("b", ["150 100", "250 200"]))
+  expect desk.numbers_after("l{place(["1150 40", "1470 500"])}") == "0 0.000 3.900 0.000"
+  expect desk.numbers_after(line_up_at_an_angle()) == "1 3.900 0.000 0.000"
+  expect desk.numbers_after("]{line_up_at_an_angle()}") == "1 3.900 0.000 0.000"
 }
 
 test "Tab goes to the scores, the order and the map, and the selection stays in its table" {
