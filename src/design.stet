@@ -14,6 +14,9 @@ fn is_zone_name(name: Str) -> Bool {
 
 pub data Zone { name: ZoneName, shape: Shape }
 
+// Returns the zone's shape in a recording's coordinates, or none if it lands out of range.
+pub fn Zone.shape_on(self, fit: Fit) -> Shape? { fit.shape(@shape) }
+
 // `file` is only a note for whoever reads the design.
 pub data LinedUp { file: Text, fit: Fit }
 
@@ -42,7 +45,12 @@ pub fn Design.find_zone(self, name: Str) -> Size? { @zones.find_where(zone => zo
 
 // Returns each zone's shape in a recording's coordinates, or none if one lands out of range.
 pub fn Design.shapes(self, fit: Fit) -> List<Shape>? {
+  claim if result is some(shapes) {
+    shapes.size == @zones.size
+      and every i in 0..@zones.size { @zones[i].shape_on(fit) == shapes[i] }
+  }
+
   var shapes = List<Shape>()
-  for zone in @zones { shapes.push(try fit.shape(zone.shape)) }
+  for zone in @zones { shapes.push(try zone.shape_on(fit)) }
   shapes
 }

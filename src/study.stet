@@ -87,6 +87,11 @@ pub fn Study.ready_to_draw(self) -> (Design, Fit) {
 
 // `shape` is in the open recording's coordinates.
 pub fn Study.add_zone(edit self, typed_name: Str, shape: Shape) {
+  // On the recording that it's drawn on, the new zone is exactly the shape that was drawn.
+  claim if succeeds {
+    @fit() is some(fit) and @design.zones.last()?.shape_on(fit) == shape
+  }
+
   (design, fit) = @ready_to_draw()
   drawn = fit.reversed().shape(shape)
     else fail Refusal { reason: "That's too far from the landmarks." }
