@@ -13,6 +13,9 @@ None.
 6. Lining up puts the drawing's landmarks exactly on the recording's, and a recording that nobody
    has lined up gets no numbers.
 7. My recordings are never written over, and my design is never lost without my being told.
+8. A zone scores the recording that I drew it on exactly as I drew it: its border is inside, and
+   nothing beyond it is. So it does any recording that's lined up identically.
+9. Saving a design and opening it again changes no number.
 
 ## Other rules
 ### Recordings
@@ -47,6 +50,10 @@ None.
   any edit to the file.
 - The recording that a blank drawing is begun on is lined up already. Any other has to be lined up
   before it can be drawn on.
+- Two recordings are lined up identically if the drawing gets exactly the same shift, turn and scale
+  on both, even by different landmarks.
+- A zone that's saved with no `drawn_on` is in the drawing's own coordinates, whichever recording it
+  was drawn on. To make it exact on a turned or scaled recording, draw it again there.
 - Marking new landmarks moves no zone, and recordings that were lined up stay so.
 - Zones' names are distinct, and can't contain `>`.
 - Undo goes back through every change since the program was started.

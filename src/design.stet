@@ -12,10 +12,17 @@ fn is_zone_name(name: Str) -> Bool {
   not name.is_blank() and not name.has('>') and not name.chars.any(c => c.is_unsafe_to_print())
 }
 
-pub data Zone { name: ZoneName, shape: Shape }
+// Taking a point to the drawing rounds it, so `shape` is kept just as it was drawn, in the
+// coordinates of a recording that was lined up by `drawn_on`.
+pub data Zone { name: ZoneName, shape: Shape, drawn_on: Fit = Fit.as_drawn() }
 
 // Returns the zone's shape in a recording's coordinates, or none if it lands out of range.
-pub fn Zone.shape_on(self, fit: Fit) -> Shape? { fit.shape(@shape) }
+pub fn Zone.shape_on(self, fit: Fit) -> Shape? {
+  claim if fit == @drawn_on { result == @shape }
+
+  if fit.is_same_as(@drawn_on) { return @shape }
+  fit.shape(try @drawn_on.reversed().shape(@shape))
+}
 
 // `file` is only a note for whoever reads the design.
 pub data LinedUp { file: Text, fit: Fit }

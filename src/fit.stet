@@ -18,6 +18,27 @@ pub fn Fit.as_drawn() -> Fit {
 
 pub fn Fit.reversed(self) -> Fit { Fit { drawing: @recording, recording: @drawing } }
 
+// Whether the two are exactly the same shift, turn and scale, even if by different landmarks.
+pub fn Fit.is_same_as(self, other: Fit) -> Bool {
+  claim if self == other { result }
+
+  @takes_exactly(other.drawing.first, other.recording.first)
+    and @takes_exactly(other.drawing.second, other.recording.second)
+}
+
+// True if each point makes a triangle of the same proportions with its own landmarks.
+fn Fit.takes_exactly(self, from: Point, to: Point) -> Bool {
+  drawn = @drawing.first.offset_to(@drawing.second)
+  recorded = @recording.first.offset_to(@recording.second)
+  product(@drawing.first.offset_to(from), recorded)
+    == product(@recording.first.offset_to(to), drawn)
+}
+
+// As complex numbers, so the lengths multiply and the angles add.
+fn product(a: Offset, b: Offset) -> (i128, i128) {
+  (i128(a.x) * b.x - i128(a.y) * b.y, i128(a.x) * b.y + i128(a.y) * b.x)
+}
+
 // Returns where a point of the drawing is in the recording, to the nearest millionth, or none if
 // that's beyond the range of coordinates.
 pub fn Fit.point(self, point: Point) -> Point? {

@@ -38,6 +38,22 @@ test "a zone holds the same places after the camera has moved" (x: Small, y: Sma
   expect fit.reversed().shape(placed) == shape
 }
 
+test "fits are the same only if they agree exactly, by whatever landmarks" (x: Small, y: Small) {
+  fit = fit_to(at(150, 40), at(228, 54))
+  drawn = Landmarks.between(at(x, y), at(3, -7)) else return
+  other = Fit { drawing: drawn, recording: fit.landmarks(drawn) else panic("it's in range") }
+  expect fit.is_same_as(other) and other.is_same_as(fit)
+
+  (first, second) = (other.recording.first, other.recording.second)
+  recording = each(
+    Landmarks { first: Point { ..first, x: first.x + 0.000001 }, second },
+    Landmarks { first, second: Point { ..second, y: second.y - 0.000001 } },
+    Landmarks { first: second, second: first },
+  )
+  nudged = Fit { ..other, recording }
+  expect not fit.is_same_as(nudged) and not nudged.is_same_as(fit)
+}
+
 test "a shape that would land out of range has no place" {
   expect fit_to(at(0, 0), at(900_000, 0)).shape(Shape.box(at(0, 0), at(50, 50))) is none
 }
@@ -51,4 +67,5 @@ test "the farthest points don't overflow" {
 
   expect fit.point(high) == low
     and fit.point(at(1_000_000, -1_000_000)) == at(-1_000_000, 1_000_000)
+  expect fit.is_same_as(fit.reversed())
 }

@@ -25,6 +25,26 @@ test "a walk gets the same visits, times and order from either camera" {
   expect score.length == 15 and score.order_text(design) == "nest > toy > nest"
 }
 
+// The first version saved the box from 150 100 to 250 200 like this, rounded to the drawing.
+const rounded_box = `
+  {"zones": [{"name": "box", "shape": {"kind": "polygon", "corners": [
+    {"x": 1.33758, "y": 7.452229}, {"x": 13.757962, "y": 5.22293},
+    {"x": 15.987261, "y": 17.643312}, {"x": 3.566879, "y": 19.872611}
+  ]}}]}
+  `
+
+test "a zone that was saved without the fit that it was drawn on keeps its numbers" {
+  recording = Recording.parse("a.csv", fixtures.edge_walk())
+  fit = Fit {
+    drawing: Landmarks { first: at(0, 0), second: at(50, 50) },
+    recording: Landmarks { first: at(150, 40), second: at(470, 500) },
+  }
+
+  design = lined_up(Design.from_saved(rounded_box), recording, fit)
+  saved = each(design, Design.from_saved(design.to_saved()))
+  expect numbers(scored(saved, recording).zones[0]) == "1 2.000 1.900 0.000"
+}
+
 test "zones that overlap are each scored by themselves" {
   recording = Recording.parse("a.csv", walk)
   var design = lined_up(nest_and_toy(), recording)

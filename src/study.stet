@@ -93,9 +93,11 @@ pub fn Study.add_zone(edit self, typed_name: Str, shape: Shape) {
   }
 
   (design, fit) = @ready_to_draw()
-  drawn = fit.reversed().shape(shape)
-    else fail Refusal { reason: "That's too far from the landmarks." }
-  zone = Zone { name: @free_name(typed_name), shape: drawn }
+  if fit.reversed().shape(shape) is none {
+    fail Refusal { reason: "That's too far from the landmarks." }
+  }
+
+  zone = Zone { name: @free_name(typed_name), shape, drawn_on: fit }
 
   // allow(slow-guard): a design has few zones.
   @change(Design { ..design, zones: design.zones + [zone] })

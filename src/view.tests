@@ -132,7 +132,7 @@ test "once it's lined up, a turned recording gets the same score" {
 test "a zone drawn over a turned recording goes on the drawing" {
   var desk = Desk.with_zones()
   _ = desk.press("{line_up_second()}b{place(["100 0", "80 20"])}den\r")
-  expect desk.app.study.design.zones[2].shape
+  expect desk.app.study.design.zones[2].shape_on(Fit.as_drawn())
     == :polygon(Polygon { corners: [at(0, 0), at(0, 10), at(10, 10), at(10, 0)] })
 }
 
@@ -252,6 +252,12 @@ test "a zone follows a fresh lining up, and has its border again when that's put
   expect desk.numbers_after("l{place(["1150 40", "1470 500"])}") == "0 0.000 3.900 0.000"
   expect desk.numbers_after(line_up_at_an_angle()) == "1 3.900 0.000 0.000"
   expect desk.numbers_after("]{line_up_at_an_angle()}") == "1 3.900 0.000 0.000"
+}
+
+test "a zone keeps its border if other landmarks line its recording up in just the same way" {
+  var desk = Desk.on_edge()
+  _ = desk.press("{draw("b", ["150 100", "250 200"])}]am{place(["10 10", "40 30"])}[")
+  expect desk.numbers_after("l{place(["214 132", "420 330"])}") == "1 3.900 0.000 0.000"
 }
 
 test "Tab goes to the scores, the order and the map, and the selection stays in its table" {
