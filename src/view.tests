@@ -260,6 +260,14 @@ test "a zone keeps its border if other landmarks line its recording up in just t
   expect desk.numbers_after("l{place(["214 132", "420 330"])}") == "1 3.900 0.000 0.000"
 }
 
+test "a zone keeps its border where new landmarks are placed just as they were marked" {
+  var desk = Desk.on_edge()
+  _ = desk.press(draw("b", ["150 100", "250 200"]))
+  for spots in [place(["160 70", "433 481"]), place(["101 333", "399 17"])] {
+    expect desk.numbers_after("m{spots}]l{spots}") == "1 3.900 0.000 0.000"
+  }
+}
+
 test "Tab goes to the scores, the order and the map, and the selection stays in its table" {
   var desk = Desk.with_zones()
   _ = desk.press("\t{down}{down}{down}{left}{right}")
