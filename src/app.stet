@@ -176,7 +176,7 @@ fn App.put_cursor(edit self, point: Point) {
 pub fn App.zoom(edit self, factor: F64) { @viewport.zoom(@cursor, factor) }
 
 pub fn App.begin_sketch(edit self, tool: Tool) {
-  if tool is :line_up { _ = @study.ready_to_line_up() } else { _ = @study.ready_to_draw() }
+  if tool is :line_up { @study.ready_to_line_up() } else { _ = @study.ready_to_draw() }
   (@sketch, @is_on_map) = (Sketch { tool }, true)
 }
 
@@ -198,9 +198,9 @@ pub fn App.place_point(edit self) {
 pub fn App.shown_fit(self) -> Fit {
   if @sketch is some(sketch)
       and sketch.tool is :line_up
-      and sketch.landmarks_with(@cursor) is some(recording)
-      and @study.design.landmarks is some(drawing) {
-    return Fit { drawing, recording }
+      and sketch.landmarks_with(@cursor) is some(spots)
+      and @study.design.fit_to(spots) is some(fit) {
+    return fit
   }
 
   @study.shown_fit()

@@ -48,6 +48,12 @@ pub fn Design.to_saved(self) -> Text { "{json.pretty(json.encode(self))}\n" }
 
 pub fn Design.fit_of(self, fingerprint: Str) -> Fit? { @recordings.get(fingerprint)?.fit }
 
+// Returns the fit for a recording that has the landmarks at these spots, or none if none are
+// marked.
+pub fn Design.fit_to(self, spots: Landmarks) -> Fit? {
+  Fit { drawing: try @landmarks, recording: spots }
+}
+
 pub fn Design.find_zone(self, name: Str) -> Size? { @zones.find_where(zone => zone.name == name) }
 
 // Returns each zone's shape in a recording's coordinates, or none if one lands out of range.

@@ -123,23 +123,30 @@ pub fn Study.set_rules(edit self, rules: Rules) { @change(Design { ..@design, ru
 
 // Chooses the drawing's landmarks, given in the open recording's coordinates. No zone moves.
 pub fn Study.mark(edit self, landmarks: Landmarks) {
+  // Placing them at the same two spots lines any recording up just as this one is.
+  claim if succeeds {
+    @fit() is some(fit) and @design.fit_to(landmarks) is some(placed) and placed.is_same_as(fit)
+  }
+
   (design, fit) = @ready_to_draw()
   drawn = fit.reversed().landmarks(landmarks)
     else fail Refusal { reason: "Those landmarks can't be put on the drawing." }
   @change(Design { ..design, landmarks: drawn })
 }
 
-// Returns the drawing's landmarks.
-pub fn Study.ready_to_line_up(self) -> Landmarks {
+pub fn Study.ready_to_line_up(self) {
   _ = @fingerprint()
-  @design.landmarks else fail Refusal {
-    reason: "First press m to mark two landmarks, on a recording that's lined up.",
+  if @design.landmarks is none {
+    fail Refusal { reason: "First press m to mark two landmarks, on a recording that's lined up." }
   }
 }
 
 // `landmarks` says where the drawing's landmarks are in the open recording.
 pub fn Study.line_up(edit self, landmarks: Landmarks) {
-  @use_fit(Fit { drawing: @ready_to_line_up(), recording: landmarks }, for_the_rest: false)
+  @ready_to_line_up()
+  fit = @design.fit_to(landmarks)
+    else fail Refusal { reason: "The marked landmarks can't be put on the drawing." }
+  @use_fit(fit, for_the_rest: false)
 }
 
 // Accepts the drawing where it's shown. If the camera never moved, that can go for all the

@@ -42,7 +42,7 @@ fn Job.recording(self, first_second: Int) -> Recording {
 }
 
 // Marks landmarks on the first of three recordings, lines up the second and draws on that. Returns
-// none if the program would refuse a step.
+// none if a pair of landmarks is in one place.
 fn Job.study(self) -> Study? {
   batch = [0, 100, 200].map(second => @recording(second))
   var study = Study(Design { rules: Rules { min_samples: 1 } }, batch)
@@ -77,6 +77,23 @@ test "a zone holds what it did as drawn, on each recording that's lined up ident
   }
 
   expect study.holds_exactly(job.shape()) and study.reopened().holds_exactly(job.shape())
+}
+
+test "a zone holds what it did as drawn, however often new landmarks are marked and placed" (
+  job: Job,
+  marks: List<[Spot; 2]>,
+) {
+  var study = job.study() else return
+  for spots in marks {
+    landmarks = landmarks_at(spots) else continue
+    study.mark(landmarks)
+    expect study.holds_exactly(job.shape())
+
+    study = study.reopened()
+    study.open((study.current + 1) % 3)
+    study.line_up(landmarks)
+    expect study.holds_exactly(job.shape())
+  }
 }
 
 test "saving a design and opening it again changes no number" (job: Job) {
