@@ -54,7 +54,9 @@ None.
   on both, even by different landmarks.
 - A zone that's saved with no `drawn_on` is in the drawing's own coordinates, whichever recording it
   was drawn on. To make it exact on a turned or scaled recording, draw it again there.
-- Marking new landmarks moves no zone, and recordings that were lined up stay so.
+- Marking new landmarks moves no zone, and recordings that were lined up stay so. Placing them at
+  the two spots where they were marked lines a recording up identically with the one they were
+  marked on.
 - Zones' names are distinct, and can't contain `>`.
 - Undo goes back through every change since the program was started.
 - If something else has changed the design's file, it isn't overwritten until the technician presses

@@ -30,7 +30,10 @@ pub data LinedUp { file: Text, fit: Fit }
 pub data Design {
   zones: List<Zone> = [],
   rules: Rules = Rules {},
+  // Like a zone, these are kept as they were placed, on a recording that was lined up by
+  // `marked_on`.
   landmarks: Landmarks? = none,
+  marked_on: Fit = Fit.as_drawn(),
   // A recording is known by a hash of its contents. Trackers reuse names such as trial1.csv, and
   // one day's camera position must never be applied to another day's file.
   recordings: Map<Text, LinedUp> = Map(),
@@ -48,10 +51,26 @@ pub fn Design.to_saved(self) -> Text { "{json.pretty(json.encode(self))}\n" }
 
 pub fn Design.fit_of(self, fingerprint: Str) -> Fit? { @recordings.get(fingerprint)?.fit }
 
+// Returns the landmarks in a recording's coordinates, or none if they have no place there.
+pub fn Design.landmarks_on(self, fit: Fit) -> Landmarks? {
+  if fit == @marked_on { @landmarks } else { fit.landmarks(try @drawing_landmarks()) }
+}
+
+fn Design.drawing_landmarks(self) -> Landmarks? { @marked_on.reversed().landmarks(try @landmarks) }
+
 // Returns the fit for a recording that has the landmarks at these spots, or none if none are
 // marked.
 pub fn Design.fit_to(self, spots: Landmarks) -> Fit? {
-  Fit { drawing: try @landmarks, recording: spots }
+  claim if result is some(fit) {
+    if @landmarks == spots {
+      @landmarks_on(fit) == spots
+    } else {
+      @drawing_landmarks() is some(drawn) and fit.landmarks(drawn) == spots
+    }
+  }
+
+  if @landmarks == spots { return @marked_on }
+  Fit { drawing: try @drawing_landmarks(), recording: spots }
 }
 
 pub fn Design.find_zone(self, name: Str) -> Size? { @zones.find_where(zone => zone.name == name) }

@@ -42,7 +42,7 @@ pub fn draw(edit frame: Frame, app: App) {
   }
 
   if app.is_on_map { draw_cursor(edit frame, app) }
-  if design.landmarks is some(drawn) and fit.landmarks(drawn) is some(shown) {
+  if design.landmarks_on(fit) is some(shown) {
     for (number, point) in [("1", shown.first), ("2", shown.second)] {
       (column, row) = plot.cell_of(point) else continue
       frame.put(column, row, number, landmark_style)

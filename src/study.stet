@@ -129,9 +129,12 @@ pub fn Study.mark(edit self, landmarks: Landmarks) {
   }
 
   (design, fit) = @ready_to_draw()
-  drawn = fit.reversed().landmarks(landmarks)
-    else fail Refusal { reason: "Those landmarks can't be put on the drawing." }
-  @change(Design { ..design, landmarks: drawn })
+  if design.fit_to(landmarks) == fit { return }  // They're the landmarks that it has already.
+  if fit.reversed().landmarks(landmarks) is none {
+    fail Refusal { reason: "Those landmarks can't be put on the drawing." }
+  }
+
+  @change(Design { ..design, landmarks, marked_on: fit })
 }
 
 pub fn Study.ready_to_line_up(self) {

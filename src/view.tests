@@ -141,7 +141,8 @@ test "marking new landmarks moves no zone" {
   _ = desk.press(line_up_second())
   before = desk.app.study.outcome.value
   _ = desk.press("m{place(["40 60", "100 20"])}")
-  expect desk.app.study.design.landmarks == Landmarks { first: at(30, 30), second: at(10, 0) }
+  expect desk.app.study.design.landmarks_on(Fit.as_drawn())
+    == Landmarks { first: at(30, 30), second: at(10, 0) }
   expect desk.app.study.outcome.value == before
 }
 
@@ -266,6 +267,23 @@ test "a zone keeps its border where new landmarks are placed just as they were m
   for spots in [place(["160 70", "433 481"]), place(["101 333", "399 17"])] {
     expect desk.numbers_after("m{spots}]l{spots}") == "1 3.900 0.000 0.000"
   }
+}
+
+test "new landmarks are shown where they were marked, and where they were placed" {
+  var desk = Desk.on_edge()
+  _ = desk.press("m{place(["160 70", "433 481"])}")
+  expect desk.app.study.design.landmarks_on(desk.app.shown_fit())
+    == Landmarks { first: at(160, 70), second: at(433, 481) }
+  _ = desk.press("]l{place(["7 11", "301 97"])}")
+  expect desk.app.study.design.landmarks_on(desk.app.shown_fit())
+    == Landmarks { first: at(7, 11), second: at(301, 97) }
+}
+
+test "marking the landmarks where they were placed changes nothing" {
+  var desk = Desk.on_edge()
+  before = desk.app.study.design
+  _ = desk.press("m{place(["150 40", "470 500"])}")
+  expect desk.app.sketch is none and desk.app.study.design == before
 }
 
 test "Tab goes to the scores, the order and the map, and the selection stays in its table" {
