@@ -49,6 +49,10 @@ pub fn Design.from_saved(bytes: [u8]) -> Design { json.decode_saved<Design>(byte
 
 pub fn Design.to_saved(self) -> Text { "{json.pretty(json.encode(self))}\n" }
 
+pub proof fn saving_changes_nothing(design: Design) {
+  claim Design.from_saved(design.to_saved()) == design
+}
+
 pub fn Design.fit_of(self, fingerprint: Str) -> Fit? { @recordings.get(fingerprint)?.fit }
 
 // Returns the landmarks in a recording's coordinates, or none if they have no place there.

@@ -124,9 +124,7 @@ pub fn Study.set_rules(edit self, rules: Rules) { @change(Design { ..@design, ru
 // Chooses the drawing's landmarks, given in the open recording's coordinates. No zone moves.
 pub fn Study.mark(edit self, landmarks: Landmarks) {
   // Placing them at the same two spots lines any recording up just as this one is.
-  claim if succeeds {
-    @fit() is some(fit) and @design.fit_to(landmarks) is some(placed) and placed.is_same_as(fit)
-  }
+  claim if succeeds { @fit() is some(fit) and @design.fit_to(landmarks) == fit }
 
   (design, fit) = @ready_to_draw()
   if design.fit_to(landmarks) == fit { return }  // They're the landmarks that it has already.
