@@ -8,6 +8,7 @@ import os
 import random
 import re
 import subprocess
+from fractions import Fraction
 
 STAY = 4
 MAX_GAP_MS = 500
@@ -32,6 +33,42 @@ ZONES = {
     ),
 }
 
+# Each camera turns and scales by a complex number. One more zone, a circle, is drawn on this one's
+# recording, with a center and a rim that the drawing's millionths can't hold.
+ANGLED = 3 + 2j
+SPOT = [(60, -50), (85, -50)]
+
+
+def filmed(camera, x, y):
+    a, b = int(camera.real), int(camera.imag)
+    return a * x - b * y + 7, b * x + a * y - 300
+
+
+def fit(camera):
+    return {
+        "drawing": {"first": point(0, 0), "second": point(100, 100)},
+        "recording": {"first": point(*filmed(camera, 0, 0)), "second": point(*filmed(camera, 100, 100))},
+    }
+
+
+def spot_holds(camera):
+    """The circle is as drawn for its own camera, and is rounded to the drawing for any other."""
+
+    def seen(x, y):
+        if camera == ANGLED:
+            return x, y
+        x, y = x - 7, y + 300
+        return filmed(camera, round(Fraction(3 * x + 2 * y, 13), 6), round(Fraction(3 * y - 2 * x, 13), 6))
+
+    (cx, cy), (rx, ry) = (seen(*at) for at in SPOT)
+
+    def holds(x, y):
+        x, y = filmed(camera, x, y)
+        return (x - cx) ** 2 + (y - cy) ** 2 <= (rx - cx) ** 2 + (ry - cy) ** 2
+
+    inside = {(x, y) for x in range(101) for y in range(101) if holds(x, y)}
+    return lambda x, y: (x, y) in inside
+
 
 def walk(rng, count):
     """Returns (ms, position) rows at 30 a second. A position is None while the mouse is lost."""
@@ -48,7 +85,7 @@ def seconds(ms):
     return f"{ms // 1000}.{ms % 1000:03}"
 
 
-def expected_cells(rows):
+def expected_cells(rows, camera):
     stretches = []
     for ms, position in rows:
         if position:
@@ -59,7 +96,8 @@ def expected_cells(rows):
     length = rows[-1][0]
     tracked = sum(stretch[-1][0] - stretch[0][0] for stretch in stretches)
     cells, order = [str(STAY), seconds(MAX_GAP_MS), seconds(length)], []
-    for name, (_, holds) in ZONES.items():
+    tests = {name: holds for name, (_, holds) in ZONES.items()} | {"spot": spot_holds(camera)}
+    for name, holds in tests.items():
         visits = []
         for stretch in stretches:
             marks = "".join("i" if holds(*position) else "o" for _, position in stretch)
@@ -77,28 +115,22 @@ def expected_cells(rows):
 os.mkdir("mice")
 recordings, expected = {}, []
 
-# Each camera turns and scales by a complex number. The last recording is six hours long.
-for number, (camera, count) in enumerate([(1, 108_000), (3 + 4j, 108_000), (-2j, 648_000)]):
+# The third recording is six hours long.
+cameras = [(1, 108_000), (3 + 4j, 108_000), (-2j, 648_000), (ANGLED, 108_000)]
+for number, (camera, count) in enumerate(cameras):
     name, rows = f"mouse{number}.csv", walk(random.Random(number), count)
-
-    def filmed(x, y):
-        seen = complex(x, y) * camera + (7 - 300j)
-        return int(seen.real), int(seen.imag)
-
-    lines = [f"{seconds(ms)},%s,%s\n" % (filmed(*at) if at else ("", "")) for ms, at in rows]
+    lines = [f"{seconds(ms)},%s,%s\n" % (filmed(camera, *at) if at else ("", "")) for ms, at in rows]
     contents = ("time,x,y\n" + "".join(lines)).encode()
     with open(f"mice/{name}", "wb") as file:
         file.write(contents)
 
-    fit = {
-        "drawing": {"first": point(0, 0), "second": point(100, 100)},
-        "recording": {"first": point(*filmed(0, 0)), "second": point(*filmed(100, 100))},
-    }
-    recordings[hashlib.sha256(contents).hexdigest()] = {"file": name, "fit": fit}
-    expected.append([name, "scored", *expected_cells(rows)])
+    recordings[hashlib.sha256(contents).hexdigest()] = {"file": name, "fit": fit(camera)}
+    expected.append([name, "scored", *expected_cells(rows, camera)])
 
 with open("design.json", "w") as file:
     zones = [{"name": name, "shape": shape} for name, (shape, _) in ZONES.items()]
+    spot = {"kind": "circle", "center": point(*SPOT[0]), "rim": point(*SPOT[1])}
+    zones.append({"name": "spot", "shape": spot, "drawn_on": fit(ANGLED)})
     rules = {"min_samples": STAY, "max_gap": MAX_GAP_MS / 1000}
     json.dump({"zones": zones, "rules": rules, "recordings": recordings}, file)
 
