@@ -14,7 +14,7 @@ None.
    has lined up gets no numbers.
 7. My recordings are never written over, and my design is never lost without my being told.
 8. A zone scores the recording that I drew it on exactly as I drew it: its border is inside, and
-   nothing beyond it is. So it does any recording that's lined up identically.
+   nothing beyond it is. The same goes for any recording that's lined up identically.
 9. Saving a design and opening it again changes no number.
 
 ## Other rules
@@ -53,7 +53,8 @@ None.
 - Two recordings are lined up identically if the drawing gets exactly the same shift, turn and scale
   on both, even by different landmarks.
 - A zone that's saved with no `drawn_on` is in the drawing's own coordinates, whichever recording it
-  was drawn on. To make it exact on a turned or scaled recording, draw it again there.
+  was drawn on. To make it exact on a turned or scaled recording, draw it again there. The same
+  goes for landmarks that are saved with no `marked_on`.
 - Marking new landmarks moves no zone, and recordings that were lined up stay so. Placing them at
   the two spots where they were marked lines a recording up identically with the one they were
   marked on.

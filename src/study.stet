@@ -93,6 +93,8 @@ pub fn Study.add_zone(edit self, typed_name: Str, shape: Shape) {
   }
 
   (design, fit) = @ready_to_draw()
+
+  // Other recordings get the zone by way of the drawing, so it needs a place there.
   if fit.reversed().shape(shape) is none {
     fail Refusal { reason: "That's too far from the landmarks." }
   }
