@@ -1,5 +1,7 @@
 // Points and the shapes of zones. Coordinates are exact decimals, so whether a sample on a border
 // is inside never depends on a float's rounding.
+part geometry_spec, geometry_proofs
+
 import json { Json }
 
 pub type Millionths = Decimal(6)
@@ -66,6 +68,8 @@ pub fn Shape.box(first: Point, second: Point) -> Shape {
 
 // The border counts as inside.
 pub fn Shape.contains(self, point: Point) -> Bool {
+  claim result == holds(self, point)
+
   match self {
     :polygon(polygon) => polygon.contains(point)
     :circle(circle) =>
@@ -80,9 +84,22 @@ pub fn Shape.contains(self, point: Point) -> Bool {
 
 // A point is inside if a ray from it toward greater x crosses an odd number of edges.
 fn Polygon.contains(self, point: Point) -> Bool {
+  claim result
+    == (is_on_outline(@corners, point) or crossings(@corners, @corners.size, point) % 2 == 1)
+
   var is_inside = false, from = point.offset_to(@corners[@corners.size - 1])
-  for corner in @corners {
+  for i, corner in @corners {
+    invariant from == point.offset_to(corner_before(@corners, i))
+    invariant is_inside == (crossings(@corners, i, point) % 2 == 1)
+    invariant every j in 0..i {
+      not is_on_edge(corner_before(@corners, j), @corners[j], point)
+    }
+
     to = point.offset_to(corner)
+    proof edge_by_offsets(corner_before(@corners, i), corner, point, from, to)
+    prove crossings(@corners, i + 1, point)
+      == crossings(@corners, i, point)
+        + if passes(corner_before(@corners, i), corner, point) { 1 } else { 0 }
     if min(from.y, to.y) <= 0 <= max(from.y, to.y) {
       side = from.cross(to)
       if side == 0 and from.dot(to) <= 0 { return true }  // It's on this edge.

@@ -23,6 +23,40 @@ test "a triangle holds what's on the inner side of each edge" (corners: [(Small,
   }
 }
 
+// A plain version, whose ray is slanted so that it meets no corner, and needs no rule for one.
+fn encloses(corners: [(Int, Int)], x: Int, y: Int) -> Bool {
+  var crossed = 0
+  for i, corner in corners {
+    next = corners[(i + 1) % corners.size]
+    a = (corner.0 - x, corner.1 - y)
+    b = (next.0 - x, next.1 - y)
+    turn = a.0 * b.1 - a.1 * b.0
+    if turn == 0 and a.0 * b.0 <= 0 and a.1 * b.1 <= 0 { return true }
+
+    // The ray goes 1 right for each 101 up.
+    (a_side, b_side) = ((101 * a.0 + a.1).sign(), (101 * b.0 + b.1).sign())
+    if a_side != b_side and turn.sign() == b_side { crossed += 1 }
+  }
+
+  crossed % 2 == 1
+}
+
+test "any polygon holds what a ray in another direction says it does" (
+  first: [(Small, Small); 3],
+  rest: List<(Small, Small)>,
+) {
+  corners = (copy first[..] + rest).map(((x, y)) => (Int(x), Int(y)))
+  shape = Shape.polygon(Polygon { corners: corners.map(((x, y)) => at(x, y)) })
+  for x in -7..=7 {
+    for y in -7..=7 { expect shape.contains(at(x, y)) == encloses(corners, x, y) }
+  }
+}
+
+test "the middle of a star, which it encloses twice, is outside it" {
+  star = Shape.polygon(Polygon { corners: [at(0, 6), at(4, -6), at(-6, 2), at(6, 2), at(-4, -6)] })
+  expect not star.contains(at(0, 0)) and star.contains(at(0, 2)) and star.contains(at(0, 4))
+}
+
 test "the notch of a concave polygon is outside it" {
   shape = Shape.polygon(Polygon { corners: [at(0, 0), at(8, 0), at(8, 8), at(4, 4), at(0, 8)] })
   expect shape.contains(at(1, 4)) and shape.contains(at(4, 4)) and shape.contains(at(7, 6))
