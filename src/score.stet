@@ -1,4 +1,6 @@
 // Scores a recording under a design.
+part score_spec
+
 import ./design { Design }
 import ./geometry { Shape }
 import ./recording { Recording }
@@ -17,14 +19,17 @@ pub type ZoneScore { pub readonly pieces: List<Piece>, pub readonly length: Elap
   claim @pieces.sum(piece => piece.to.units - piece.from.units) == @length.units
 
 pub fn ZoneScore.new(track: Track, shape: Shape, rules: Rules) -> ZoneScore {
-  claim result.length == track.length
+  claim is_zone_score(result, track, shape, rules)
 
   is_inside = track.samples.map(sample => shape.contains(sample.position))
+  prove is_inside == track.samples.map(sample => geometry.holds(shape, sample.position))
   ZoneScore { pieces: timeline.cut(track, is_inside, rules), length: track.length }
 }
 
 // The pieces that a number is made from, which are also the ones to highlight for it.
 pub fn ZoneScore.behind(self, measure: Measure) -> List<Piece> {
+  claim result == @pieces.filter(piece => counts_toward(piece, measure))
+
   @pieces.filter(piece => piece.state == measure.state)
 }
 
@@ -47,6 +52,9 @@ pub data Visit { zone: Size, piece: Piece }
 pub data Score { length: Elapsed, zones: List<ZoneScore>, order: List<Visit> }
 
 pub fn Score.new(track: Track, shapes: [Shape], rules: Rules) -> Score {
+  claim result.length == track.length and result.zones.size == shapes.size
+  claim every i in 0..shapes.size { is_zone_score(result.zones[i], track, shapes[i], rules) }
+
   zones = shapes.map(shape => ZoneScore(track, shape, rules))
   var order = List<Visit>()
   for zone, scored in zones {

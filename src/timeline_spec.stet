@@ -1,6 +1,15 @@
 // The terms of the claims about a timeline. None of them calls the code that it judges.
 part of timeline
 
+// The pieces are the whole track, cut by the rules about stays and gaps.
+pub spec fn is_timeline(pieces: [Piece], track: Track, is_inside: [Bool], rules: Rules) -> Bool {
+  reaches(pieces, track.samples.size, track.length) and every piece in pieces {
+    follows_stays(piece, track.samples, is_inside, rules)
+      and respects_gaps(piece, track, rules)
+      and piece.from <= piece.to
+  }
+}
+
 // The tracking is broken just before the sample `i` if a long gap comes there, and at both ends of
 // the recording.
 pub spec fn is_break(samples: [Sample], rules: Rules, i: Int) -> Bool {
