@@ -43,7 +43,8 @@ None.
 - A border is inside its zone. A ring leaves out its hole. Where a polygon crosses itself, a part
   that it encloses twice is outside.
 - Zones may overlap, and each is scored by itself. The order lists every visit by when it began, and
-  visits that begin together in the order that their zones were drawn.
+  visits that begin at the same row in the order that their zones were drawn. Of two rows with the
+  same time, the upper one came first.
 
 ### The design
 - Lining up belongs to a file's contents. It survives a new name, and has to be done again after

@@ -1,5 +1,5 @@
 // Scores a recording under a design.
-part score_spec
+part score_spec, score_proofs
 
 import ./design { Design }
 import ./geometry { Shape }
@@ -17,13 +17,16 @@ pub table Measure | state: State | title: Str | column: Str {
 
 pub type ZoneScore { pub readonly pieces: List<Piece>, pub readonly length: Elapsed }
   claim @pieces.sum(piece => piece.to.units - piece.from.units) == @length.units
+  claim are_in_sequence(@pieces)
 
 pub fn ZoneScore.new(track: Track, shape: Shape, rules: Rules) -> ZoneScore {
   claim is_zone_score(result, track, shape, rules)
 
   is_inside = track.samples.map(sample => shape.contains(sample.position))
   prove is_inside == track.samples.map(sample => geometry.holds(shape, sample.position))
-  ZoneScore { pieces: timeline.cut(track, is_inside, rules), length: track.length }
+  pieces = timeline.cut(track, is_inside, rules)
+  proof timeline_is_in_sequence(pieces, track, is_inside, rules)
+  ZoneScore { pieces, length: track.length }
 }
 
 // The pieces that a number is made from, which are also the ones to highlight for it.
@@ -48,21 +51,79 @@ pub fn ZoneScore.number(self, measure: Measure) -> Text {
 // `zone` is a position in the design's zones.
 pub data Visit { zone: Size, piece: Piece }
 
-// `order` has every visit, by when it began. Visits that begin together are in the design's order.
+// `order` has every visit, by when it began. Visits that begin at the same sample are in the
+// design's order.
 pub data Score { length: Elapsed, zones: List<ZoneScore>, order: List<Visit> }
 
 pub fn Score.new(track: Track, shapes: [Shape], rules: Rules) -> Score {
   claim result.length == track.length and result.zones.size == shapes.size
   claim every i in 0..shapes.size { is_zone_score(result.zones[i], track, shapes[i], rules) }
+  claim is_order_of(result.order, result.zones)
+
+  // The harm, by the clock: no visit is listed after one that began later.
+  claim every i in 1..result.order.size {
+    result.order[i - 1].piece.from <= result.order[i].piece.from
+  }
 
   zones = shapes.map(shape => ZoneScore(track, shape, rules))
+  order = order_of(zones)
+  prove every visit in order {
+    visit.piece.first < track.samples.size
+      and visit.piece.from == track.samples[visit.piece.first].time
+  }
+
+  proof later_samples_are_no_earlier(track)
+  Score { length: track.length, zones, order }
+}
+
+fn order_of(zones: [ZoneScore]) -> List<Visit> {
+  claim is_order_of(result, zones)
+
   var order = List<Visit>()
   for zone, scored in zones {
-    for piece in scored.behind(:visits) { order.push(Visit { zone, piece }) }
+    invariant every visit in order { visit.zone < zone and is_visit_to(zones, visit) }
+    invariant every z in 0..zone {
+      every piece in zones[z].pieces {
+        if piece.state is :inside { order.has(Visit { zone: z, piece }) }
+      }
+    }
+
+    invariant every j in 0..order.size {
+      every i in 0..j { is_listed_before(order[i], order[j]) }
+    }
+
+    for k, piece in scored.pieces {
+      invariant every visit in order { visit.zone <= zone and is_visit_to(zones, visit) }
+      invariant every visit in order {
+        if visit.zone == zone {
+          every later in k..scored.pieces.size { visit.piece.first < scored.pieces[later].first }
+        }
+      }
+
+      invariant every z in 0..zone {
+        every each in zones[z].pieces {
+          if each.state is :inside { order.has(Visit { zone: z, piece: each }) }
+        }
+      }
+
+      invariant every m in 0..k {
+        if scored.pieces[m].state is :inside { order.has(Visit { zone, piece: scored.pieces[m] }) }
+      }
+
+      invariant every j in 0..order.size {
+        every i in 0..j { is_listed_before(order[i], order[j]) }
+      }
+
+      if piece.state is :inside { order.push(Visit { zone, piece }) }
+    }
   }
 
   order.sort_by(visit => visit.piece.first)
-  Score { length: track.length, zones, order }
+  prove every j in 0..order.size {
+    every i in 0..j { comes_before(order[i], order[j]) }
+  }
+
+  order
 }
 
 pub fn Score.order_text(self, design: Design) -> Text {

@@ -54,6 +54,12 @@ test "zones that overlap are each scored by themselves" {
   expect score.order_text(design) == "nest > all > toy > all > nest"
 }
 
+test "visits that begin at rows of the same time are in the order of those rows" {
+  recording = Recording.parse("a.csv", "time,x,y\n0,30,30\n0,30,30\n0,5,5\n1,5,5")
+  design = lined_up(nest_and_toy(), recording)
+  expect scored(design, recording).order_text(design) == "toy > nest"
+}
+
 test "a recording that never saw the mouse is all unknown" {
   recording = Recording.parse("a.csv", "time,x,y\n0,,\n0.5,,")
   expect numbers(scored(lined_up(nest_and_toy(), recording), recording).zones[0])

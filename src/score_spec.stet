@@ -15,3 +15,37 @@ pub spec fn counts_toward(piece: Piece, measure: Measure) -> Bool {
     :unknown => piece.state is :unknown
   }
 }
+
+// The order has each zone's visits and nothing else. As each comes strictly before the next, none
+// is there twice.
+pub spec fn is_order_of(order: [Visit], zones: [ZoneScore]) -> Bool {
+  opaque
+  (every visit in order { is_visit_to(zones, visit) })
+    and (every zone, scored in zones {
+      every piece in scored.pieces {
+        if piece.state is :inside { order.has(Visit { zone, piece }) }
+      }
+    })
+    and every j in 0..order.size {
+      every i in 0..j { comes_before(order[i], order[j]) }
+    }
+}
+
+spec fn is_visit_to(zones: [ZoneScore], visit: Visit) -> Bool {
+  visit.zone < zones.size
+    and visit.piece.state is :inside
+    and zones[visit.zone].pieces.has(visit.piece)
+}
+
+spec fn comes_before(a: Visit, b: Visit) -> Bool {
+  a.piece.first < b.piece.first or (a.piece.first == b.piece.first and a.zone < b.zone)
+}
+
+// Whatever follows a visit begins at a later sample.
+spec fn are_in_sequence(pieces: [Piece]) -> Bool {
+  every j in 0..pieces.size {
+    every i in 0..j {
+      if pieces[i].state is :inside { pieces[i].first < pieces[j].first }
+    }
+  }
+}
