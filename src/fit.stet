@@ -1,5 +1,7 @@
 // Lines the drawing up with a recording, by the shift, turn and scale that take two landmarks on
 // one to the same two on the other.
+part fit_spec, fit_proofs
+
 import json { Json }
 import ./geometry { Circle, Offset, Point, Polygon, Ring, Shape }
 
@@ -16,12 +18,26 @@ pub fn Fit.as_drawn() -> Fit {
   Fit { drawing: landmarks, recording: landmarks }
 }
 
-pub fn Fit.reversed(self) -> Fit { Fit { drawing: @recording, recording: @drawing } }
+pub fn Fit.reversed(self) -> Fit {
+  claim result.drawing == @recording and result.recording == @drawing
+
+  Fit { drawing: @recording, recording: @drawing }
+}
 
 // Whether the two are exactly the same shift, turn and scale, even if by different landmarks.
 pub fn Fit.is_same_as(self, other: Fit) -> Bool {
   claim if self == other { result }
+  claim result == are_identical(self, other)
 
+  // By the same landmarks on the drawing, even a millionth's difference in the recording counts.
+  claim if @drawing == other.drawing { result == (@recording == other.recording) }
+
+  proof cancels(span(@recording), span(other.recording), span(@drawing))
+  proof cancels(
+    step(@recording.first, other.recording.first),
+    Complex { re: 0, im: 0 },
+    span(@drawing),
+  )
   @takes_exactly(other.drawing.first, other.recording.first)
     and @takes_exactly(other.drawing.second, other.recording.second)
 }
@@ -45,12 +61,19 @@ pub fn Fit.point(self, point: Point) -> Point? {
   claim if point == @drawing.first { result == @recording.first }
   claim if point == @drawing.second { result == @recording.second }
   claim if @drawing == @recording { result == point }
+  claim every to: Point { (result == to) == is_nearest(self, point, to) }
 
   (x, y) = turn_and_scale(
     @drawing.first.offset_to(point),
     @drawing.first.offset_to(@drawing.second),
     @recording.first.offset_to(@recording.second),
   )
+  prove every to: Point {
+    is_nearest(self, point, to) == (step(@recording.first, to) == Complex { re: x, im: y })
+  } by {
+    nearest_by_fractions(self, point, to)
+  }
+
   Point.from_millionths(@recording.first.x.units + x, @recording.first.y.units + y)
 }
 
@@ -60,6 +83,15 @@ fn turn_and_scale(offset: Offset, drawn: Offset, recorded: Offset) -> (i128, i12
   claim if offset.x == 0 and offset.y == 0 { result.0 == 0 and result.1 == 0 }
   claim if offset == drawn { result.0 == recorded.x and result.1 == recorded.y }
   claim if drawn == recorded { result.0 == offset.x and result.1 == offset.y }
+  claim every n: Int {
+    way = Complex { re: drawn.x, im: drawn.y }
+    whole = way.re * way.re + way.im * way.im
+    exact = Complex { re: offset.x, im: offset.y }
+      .times(way.conjugate())
+      .times(Complex { re: recorded.x, im: recorded.y })
+    (result.0 == n) == rounds_to(exact.re, whole, n)
+      and (result.1 == n) == rounds_to(exact.im, whole, n)
+  }
 
   // The offset goes along/whole of the way with `drawn`, and across/whole of its length to one
   // side.
@@ -71,11 +103,20 @@ fn turn_and_scale(offset: Offset, drawn: Offset, recorded: Offset) -> (i128, i12
 
 fn nearest(numerator: i128, denominator: i128) -> i128 {
   require denominator > 0
+  claim every n: Int { (result == n) == rounds_to(numerator, denominator, n) }
 
   (2 * numerator + denominator).floor_div(2 * denominator)
 }
 
 pub fn Fit.shape(self, shape: Shape) -> Shape? {
+  claim (result is none) == any point in points_of(shape) { @point(point) is none }
+  claim if result is some(placed) {
+    (from, to) = (points_of(shape), points_of(placed))
+    are_one_kind(shape, placed)
+      and from.size == to.size
+      and every i in 0..from.size { @point(from[i]) == to[i] }
+  }
+
   match shape {
     :polygon(polygon) => {
       var corners = List<Point>()
@@ -94,6 +135,10 @@ pub fn Fit.shape(self, shape: Shape) -> Shape? {
 
 // Also none if the drawing shrinks so much that the two fall together.
 pub fn Fit.landmarks(self, landmarks: Landmarks) -> Landmarks? {
+  claim if result is some(placed) {
+    @point(landmarks.first) == placed.first and @point(landmarks.second) == placed.second
+  }
+
   Landmarks.between(try @point(landmarks.first), try @point(landmarks.second))
 }
 
