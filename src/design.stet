@@ -1,6 +1,6 @@
 // The design: all that the technician decides, and all that the program saves.
 import json { Json }
-import ./fit { Fit, Landmarks }
+import ./fit { Fit, Landmarks, are_identical, points_of }
 import ./geometry { Shape }
 import ./timeline { Rules }
 
@@ -19,9 +19,27 @@ pub data Zone { name: ZoneName, shape: Shape, drawn_on: Fit = Fit.as_drawn() }
 // Returns the zone's shape in a recording's coordinates, or none if it lands out of range.
 pub fn Zone.shape_on(self, fit: Fit) -> Shape? {
   claim if fit == @drawn_on { result == @shape }
+  claim if are_identical(fit, @drawn_on) {
+    result == @shape
+  } else if @drawn_on.reversed().shape(@shape) is some(on_drawing) {
+    result == fit.shape(on_drawing)
+  } else {
+    result is none
+  }
 
   if fit.is_same_as(@drawn_on) { return @shape }
   fit.shape(try @drawn_on.reversed().shape(@shape))
+}
+
+// The harm: a zone is never left behind when the camera moves. A point of it that was drawn on a
+// landmark is on that landmark wherever it's found again.
+pub proof fn a_zone_follows_its_landmarks(zone: Zone, fit: Fit, i: Size) {
+  require fit.drawing == zone.drawn_on.drawing and i < points_of(zone.shape).size
+  claim if zone.shape_on(fit) is some(placed) {
+    (drawn, was) = (points_of(zone.shape)[i], zone.drawn_on.recording)
+    (drawn != was.first or points_of(placed).get(i) == fit.recording.first)
+      and (drawn != was.second or points_of(placed).get(i) == fit.recording.second)
+  }
 }
 
 // `file` is only a note for whoever reads the design.
@@ -81,6 +99,7 @@ pub fn Design.find_zone(self, name: Str) -> Size? { @zones.find_where(zone => zo
 
 // Returns each zone's shape in a recording's coordinates, or none if one lands out of range.
 pub fn Design.shapes(self, fit: Fit) -> List<Shape>? {
+  claim (result is none) == any zone in @zones { zone.shape_on(fit) is none }
   claim if result is some(shapes) {
     shapes.size == @zones.size
       and every i in 0..@zones.size { @zones[i].shape_on(fit) == shapes[i] }

@@ -8,6 +8,9 @@ import ./score { Measure, Outcome }
 const byte_order_mark = "\u{feff}"
 
 pub fn outcomes(design: Design, batch: [Recording]) -> List<Outcome> {
+  claim result.size == batch.size
+  claim every i, recording in batch { identical(result[i], score.outcome(design, recording)) }
+
   batch.map(recording => score.outcome(design, recording))
 }
 

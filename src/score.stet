@@ -2,6 +2,7 @@
 part score_spec, score_proofs
 
 import ./design { Design }
+import ./fit { Fit }
 import ./geometry { Shape }
 import ./recording { Recording }
 import ./timeline { Piece, Rules, State }
@@ -133,8 +134,17 @@ pub fn Score.order_text(self, design: Design) -> Text {
 pub type Outcome = scored(Score) | not_lined_up | out_of_range | unreadable(Text)
 
 pub fn outcome(design: Design, recording: Recording) -> Outcome {
-  claim if result is :scored(_) {
-    recording.contents is :readable(file) and design.recordings.has(file.fingerprint)
+  // A recording is scored by its own lining up, and only if it has one.
+  claim match recording.contents {
+    :unreadable(reason) => result is :unreadable(given) and given == reason
+    :readable(file) => match design.recordings.get(file.fingerprint) {
+      none => result is :not_lined_up
+      some(own) => if any zone in design.zones { zone.shape_on(own.fit) is none } {
+        result is :out_of_range
+      } else {
+        result is :scored(score) and is_score(score, file.track.value, design, own.fit)
+      }
+    }
   }
 
   match recording.contents {

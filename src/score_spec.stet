@@ -1,6 +1,17 @@
 // The terms of the claims about a score. None of them calls the code that it judges.
 part of score
 
+// Each of the design's zones is scored in its place, where this fit puts it, by the design's rules.
+pub spec fn is_score(score: Score, track: Track, design: Design, fit: Fit) -> Bool {
+  score.length == track.length
+    and score.zones.size == design.zones.size
+    and is_order_of(score.order, score.zones)
+    and every i, zone in design.zones {
+      zone.shape_on(fit) is some(shape)
+        and is_zone_score(score.zones[i], track, shape, design.rules)
+    }
+}
+
 // The zone's pieces are this track, cut at the border of this shape by these rules.
 pub spec fn is_zone_score(zone: ZoneScore, track: Track, shape: Shape, rules: Rules) -> Bool {
   opaque
