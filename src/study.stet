@@ -16,12 +16,30 @@ pub type Study {
   // Earlier designs, for undo.
   history: List<Frozen<Design>> = [],
 }
+  // The score is never out of date.
+  claim @current < @batch.size
+    and identical(@outcome.value, score.outcome(@design, @batch.value[@current]))
+  claim every pub method {
+    identical(@batch, old @batch) and if fails { identical(self, old self) }
+  }
+
+  // Each change to the design is one step for undo.
+  claim every pub method except [undo] {
+    if @design == old @design {
+      identical(@history, old @history)
+    } else {
+      identical(@history, old @history + [Frozen.of(old @design)])
+    }
+  }
+
+  claim every pub method except [open] { @current == old @current }
 
 // Why a change can't be made, in words for the technician. A refused change changes nothing.
 pub data Refusal { reason: Text }
 
 pub fn Study.new(take design: Design, take batch: List<Recording>) -> Study {
   require not batch.is_empty()
+  claim identical(result.design, old design) and identical(result.batch.value, old batch)
 
   outcome = Frozen.of(score.outcome(design, batch[0]))
   Study { batch: Frozen.of(batch), design, current: 0, outcome }
@@ -29,12 +47,11 @@ pub fn Study.new(take design: Design, take batch: List<Recording>) -> Study {
 
 pub fn Study.open(edit self, position: Size) {
   require position < @batch.size
+  claim @current == position and identical(@design, old @design)
 
+  @outcome = Frozen.of(score.outcome(@design, @batch.value[position]))
   @current = position
-  @rescore()
 }
-
-fn Study.rescore(edit self) { @outcome = Frozen.of(score.outcome(@design, @recording())) }
 
 pub fn Study.recording(self) -> read Recording { @batch.value[@current] }
 
@@ -56,14 +73,22 @@ pub fn Study.shown_fit(self) -> Fit { @fit() else Fit.as_drawn() }
 
 fn Study.change(edit self, take design: Design) {
   if design == @design { return }
-  @history.push(Frozen.of(replace(edit @design, design)))
-  @rescore()
+  earlier = @swap_design(design)
+  @history.push(Frozen.of(earlier))
+}
+
+// Returns the design that it replaces.
+fn Study.swap_design(edit self, take design: Design) -> Design {
+  @outcome = Frozen.of(score.outcome(design, @batch.value[@current]))
+  replace(edit @design, design)
 }
 
 pub fn Study.undo(edit self) {
+  claim fails == (old @history).is_empty()
+  claim if succeeds { identical(old @history, @history + [Frozen.of(@design)]) }
+
   earlier = @history.pop() else fail Refusal { reason: "There's nothing to undo." }
-  @design = earlier.value
-  @rescore()
+  _ = @swap_design(earlier.value)
 }
 
 fn Study.fingerprint(self) -> Text {
