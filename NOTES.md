@@ -50,7 +50,8 @@ None.
 - Lining up belongs to a file's contents. It survives a new name, and has to be done again after
   any edit to the file.
 - The recording that a blank drawing is begun on is lined up already. Any other has to be lined up
-  before it can be drawn on.
+  before it can be drawn on. If a drawing with no zones or landmarks is begun again on a recording
+  that isn't lined up, the others have to be lined up afresh.
 - Two recordings are lined up identically if the drawing gets exactly the same shift, turn and scale
   on both, even by different landmarks.
 - A zone that's saved with no `drawn_on` is in the drawing's own coordinates, whichever recording it

@@ -71,18 +71,38 @@ pub proof fn saving_changes_nothing(design: Design) {
   claim Design.from_saved(design.to_saved()) == design
 }
 
-pub fn Design.fit_of(self, fingerprint: Str) -> Fit? { @recordings.get(fingerprint)?.fit }
+pub fn Design.fit_of(self, fingerprint: Str) -> Fit? {
+  claim if @recordings.get(fingerprint) is some(own) { result == own.fit } else { result is none }
+
+  @recordings.get(fingerprint)?.fit
+}
 
 // Returns the landmarks in a recording's coordinates, or none if they have no place there.
 pub fn Design.landmarks_on(self, fit: Fit) -> Landmarks? {
   if fit == @marked_on { @landmarks } else { fit.landmarks(try @drawing_landmarks()) }
 }
 
-fn Design.drawing_landmarks(self) -> Landmarks? { @marked_on.reversed().landmarks(try @landmarks) }
+fn Design.drawing_landmarks(self) -> Landmarks? {
+  claim if @landmarks is some(marked) {
+    result == @marked_on.reversed().landmarks(marked)
+  } else {
+    result is none
+  }
+
+  @marked_on.reversed().landmarks(try @landmarks)
+}
 
 // Returns the fit for a recording that has the landmarks at these spots, or none if none are
 // marked.
 pub fn Design.fit_to(self, spots: Landmarks) -> Fit? {
+  claim if @landmarks == spots {
+    result == @marked_on
+  } else if @drawing_landmarks() is some(drawing) {
+    result == Fit { drawing, recording: spots }
+  } else {
+    result is none
+  }
+
   claim if result is some(fit) {
     if @landmarks == spots {
       @landmarks_on(fit) == spots

@@ -14,6 +14,8 @@ pub data Fit is Json { drawing: Landmarks, recording: Landmarks }
 
 // For a recording whose coordinates are the drawing's own.
 pub fn Fit.as_drawn() -> Fit {
+  claim result.drawing == result.recording
+
   landmarks = Landmarks { first: Point { x: 0, y: 0 }, second: Point { x: 1, y: 0 } }
   Fit { drawing: landmarks, recording: landmarks }
 }
@@ -135,8 +137,12 @@ pub fn Fit.shape(self, shape: Shape) -> Shape? {
 
 // Also none if the drawing shrinks so much that the two fall together.
 pub fn Fit.landmarks(self, landmarks: Landmarks) -> Landmarks? {
-  claim if result is some(placed) {
-    @point(landmarks.first) == placed.first and @point(landmarks.second) == placed.second
+  claim if @point(landmarks.first) is some(first)
+      and @point(landmarks.second) is some(second)
+      and first != second {
+    result == Landmarks { first, second }
+  } else {
+    result is none
   }
 
   Landmarks.between(try @point(landmarks.first), try @point(landmarks.second))

@@ -1,5 +1,7 @@
 // A design and a batch of recordings, one of which is open. Every change to either goes through
 // this module, which scores the open recording again.
+part study_spec
+
 import ./design { Design, LinedUp, Zone, ZoneName }
 import ./fit { Fit, Landmarks }
 import ./geometry { Shape }
@@ -19,8 +21,10 @@ pub type Study {
   // The score is never out of date.
   claim @current < @batch.size
     and identical(@outcome.value, score.outcome(@design, @batch.value[@current]))
+
+  // A refused change changes nothing.
   claim every pub method {
-    identical(@batch, old @batch) and if fails { identical(self, old self) }
+    if fails { identical(self, old self) }
   }
 
   // Each change to the design is one step for undo.
@@ -32,9 +36,15 @@ pub type Study {
     }
   }
 
+  claim every pub method { identical(@batch, old @batch) }
   claim every pub method except [open] { @current == old @current }
 
-// Why a change can't be made, in words for the technician. A refused change changes nothing.
+  // Nothing else lines a recording up, or changes how one is.
+  claim every pub method except [line_up, accept, add_zone, mark, undo] {
+    @design.recordings == old @design.recordings
+  }
+
+// Why a change can't be made, in words for the technician.
 pub data Refusal { reason: Text }
 
 pub fn Study.new(take design: Design, take batch: List<Recording>) -> Study {
@@ -65,6 +75,13 @@ pub fn Study.score(self) -> read Score? {
 
 // Returns none if the open recording isn't lined up.
 pub fn Study.fit(self) -> Fit? {
+  claim if @batch.value[@current].contents is :readable(file)
+      and @design.recordings.get(file.fingerprint) is some(own) {
+    result == own.fit
+  } else {
+    result is none
+  }
+
   if @recording().contents is :readable(file) { @design.fit_of(file.fingerprint) } else { none }
 }
 
@@ -117,6 +134,10 @@ pub fn Study.add_zone(edit self, typed_name: Str, shape: Shape) {
     @fit() is some(fit) and @design.zones.last()?.shape_on(fit) == shape
   }
 
+  claim if succeeds {
+    is_drawn_on(old self, @design) and (old @design.zones).is_prefix_of(@design.zones)
+  }
+
   (design, fit) = @ready_to_draw()
 
   // Other recordings get the zone by way of the drawing, so it needs a place there.
@@ -132,6 +153,14 @@ pub fn Study.add_zone(edit self, typed_name: Str, shape: Shape) {
 
 pub fn Study.rename_zone(edit self, zone: Size, typed_name: Str) {
   require zone < @design.zones.size
+  claim if succeeds {
+    @design.zones.get(zone) is some(renamed)
+      and renamed.name == typed_name.trim()
+      and @design.zones == (old @design.zones).with_item_at(zone, Zone {
+        ..(old @design.zones)[zone],
+        name: renamed.name,
+      })
+  }
 
   var zones = @design.zones
   if typed_name.trim() != zones[zone].name { zones[zone].name = @free_name(typed_name) }
@@ -140,6 +169,7 @@ pub fn Study.rename_zone(edit self, zone: Size, typed_name: Str) {
 
 pub fn Study.remove_zone(edit self, zone: Size) {
   require zone < @design.zones.size
+  claim @design.zones == (old @design.zones).without(zone)
 
   var zones = @design.zones
   _ = zones.remove(zone)
@@ -152,6 +182,9 @@ pub fn Study.set_rules(edit self, rules: Rules) { @change(Design { ..@design, ru
 pub fn Study.mark(edit self, landmarks: Landmarks) {
   // Placing them at the same two spots lines any recording up just as this one is.
   claim if succeeds { @fit() is some(fit) and @design.fit_to(landmarks) == fit }
+  claim if succeeds {
+    is_drawn_on(old self, @design) and @design.zones == old @design.zones
+  }
 
   (design, fit) = @ready_to_draw()
   if design.fit_to(landmarks) == fit { return }  // They're the landmarks that it has already.
@@ -171,6 +204,14 @@ pub fn Study.ready_to_line_up(self) {
 
 // `landmarks` says where the drawing's landmarks are in the open recording.
 pub fn Study.line_up(edit self, landmarks: Landmarks) {
+  claim if (old @design).fit_to(landmarks) is some(fit) and can_take(old self, fit) {
+    succeeds and is_given_fit(old self, self, fit, false)
+  } else {
+    fails
+  }
+
+  claim has_same_drawing(@design, old @design)
+
   @ready_to_line_up()
   fit = @design.fit_to(landmarks)
     else fail Refusal { reason: "The marked landmarks can't be put on the drawing." }
@@ -179,7 +220,18 @@ pub fn Study.line_up(edit self, landmarks: Landmarks) {
 
 // Accepts the drawing where it's shown. If the camera never moved, that can go for all the
 // recordings that aren't lined up yet.
-pub fn Study.accept(edit self, for_the_rest: Bool) { @use_fit(@shown_fit(), for_the_rest) }
+pub fn Study.accept(edit self, for_the_rest: Bool) {
+  spec shown = (old @fit()) else Fit.as_drawn()
+  claim if can_take(old self, shown) {
+    succeeds and is_given_fit(old self, self, shown, for_the_rest)
+  } else {
+    fails
+  }
+
+  claim has_same_drawing(@design, old @design)
+
+  @use_fit(@shown_fit(), for_the_rest)
+}
 
 fn Study.use_fit(edit self, fit: Fit, for_the_rest: Bool) {
   if @design.shapes(fit) is none {
@@ -189,7 +241,15 @@ fn Study.use_fit(edit self, fit: Fit, for_the_rest: Bool) {
   var design = @design
   design.recordings[@fingerprint()] = LinedUp { file: @recording().name, fit }
   if for_the_rest {
-    for other in @batch.value {
+    for i, other in @batch.value {
+      invariant has_same_drawing(design, @design)
+      invariant every fingerprint: Text {
+        had = @design.fit_of(fingerprint)
+        is_given = has_fingerprint(@batch.value[@current], fingerprint)
+          or (had is none and any j in 0..i { has_fingerprint(@batch.value[j], fingerprint) })
+        design.fit_of(fingerprint) == if is_given { fit } else { had }
+      }
+
       if other.contents is :readable(file) and not design.recordings.has(file.fingerprint) {
         design.recordings[file.fingerprint] = LinedUp { file: other.name, fit }
       }

@@ -1,0 +1,46 @@
+// The terms of the claims about lining a study's recordings up.
+part of study
+
+spec fn has_fingerprint(recording: Recording, fingerprint: Str) -> Bool {
+  recording.contents is :readable(file) and file.fingerprint == fingerprint
+}
+
+// The open recording now has this fit, and so, if `for_the_rest`, does each one in the batch that
+// had none. Every other recording is as it was, whether or not it's in the batch.
+spec fn is_given_fit(before: Study, after: Study, fit: Fit, for_the_rest: Bool) -> Bool {
+  every fingerprint: Text {
+    had = before.design.fit_of(fingerprint)
+    is_given = has_fingerprint(before.batch.value[before.current], fingerprint)
+      or (for_the_rest
+        and had is none
+        and any other in before.batch.value { has_fingerprint(other, fingerprint) })
+    after.design.fit_of(fingerprint) == if is_given { fit } else { had }
+  }
+}
+
+spec fn has_same_drawing(a: Design, b: Design) -> Bool {
+  a.zones == b.zones
+    and a.rules == b.rules
+    and a.landmarks == b.landmarks
+    and a.marked_on == b.marked_on
+}
+
+// The open recording can be read, and this fit puts every zone in range.
+spec fn can_take(study: Study, fit: Fit) -> Bool {
+  study.batch.value[study.current].contents is :readable(_)
+    and every zone in study.design.zones { zone.shape_on(fit) is not none }
+}
+
+// Drawing changes no lining up, unless it begins a blank drawing on a recording that had none. Then
+// that's the only one that's lined up.
+spec fn is_drawn_on(before: Study, after: Design) -> Bool {
+  open = before.batch.value[before.current]
+  if open.contents is :readable(file) and before.design.recordings.has(file.fingerprint) {
+    after.recordings == before.design.recordings
+  } else {
+    before.design.zones.is_empty() and before.design.landmarks is none and every fingerprint: Text {
+      after.fit_of(fingerprint)
+        == if has_fingerprint(open, fingerprint) { Fit.as_drawn() } else { none }
+    }
+  }
+}
