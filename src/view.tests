@@ -1,44 +1,11 @@
-// A Session runs the view with no terminal.
 import ./design { Design }
+import ./desk { Desk, backspace, batch, down, escape, has_row, left, right, shift_right, up }
 import ./fit { Fit, Landmarks }
 import ./fixtures { at, line_up_at_an_angle, lined_up, nest_and_toy, place, turned_walk, walk }
 import ./geometry { Polygon, Ring, Shape }
 import ./recording { Recording }
 import ./results
 import ./score { Measure }
-import ./study { Study }
-
-const up = "\x1b[A"
-const down = "\x1b[B"
-const right = "\x1b[C"
-const left = "\x1b[D"
-const escape = "\x1b"
-const backspace = "\x7f"
-const shift_right = "\x1b[1;2C"
-
-type Desk { app: App, session: ui.Session }
-
-fn batch() -> List<Recording> {
-  [
-    Recording.parse("a.csv", walk),
-    Recording.parse("b.csv", turned_walk),
-    Recording.parse("c.csv", ""),
-  ]
-}
-
-fn Desk.new(design: Design, recordings: List<Recording> = batch()) -> Desk {
-  Desk { app: App(Study(design, recordings)), session: ui.Session.new((80, 24)) }
-}
-
-// The nest and the toy are drawn, and the first recording is lined up.
-fn Desk.with_zones() -> Desk { Desk(lined_up(nest_and_toy(), batch()[0])) }
-
-// Types the keys, and returns what's then on the screen.
-fn Desk.press(edit self, keys: Str) -> Text {
-  @session.send_keys(keys, uses_alt: false)
-  frame = @session.render((edit provider) => with ui.View = edit provider { show(edit @app) })
-  frame.text()
-}
 
 test "the track and the zones' names are drawn" {
   var desk = Desk.with_zones()
@@ -166,10 +133,6 @@ test "a accepts one recording as shown, and A the rest, but none that's already 
   expect desk.press("uA").contains("Lined up 2 more recordings")
   _ = desk.press("{line_up_second()}[A]")
   expect desk.app.study.fit()?.recording.first == at(100, 0)
-}
-
-fn has_row(screen: Str, cells: Str) -> Bool {
-  screen.lines().any(line => line.words().list().join(" ").ends_with(cells))
 }
 
 test "the scores and the order of visits are beside the map" {

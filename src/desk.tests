@@ -1,0 +1,44 @@
+// Runs the view with no terminal, for the tests that type keys.
+import extra/term_ui as ui
+import ./app { App }
+import ./design { Design }
+import ./fixtures { lined_up, nest_and_toy, turned_walk, walk }
+import ./recording { Recording }
+import ./study { Study }
+import ./view
+
+pub const up = "\x1b[A"
+pub const down = "\x1b[B"
+pub const right = "\x1b[C"
+pub const left = "\x1b[D"
+pub const escape = "\x1b"
+pub const backspace = "\x7f"
+pub const shift_right = "\x1b[1;2C"
+
+pub data Desk { app: App, session: ui.Session }
+
+pub fn batch() -> List<Recording> {
+  [
+    Recording.parse("a.csv", walk),
+    Recording.parse("b.csv", turned_walk),
+    Recording.parse("c.csv", ""),
+  ]
+}
+
+pub fn Desk.new(design: Design, recordings: List<Recording> = batch()) -> Desk {
+  Desk { app: App(Study(design, recordings)), session: ui.Session.new((80, 24)) }
+}
+
+// The nest and the toy are drawn, and the first recording is lined up.
+pub fn Desk.with_zones() -> Desk { Desk(lined_up(nest_and_toy(), batch()[0])) }
+
+// Types the keys, and returns what's then on the screen.
+pub fn Desk.press(edit self, keys: Str) -> Text {
+  @session.send_keys(keys, uses_alt: false)
+  frame = @session.render((edit provider) => with ui.View = edit provider { view.show(edit @app) })
+  frame.text()
+}
+
+pub fn has_row(screen: Str, cells: Str) -> Bool {
+  screen.lines().any(line => line.words().list().join(" ").ends_with(cells))
+}

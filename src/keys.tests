@@ -1,0 +1,204 @@
+// Whole jobs are typed, and the numbers on the screen are compared with a plain model's. The model
+// knows no fits or landmarks, only which camera each recording is taken to have.
+import ./design { Design, Zone }
+import ./score { Measure, Score }
+import ./desk { Desk, down, escape, has_row, up }
+import ./fit { Landmarks }
+import ./results
+import ./fixtures { at, lined_up, place }
+import ./geometry { Circle, Point, Shape }
+import ./recording { Recording }
+import ./timeline { Rules }
+import ./track
+
+// Each turns and scales by a complex number and then shifts, so nothing is ever rounded.
+table Camera | re: Int | im: Int | shift: Int {
+  above      | 1       | 0       | 0
+  moved      | 1       | 0       | 4
+  turned     | 0       | 2       | 50
+  angled     | 3       | 2       | -7
+}
+
+type Place = Int where 0 <= it <= 3
+
+fn Camera.sees(self, spot: (Int, Int)) -> (Int, Int) {
+  (@re * spot.0 - @im * spot.1 + @shift, @im * spot.0 + @re * spot.1)
+}
+
+fn Camera.point(self, spot: (Int, Int)) -> Point {
+  (x, y) = @sees(spot)
+  at(x, y)
+}
+
+fn Camera.keys_for(self, spots: [(Int, Int)]) -> Text {
+  spots.map(spot => place(["{@sees(spot).0} {@sees(spot).1}"])).join("")
+}
+
+// Every camera films the same walk, which lands on the zones' borders, and has one long gap.
+fn Camera.recording(self) -> Recording {
+  var text = "time,x,y\n"
+  for i, x in [0, 2, 4, 5, 6, 8, 9, 12, 12, 8, 7, 4, 3, 3, 0, -1] {
+    (seen_x, seen_y) = @sees((x, 0))
+    text.add("{if i < 9 { i } else { i + 1 }},{seen_x},{seen_y}\n")
+  }
+
+  Recording.parse("{@name}.csv", text)
+}
+
+// A zone is a circle in the arena, given by its center and a point on its rim.
+fn circle_at(place: Place) -> [(Int, Int); 2] { [(3 * place, 0), (3 * place + 2, 0)] }
+
+fn landmarks_at(place: Place) -> [(Int, Int); 2] { [(place, -1), (20, 5 * place)] }
+
+data Drawing {
+  // For each recording, the camera that it's lined up as, which may be the wrong one.
+  cameras: List<Camera?> = [Camera.above, none, none, none],
+  zones: List<Place> = [1],
+  landmarks: Place = 0,
+  rules: Rules = Rules { min_samples: 1 },
+}
+
+data Model { drawing: Drawing = Drawing {}, open: Size = 0, past: List<Drawing> = [] }
+
+type Job =
+  | next
+  | previous
+  | line_up(Camera)
+  | accept
+  | accept_all
+  | mark(Place)
+  | draw(Place)
+  | remove
+  | stay(Place)
+  | gap(Place)
+  | undo
+
+type Jobs = List<Job> where it.size <= 16
+
+// Does the job, and returns the keys for it. A job that would be refused has none.
+fn Model.perform(edit self, job: Job) -> Text {
+  var drawing = @drawing
+  own = drawing.cameras[@open]
+  keys = match job {
+    :next | :previous => {
+      @open = (@open + if job is :next { 1 } else { 3 }) % 4
+      if job is :next { "]" } else { "[" }
+    }
+    :line_up(camera) => {
+      drawing.cameras[@open] = camera
+      "l{camera.keys_for(landmarks_at(drawing.landmarks))}"
+    }
+    :accept | :accept_all => {
+      for i, edit camera in drawing.cameras {
+        if camera is none and (i == @open or job is :accept_all) { camera = own else :above }
+      }
+
+      if job is :accept { "a" } else { "A" }
+    }
+    :mark(place) => {
+      drawing.landmarks = place
+      "m{(own else return "").keys_for(landmarks_at(place))}"
+    }
+    :draw(place) => {
+      if drawing.zones.has(place) { return "" }
+      drawing.zones.push(place)
+      "c{(own else return "").keys_for(circle_at(place))}z{place}\r"
+    }
+    :remove => {
+      if drawing.zones.size < 2 { return "" }
+      _ = drawing.zones.remove(0)
+      "\t{up.repeat(3)}x{escape}{escape}"
+    }
+    :stay(place) => {
+      drawing.rules.min_samples = place + 1
+      "s{place + 1}\r"
+    }
+    :gap(place) => {
+      drawing.rules.max_gap = track.Seconds(place + 1)
+      "g{place + 1}\r"
+    }
+    :undo => {
+      @drawing = @past.pop() else @drawing
+      return "u"
+    }
+  }
+
+  @drawing = drawing
+  keys
+}
+
+fn Camera.circle(self, place: Place) -> Shape {
+  [center, rim] = circle_at(place)
+  :circle(Circle { center: @point(center), rim: @point(rim) })
+}
+
+// Returns none if the recording isn't lined up.
+fn Drawing.score(self, recording: Size) -> Score? {
+  camera = try @cameras[recording]
+  :readable(file) = Camera.all[recording].recording().contents else panic("it can be read")
+  Score(file.track.value, @zones.map(place => camera.circle(place)), @rules)
+}
+
+fn cells(score: Score?, zone: Size) -> Text {
+  scored = score else return "- - - -"
+  Measure.all.map(measure => scored.zones[zone].number(measure)).join(" ")
+}
+
+fn check_jobs(jobs: [Job]) {
+  var model = Model {}
+  batch = Camera.all.map(camera => camera.recording())
+  design = Design {
+    zones: [Zone { name: "z1", shape: Camera.above.circle(1) }],
+    rules: model.drawing.rules,
+  }
+
+  marks = Landmarks {
+    first: Camera.above.point(landmarks_at(0)[0]),
+    second: Camera.above.point(landmarks_at(0)[1]),
+  }
+
+  var desk = Desk(lined_up(Design { ..design, landmarks: marks }, batch[0]), batch)
+  for job in jobs {
+    (drawing, before) = (model.drawing, desk.app.study.design)
+    screen = desk.press(model.perform(job))
+
+    // Lining up again by other landmarks is a step for undo, though the model sees no change.
+    if job is not :undo and desk.app.study.design != before { model.past.push(drawing) }
+
+    expected = model.drawing.score(model.open)
+    expect desk.app.study.score() == expected
+    for zone, place in model.drawing.zones {
+      expect has_row(screen, "z{place} {cells(expected, zone)}")
+    }
+  }
+
+  // The recordings that aren't open are right too, and stay so through a save.
+  saved = Design.from_saved(desk.app.study.design.to_saved())
+  for recording, outcome in results.outcomes(saved, batch) {
+    expected = model.drawing.score(recording)
+    expect if outcome is :scored(score) { score == expected } else { expected is none }
+  }
+}
+
+test "the numbers follow lining up, drawing and undo, in any order" (jobs: Jobs) {
+  set_time_limit(120s)
+  check_jobs(jobs)
+}
+
+test "the numbers follow any two jobs and their undoing, on a recording that's at an angle" {
+  set_time_limit(120s)
+  jobs: List<Job> = [
+    :previous,
+    :line_up(:angled),
+    :line_up(:moved),
+    :accept,
+    :accept_all,
+    :mark(2),
+    :draw(3),
+    :remove,
+    :stay(1),
+    :gap(1),
+    :undo,
+  ]
+  check_jobs([:previous, :line_up(:angled), :draw(2), each(jobs), each(jobs), :undo, :undo])
+}
