@@ -3,7 +3,7 @@
 import ./fit { Fit }
 import ./geometry { Point, Shape }
 import ./results
-import ./score { Measure, Outcome }
+import ./score { Measure, Outcome, counts_toward }
 import ./sketch { Sketch, Tool }
 import ./study { Refusal, Study }
 import ./timeline { GapLimit, Piece, Rules, SampleCount }
@@ -114,6 +114,17 @@ pub fn App.move_selection(edit self, right: Int, down: Int) {
 
 // The pieces of the recording that the selected number was made from.
 pub fn App.selected_pieces(self) -> List<Piece> {
+  claim if @study.outcome.value is :scored(score) {
+    match @highlight {
+      :nothing => result.is_empty()
+      :number => score.zones.get(@zone) is some(zone)
+        and result == zone.pieces.filter(piece => counts_toward(piece, @measure))
+      :visit => score.order.get(@visit) is some(visit) and result == [visit.piece]
+    }
+  } else {
+    result.is_empty()
+  }
+
   score = @study.score() else return []
   match @highlight {
     :nothing => []
@@ -123,6 +134,12 @@ pub fn App.selected_pieces(self) -> List<Piece> {
 }
 
 pub fn App.highlighted(self) -> List<Piece> {
+  claim if @piece is some(one) {
+    @selected_pieces().get(one) is some(piece) and result == [piece]
+  } else {
+    result == @selected_pieces()
+  }
+
   pieces = @selected_pieces()
   if @piece is some(one) { [pieces[one]] } else { pieces }
 }

@@ -5,7 +5,7 @@ import ./app { App }
 import ./design { Design }
 import ./grid { Column }
 import ./map
-import ./score { Measure, Outcome, Score }
+import ./score { Measure, Outcome, Score, is_number_for }
 import ./track { Elapsed }
 
 pub fn show(app: App, screen_columns: Size, screen_rows: Size) {
@@ -70,6 +70,11 @@ fn zone_name(design: Design, zone: Size) -> Run {
 }
 
 fn score_cell(app: App, zone: Size, column: Size) -> Run {
+  // The number that's shown as selected is the count or the total of the selection's pieces.
+  claim if column > 0 and result.style != (Style {}) and app.study.outcome.value is :scored(_) {
+    is_number_for(result.text, app.measure, app.selected_pieces())
+  }
+
   if column == 0 { return zone_name(app.study.design, zone) }
   measure = Measure.all[column - 1]
   is_selected = app.highlight is :number and zone == app.zone and measure == app.measure

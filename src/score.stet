@@ -46,6 +46,8 @@ pub proof fn times_add_up(zone: ZoneScore) {
 }
 
 pub fn ZoneScore.number(self, measure: Measure) -> Text {
+  claim is_number_for(result, measure, @behind(measure))
+
   if measure is :visits { "{@behind(measure).size}" } else { "{@time(measure)}" }
 }
 

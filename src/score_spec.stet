@@ -27,6 +27,14 @@ pub spec fn counts_toward(piece: Piece, measure: Measure) -> Bool {
   }
 }
 
+// The text says how many the pieces are, or else how long they last in all.
+pub spec fn is_number_for(text: Str, measure: Measure, pieces: [Piece]) -> Bool {
+  if measure is :visits { return text == signed_decimal(pieces.size) }
+  every total: Seconds {
+    if total.units == pieces.sum(piece => piece.to.units - piece.from.units) { text == "{total}" }
+  }
+}
+
 // The order has each zone's visits and nothing else. As each comes strictly before the next, none
 // is there twice.
 pub spec fn is_order_of(order: [Visit], zones: [ZoneScore]) -> Bool {

@@ -40,6 +40,29 @@ pub proof fn path_spans_its_time(piece: Piece, samples: [Sample], rules: Rules) 
   require piece.state is not :unknown and is_tracked(piece, samples, rules)
   claim piece.path(samples).first()?.time == piece.from
   claim piece.path(samples).last()?.time == piece.to
+
+  // It's all of the piece's own samples, and at most one more, which is never across a long gap.
+  claim piece.path(samples)
+    == samples[
+      piece.first..if is_break(samples, rules, piece.end) { piece.end } else { piece.end + 1 }
+    ]
+}
+
+// The track that's drawn for unknown time is just where the mouse was lost and where it was found,
+// or the one of those that the recording has.
+pub proof fn unknown_path_joins_its_ends(piece: Piece, track: Track, rules: Rules) {
+  require piece.state is :unknown
+    and piece.first == piece.end
+    and respects_gaps(piece, track, rules)
+  claim {
+    path = piece.path(track.samples)
+    (was_seen, is_found) = (piece.first > 0, piece.first < track.samples.size)
+    path.size == (if was_seen { 1 } else { 0 }) + (if is_found { 1 } else { 0 })
+      and (not was_seen
+        or (path[0] == track.samples[piece.first - 1] and path[0].time == piece.from))
+      and (not is_found
+        or (path.last() == track.samples[piece.first] and path.last()?.time == piece.to))
+  }
 }
 
 // `is_inside` says of each sample whether its position is in the zone.
