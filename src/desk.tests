@@ -1,5 +1,6 @@
 // Runs the view with no terminal, for the tests that type keys.
 import extra/term_ui as ui
+import extra/tui { Frame }
 import ./app { App }
 import ./design { Design }
 import ./fixtures { lined_up, nest_and_toy, turned_walk, walk }
@@ -33,11 +34,12 @@ pub fn Desk.new(design: Design, recordings: List<Recording> = batch()) -> Desk {
 pub fn Desk.with_zones() -> Desk { Desk(lined_up(nest_and_toy(), batch()[0])) }
 
 // Types the keys, and returns what's then on the screen.
-pub fn Desk.press(edit self, keys: Str) -> Text {
+pub fn Desk.frame_after(edit self, keys: Str) -> Frame {
   @session.send_keys(keys, uses_alt: false)
-  frame = @session.render((edit provider) => with ui.View = edit provider { view.show(edit @app) })
-  frame.text()
+  @session.render((edit provider) => with ui.View = edit provider { view.show(edit @app) })
 }
+
+pub fn Desk.press(edit self, keys: Str) -> Text { @frame_after(keys).text() }
 
 pub fn has_row(screen: Str, cells: Str) -> Bool {
   screen.lines().any(line => line.words().list().join(" ").ends_with(cells))

@@ -1,0 +1,151 @@
+// The highlight is read back from the map dot by dot, and compared with where the mouse was.
+import ./design { Design, Zone }
+import ./desk { Desk, down, right }
+import ./fixtures { at, lined_up }
+import ./grid
+import ./recording { Recording }
+import ./timeline { Piece }
+
+table Heading | dx: Int | dy: Int {
+  east        | 1       | 0
+  west        | -1      | 0
+  south       | 0       | 1
+  north       | 0       | -1
+}
+
+// The mouse goes straight, a dot a second. If it isn't seen, it's found again at the leg's end.
+data Leg { heading: Heading, seconds: LegSeconds, is_seen: Bool }
+
+type LegSeconds = Int where 1 <= it <= 5
+type Legs = List<Leg> where it.size <= 10
+type Dot = (Int, Int)
+
+// Where the mouse really was in each second, and its recording.
+fn walk(legs: [Leg]) -> (List<Dot>, Recording) {
+  var dots: List<Dot> = [(0, 0)], text = "time,x,y\n0,0,0\n", x = 0, y = 0
+  for leg in legs {
+    for second in 1..=leg.seconds {
+      (x, y) = (x + leg.heading.dx, y + leg.heading.dy)
+      position = if leg.is_seen or second == leg.seconds { "{x},{y}" } else { "," }
+      text.add("{dots.size},{position}\n")
+      dots.push((x, y))
+    }
+  }
+
+  (dots, Recording.parse("walk.csv", text))
+}
+
+// The zones' tops are off the map, so their names hide nothing. Their borders cross the track.
+fn desk_for(recording: Recording) -> Desk {
+  zones: List<Zone> = [
+    Zone { name: "west", shape: Shape.box(at(-99, -99), at(0, 99)) },
+    Zone { name: "north", shape: Shape.box(at(-99, -99), at(99, 1)) },
+  ]
+  design = Design { zones, rules: Rules { min_samples: 2, max_gap: 2 } }
+  Desk(lined_up(design, recording), [recording])
+}
+
+// Each of a Braille character's eight dots, from its lowest bit.
+const braille_dots: [Dot; 8] = [(0, 0), (0, 1), (0, 2), (1, 0), (1, 1), (1, 2), (0, 3), (1, 3)]
+
+// Draws the map with a dot for each unit, from -52 to 51 each way.
+fn lit_dots(app: App) -> List<Dot> {
+  var frame = Frame.new((52, 26)), lit = List<Dot>()
+  viewport = Viewport { x: -0.5, y: -0.5, half_width: 52.0, half_height: 52.0 }
+  draw(edit frame, App { ..app, viewport })
+  for row, runs in frame.runs() {
+    var column = 0
+    for run in runs {
+      for glyph in run.text.chars {
+        if run.style == highlight_style {
+          for bit, (x, y) in braille_dots {
+            if ((Int(glyph) >> bit) & 1) == 1 { lit.push((2 * column + x - 52, 4 * row + y - 52)) }
+          }
+        }
+
+        column += 1
+      }
+    }
+  }
+
+  lit.sorted()
+}
+
+fn dots_during(pieces: [Piece], dots: [Dot]) -> List<Dot> {
+  var during = Set<Dot>()
+  for piece in pieces {
+    during.extend(dots[piece.from.to_int(:down)..=piece.to.to_int(:down)])
+  }
+
+  during.keys().sorted()
+}
+
+fn text_in_style(frame: Frame, style: Style) -> List<Text> {
+  runs = frame.runs().flat_map(row => row.filter(run => run.style == style))
+  runs.map(run => Text(run.text.trim()))
+}
+
+fn check_numbers(legs: [Leg]) {
+  (dots, recording) = walk(legs)
+  for zone in 0..2 {
+    for column, state in [timeline.State.inside, :inside, :outside, :unknown] {
+      var desk = desk_for(recording)
+      frame = desk.frame_after("\t{down.repeat(zone)}{right.repeat(column)}")
+      score = desk.app.study.score() else panic("it's lined up")
+      pieces = score.zones[zone].pieces.filter(piece => piece.state == state)
+      seconds = pieces.sum(piece => piece.duration().to_int(:down))
+      number = if column == 0 { "{pieces.size}" } else { "{seconds}.000" }
+      expect text_in_style(frame, grid.selected_style) == [number]
+      expect lit_dots(desk.app) == dots_during(pieces, dots)
+
+      for piece in pieces {
+        _ = desk.press(".")
+        expect lit_dots(desk.app) == dots_during([piece], dots)
+      }
+    }
+  }
+}
+
+fn check_visits(legs: [Leg]) {
+  (dots, recording) = walk(legs)
+  var desk = desk_for(recording)
+  order = (desk.app.study.score() else panic("it's lined up")).order
+  for i, visit in order {
+    frame = desk.frame_after(if i == 0 { "\t\t" } else { down })
+    piece = visit.piece
+    expect text_in_style(frame, grid.selected_style)
+      == ["{i + 1}", "{piece.from}", "{piece.to}", "{piece.duration()}"]
+    expect lit_dots(desk.app) == dots_during([piece], dots)
+  }
+}
+
+test "a number lights just the dots where the mouse was in its time" (legs: Legs) {
+  set_time_limit(120s)
+  check_numbers(legs)
+}
+
+test "a visit lights just the dots where the mouse was during it" (legs: Legs) {
+  set_time_limit(120s)
+  check_visits(legs)
+}
+
+test "no line is drawn across a long gap unless it's highlighted" {
+  (_, recording) = walk([Leg { heading: :east, seconds: 5, is_seen: false }])
+  var frame = Frame.new((4, 1))
+  viewport = Viewport { x: 3.5, y: 1.5, half_width: 4.0, half_height: 2.0 }
+  app = Desk(Design {}, [recording]).app
+  draw(edit frame, App { ..app, viewport, is_on_map: false })
+  expect frame.text().trim() == "⠁ ⠈"
+}
+
+test "time before the mouse is first seen, or after it's last seen, lights only that spot" {
+  var desk = desk_for(Recording.parse("a.csv", "time,x,y\n0,,\n1,3,4\n2,4,4\n3,5,4\n4,,"))
+  _ = desk.press("\t{right.repeat(3)}")
+  expect lit_dots(desk.app) == [(3, 4), (5, 4)]
+}
+
+test "the bar below the map shows when the highlighted pieces happened" {
+  var desk = Desk.with_zones()
+  expect desk.press("\t").lines().has("{"█".repeat(10)}▆{"·".repeat(58)}▆{"█".repeat(10)}")
+  expect desk.press("..").lines().has("{"·".repeat(69)}▆{"█".repeat(10)}")
+}
