@@ -41,6 +41,22 @@ test "of two technicians who draw at once, one is saved and the other is told" w
   })
 }
 
+test "a file that's put in the design's place outlasts more changes, even a name with a w"
+    with scenarios {
+  scenarios.run(main.main, autostart: false, () => {
+    write_file("mice/a.csv", walk)
+    program = start()
+    other = each(Text(walk), nest_and_toy().to_saved())
+    write_file("design.json", other)
+    program.type_text(draw("dot"))
+    expect shows(program, "Press w to overwrite it.")
+
+    program.type_text("c\rj5 5\r\rwall\rs2\ruq")
+    expect program.wait_for_exit(5s) == 1 and read_file("design.json") == other
+    expect program.terminal_output().contains(`"name": "wall"`)
+  })
+}
+
 test "a crash or a bad disk during a save leaves the old design or the new one" with scenarios {
   scenarios.run(main.main, autostart: false, () => {
     write_file("mice/a.csv", walk)
@@ -53,5 +69,8 @@ test "a crash or a bad disk during a save leaves the old design or the new one" 
     })
 
     expect saved_names() == ["nest", "toy"] or saved_names() == ["nest", "toy", "dot"]
+
+    // It never ends as if all were well with the change unsaved.
+    if program.exit_code() == 0 { expect saved_names() == ["nest", "toy", "dot"] }
   })
 }

@@ -24,30 +24,53 @@ pub type SaveFailure = changed_elsewhere | failed(Text)
 
 // If `expected` is given, a file that holds anything else is left alone.
 pub fn save_design(path: Path, design: Design, expected: Design?) {
-  io.update(path, wait: 2s, contents => {
-    if contents is some(bytes) and expected is some(known) {
-      found = Design.from_saved(bytes) catch _ { fail SaveFailure.changed_elsewhere }
-      if found != known and found != design { fail SaveFailure.changed_elsewhere }
-    }
+  claim never uses files except [io.update]
+  claim if succeeds { io.update returned _ and design_over returned _ }
+  claim before design_over(_, written, known) { written == design and known == expected }
+  claim before io.update(written, _, _, _) { written == path }
 
-    design.to_saved().into_bytes()
-  }) catch io.Error(e) {
+  io.update(path, wait: 2s, contents => design_over(contents, design, expected)) catch io.Error(e) {
     fail SaveFailure.failed("{e.unquoted()}")
   }
+}
+
+// Returns what to write in place of `contents`, which is none if there's no file.
+fn design_over(contents: [u8]?, design: Design, expected: Design?) -> List<u8> {
+  claim if succeeds { result == design.to_saved() }
+  claim if contents is some(bytes) and expected is some(known) {
+    succeeds == (Design.from_saved(bytes) returns found and (found == known or found == design))
+  } else {
+    succeeds
+  }
+
+  if contents is some(bytes) and expected is some(known) {
+    found = Design.from_saved(bytes) catch _ { fail SaveFailure.changed_elsewhere }
+    if found != known and found != design { fail SaveFailure.changed_elsewhere }
+  }
+
+  design.to_saved().into_bytes()
 }
 
 pub data NotExported { reason: Text }
 
 // Replaces only an earlier table, so a slip on the command line can't cost a recording or a design.
 pub fn save_table(path: Path, table_text: Str) {
-  io.update(path, wait: 2s, contents => {
-    if contents is some(bytes) and not bytes.is_empty() and not results.is_table(bytes) {
-      fail NotExported { reason: "{path.display()} holds something else, so it was left alone" }
-    }
+  claim never uses files except [io.update]
+  claim if succeeds { check_replaceable returned _ }
 
+  io.update(path, wait: 2s, contents => {
+    check_replaceable(path, contents)
     copy table_text.bytes
   }) catch io.Error(e) {
     fail NotExported { reason: "{e.unquoted()}" }
+  }
+}
+
+fn check_replaceable(path: Path, contents: [u8]?) {
+  claim fails == (contents is some(bytes) and not bytes.is_empty() and not results.is_table(bytes))
+
+  if contents is some(bytes) and not bytes.is_empty() and not results.is_table(bytes) {
+    fail NotExported { reason: "{path.display()} holds something else, so it was left alone" }
   }
 }
 

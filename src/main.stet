@@ -14,6 +14,9 @@ import ./results
 import ./study { Study }
 import ./view
 
+// Only the two functions that look at what they're replacing can write a file.
+claim never uses files except [files.read, files.save_design, files.save_table]
+
 // Draws the zones in DESIGN over the recordings in FOLDER, and scores visits to them.
 data Options {
   design: cli.File,
@@ -33,6 +36,10 @@ data State { app: App, autosave: Autosave }
 
 // The view knows nothing about files, so this writes them after it has handled a key.
 fn write_files(edit state: State, options: Options) {
+  // The design on the screen is saved, or else the alarm is up.
+  claim state.autosave.latest == state.app.study.design
+  claim state.app.alarm.is_empty() == (state.autosave.failure is none)
+
   if replace(edit state.app.wants_export, false) {
     state.app.notice =
       export(state.app, if options.out is some(file) { file.path() } else { "results.csv" })

@@ -84,6 +84,41 @@ test "a design that can't be saved is reported, and printed at the end" {
   expect Stdout.out.contains("Not saved") and Stdout.out.contains(`"name": "dot"`)
 }
 
+test "an unsaved design is printed however the program ends" {
+  run_as_written()
+  Fs.free_bytes = 0
+  Stdin.after(1s, draw_dot)
+  match each("Ctrl-C", "SIGTERM", "end of input") {
+    "Ctrl-C" => Stdin.after(2s, "\x03")
+    "SIGTERM" => Signals.after(2s, :term)
+    else => Stdin.stays_open = false
+  }
+
+  expect main() == 1 and Stdout.out.contains(`"name": "dot"`)
+}
+
+test "a design that can't be read isn't taken for a new one" {
+  run_as_written()
+  Fs.denied.push("design.json")
+  Stdin.after(1s, "{draw_dot}q")
+  expect main() == 1 and Log.lines.any(line => line.contains("can't read the design"))
+  expect saved_zones() == ["nest", "toy"]
+}
+
+test "a recording that can't be opened still has its row" {
+  Fs.denied.push("mice/b.CSV")
+  Env.arguments.push("--table")
+  expect main() == 1 and Stdout.out.lines()[2].starts_with("b.CSV,unreadable: ")
+}
+
+test "an export that the disk refuses is reported" {
+  run_as_written()
+  Fs.free_bytes = 0
+  Stdin.after(1s, "e")
+  Stdin.after(2s, "q")
+  expect main() == 0 and Stdout.out.contains("Not exported") and not Fs.files.has("results.csv")
+}
+
 test "a file that isn't a design is left alone" {
   run_as_written()
   Env.arguments = ["mice/a.csv", "mice"]
