@@ -127,6 +127,26 @@ test "landmarks that would throw a zone out of range are refused" {
   expect desk.app.study.fit() is none
 }
 
+test "a zone or a landmark that has no place on the drawing is refused" {
+  var desk = Desk.with_zones()
+  (spots, keys, reason) = each(
+    ("0.01 0", draw("c", ["0 0", "900 0"]), "too far from the landmarks"),
+    ("0.01 0", "m{place(["0 0", "900 0"])}", "can't be put on the drawing"),
+    ("4000 0", "m{place(["0 0", "0.000001 0"])}", "can't be put on the drawing"),
+  )
+  _ = desk.press("m{place(["0 0", "40 0"])}]l{place(["0 0", spots])}")
+  before = desk.app.study.design
+  expect desk.press(keys).contains(reason) and desk.app.study.design == before
+}
+
+test "a recording that a later zone is out of range on says so, and has no numbers" {
+  var desk = Desk.with_zones()
+  _ = desk.press("m{place(["0 0", "40 0"])}]l{place(["0 0", "4000 0"])}[")
+  screen = desk.press("{draw("c", ["0 0", "90000 0"])}]")
+  expect has_row(screen, "nest - - - -") and screen.contains("Its landmarks put a zone")
+  expect desk.press("t").contains("its landmarks put a zone beyond")
+}
+
 test "a accepts one recording as shown, and A the rest, but none that's already lined up" {
   var desk = Desk(nest_and_toy())
   expect desk.press("a").contains("Lined up 1 more recording with")
@@ -327,6 +347,12 @@ test "the table has every recording, for one zone at a time" {
     desk.press("\r{line_up_second()}t\t"),
     "b.csv 1 2.000 8.000 5.000 15.000 nest > toy > nest",
   )
+}
+
+test "there's no table to show or export until there's a zone" {
+  var desk = Desk(Design {})
+  expect desk.press(each("t", "e")).contains("Draw a zone first.")
+  expect desk.app.batch_table is none and not desk.app.wants_export
 }
 
 test "a number in the table leads to its track" {
