@@ -26,10 +26,17 @@ pub type SaveFailure = changed_elsewhere | failed(Text)
 pub fn save_design(path: Path, design: Design, expected: Design?) {
   claim never uses files except [io.update]
   claim if succeeds { io.update returned _ and design_over returned _ }
-  claim before design_over(_, written, known) { written == design and known == expected }
   claim before io.update(written, _, _, _) { written == path }
 
-  io.update(path, wait: 2s, contents => design_over(contents, design, expected)) catch io.Error(e) {
+  io.update(path, wait: 2s, contents => {
+    claim if succeeds {
+      any design_over(seen, written, known) returned bytes {
+        seen == contents and written == design and known == expected and result == bytes
+      }
+    }
+
+    design_over(contents, design, expected)
+  }) catch io.Error(e) {
     fail SaveFailure.failed("{e.unquoted()}")
   }
 }
@@ -59,6 +66,10 @@ pub fn save_table(path: Path, table_text: Str) {
   claim if succeeds { check_replaceable returned _ }
 
   io.update(path, wait: 2s, contents => {
+    claim if succeeds {
+      any check_replaceable(_, seen) returned _ { seen == contents }
+    }
+
     check_replaceable(path, contents)
     copy table_text.bytes
   }) catch io.Error(e) {
