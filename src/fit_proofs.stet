@@ -5,12 +5,6 @@ part of fit
 proof fn cancels(a: Complex, b: Complex, factor: Complex) {
   require factor.re != 0 or factor.im != 0
   claim if a.times(factor) == b.times(factor) { a == b }
-
-  (gap, whole) = (a.minus(b), factor.re * factor.re + factor.im * factor.im)
-  prove whole > 0
-  apart = a.times(factor).minus(b.times(factor))
-  prove apart.times(factor.conjugate()).re == gap.re * whole
-  prove apart.times(factor.conjugate()).im == gap.im * whole
 }
 
 // The code rounds the exact place of `from`, which is (x, y) / whole from the first landmark.

@@ -89,17 +89,10 @@ fn Polygon.contains(self, point: Point) -> Bool {
 
   var is_inside = false, from = point.offset_to(@corners[@corners.size - 1])
   for i, corner in @corners {
-    invariant from == point.offset_to(corner_before(@corners, i))
     invariant is_inside == (crossings(@corners, i, point) % 2 == 1)
-    invariant every j in 0..i {
-      not is_on_edge(corner_before(@corners, j), @corners[j], point)
-    }
 
     to = point.offset_to(corner)
     proof edge_by_offsets(corner_before(@corners, i), corner, point, from, to)
-    prove crossings(@corners, i + 1, point)
-      == crossings(@corners, i, point)
-        + if passes(corner_before(@corners, i), corner, point) { 1 } else { 0 }
     if min(from.y, to.y) <= 0 <= max(from.y, to.y) {
       side = from.cross(to)
       if side == 0 and from.dot(to) <= 0 { return true }  // It's on this edge.

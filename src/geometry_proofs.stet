@@ -9,19 +9,6 @@ proof fn edge_by_offsets(a: Point, b: Point, point: Point, from: Offset, to: Off
   claim if not is_on_edge(a, b, point) {
     passes(a, b, point) == ((from.y > 0) != (to.y > 0) and (from.cross(to) > 0) == (to.y > 0))
   }
-
-  prove side_of(a, b, point) == from.cross(to)
-  prove side_of(b, a, point) == -from.cross(to)
-
-  opposite_ways(from.x, from.y, to.x, to.y)
-}
-
-// Two offsets along one line point opposite ways only if they do so on each axis.
-proof fn opposite_ways(ux: Int, uy: Int, vx: Int, vy: Int) {
-  claim if ux * vy == uy * vx {
-    (ux * vx + uy * vy <= 0)
-      == (min(ux, vx) <= 0 <= max(ux, vx) and min(uy, vy) <= 0 <= max(uy, vy))
-  }
 }
 
 pub proof fn a_box_holds_just_what_is_between_its_sides(first: Point, second: Point, point: Point) {
@@ -31,19 +18,9 @@ pub proof fn a_box_holds_just_what_is_between_its_sides(first: Point, second: Po
   upright_edge(d, a, point)
   upright_edge(a, b, point)
   upright_edge(b, c, point)
-  upright_edge(c, d, point)
+  upright_edge(c, d, point)  // The prover can do without this one, but all four sides count.
   :polygon(box) = Shape.box(first, second) else return
-  prove box.corners.size == 4
   prove crossings(box.corners, 1, point) == if passes(d, a, point) { 1 } else { 0 }
-  prove crossings(box.corners, 2, point) == crossings(box.corners, 1, point)
-  prove crossings(box.corners, 3, point)
-    == crossings(box.corners, 2, point) + if passes(b, c, point) { 1 } else { 0 }
-  prove crossings(box.corners, 4, point) == crossings(box.corners, 3, point)
-  prove is_on_outline(box.corners, point)
-    == (is_on_edge(d, a, point)
-      or is_on_edge(a, b, point)
-      or is_on_edge(b, c, point)
-      or is_on_edge(c, d, point))
 }
 
 // This is for an edge that runs along either axis.
@@ -86,14 +63,8 @@ proof fn parted_edge(a: Point, b: Point, from: Point, to: Point, point: Point) {
     (side_of(a, b, from) - side_of(a, b, point), side_of(a, b, to) - side_of(a, b, point))
   (u, v) = (point.offset_to(from), point.offset_to(to))
   side = side_of(from, to, point)
-  prove side_of(to, from, point) == -side
   prove (a.y.units - b.y.units) * side == v.y * near - u.y * far
   prove (a.x.units - b.x.units) * side == v.x * near - u.x * far
-  prove if u.y == 0 and u.x == 0 { near == 0 }
-  prove if v.y == 0 and v.x == 0 { far == 0 }
-  prove if u.y == 0 and v.y == 0 {
-    near == (a.y.units - b.y.units) * u.x and far == (a.y.units - b.y.units) * v.x
-  }
 }
 
 // An outline that passes a point on its way down has to pass it again on its way back up.

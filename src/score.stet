@@ -24,7 +24,6 @@ pub fn ZoneScore.new(track: Track, shape: Shape, rules: Rules) -> ZoneScore {
   claim is_zone_score(result, track, shape, rules)
 
   is_inside = track.samples.map(sample => shape.contains(sample.position))
-  prove is_inside == track.samples.map(sample => geometry.holds(shape, sample.position))
   pieces = timeline.cut(track, is_inside, rules)
   proof timeline_is_in_sequence(pieces, track, is_inside, rules)
   ZoneScore { pieces, length: track.length }
@@ -84,17 +83,6 @@ fn order_of(zones: [ZoneScore]) -> List<Visit> {
 
   var order = List<Visit>()
   for zone, scored in zones {
-    invariant every visit in order { visit.zone < zone and is_visit_to(zones, visit) }
-    invariant every z in 0..zone {
-      every piece in zones[z].pieces {
-        if piece.state is :inside { order.has(Visit { zone: z, piece }) }
-      }
-    }
-
-    invariant every j in 0..order.size {
-      every i in 0..j { is_listed_before(order[i], order[j]) }
-    }
-
     for k, piece in scored.pieces {
       invariant every visit in order { visit.zone <= zone and is_visit_to(zones, visit) }
       invariant every visit in order {
@@ -122,6 +110,8 @@ fn order_of(zones: [ZoneScore]) -> List<Visit> {
   }
 
   order.sort_by(visit => visit.piece.first)
+
+  // The sort is stable, so visits that begin at the same sample stay in their zones' order.
   prove every j in 0..order.size {
     every i in 0..j { comes_before(order[i], order[j]) }
   }

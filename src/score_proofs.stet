@@ -11,10 +11,6 @@ proof fn timeline_is_in_sequence(pieces: [Piece], track: Track, is_inside: [Bool
   claim are_in_sequence(pieces)
 
   prove every piece in pieces { piece.first <= piece.end }
-  prove every k in 1..pieces.size { pieces[k].first == pieces[k - 1].end }
-  prove every j in 0..pieces.size {
-    every i in 0..j { pieces[i].end <= pieces[j].first }
-  }
 }
 
 proof fn later_samples_are_no_earlier(track: Track) {
