@@ -11,8 +11,15 @@ pub type Autosave {
 }
   // The latest design is the saved one, or else there's a failure to tell of.
   claim @failure is not none or @saved == @latest
+  claim every pub method {
+    if @failure is not none { @saved == old @saved }
+  }
 
-pub fn Autosave.new(design: Design) -> Autosave { Autosave { saved: design, latest: design } }
+pub fn Autosave.new(design: Design) -> Autosave {
+  claim result.saved == design and result.failure is none
+
+  Autosave { saved: design, latest: design }
+}
 
 // Does nothing if the design is the same as at the last call.
 pub fn Autosave.keep(edit self, path: Path, design: Design) {

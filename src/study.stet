@@ -135,7 +135,11 @@ pub fn Study.add_zone(edit self, typed_name: Str, shape: Shape) {
   }
 
   claim if succeeds {
-    is_drawn_on(old self, @design) and (old @design.zones).is_prefix_of(@design.zones)
+    is_drawn_on(old self, @design)
+      and @design.zones.last() is some(added)
+      and @design.zones == old @design.zones + [added]
+      and added.shape == shape
+      and added.drawn_on == @fit()
   }
 
   (design, fit) = @ready_to_draw()
