@@ -136,6 +136,18 @@ test "e writes the table, and replaces an earlier one" {
   ]
 }
 
+test "a table with a zone named + arm is replaced by the next export, and isn't a recording" {
+  run_as_written()
+  Env.arguments.extend(["--out", "mice/results.csv"])
+  Stdin.after(1s, "\tn+ arm\re\rs3\re")
+  Stdin.after(2s, "q")
+  expect main() == 0 and not Stdout.out.contains("Not exported")
+
+  Stdout.out.clear()
+  Env.arguments = ["design.json", "mice", "--table"]
+  expect main() == 1 and Fs.files["mice/results.csv"] == Stdout.out
+}
+
 test "an export never replaces a recording or the design" {
   run_as_written()
   out = each("mice/a.csv", "design.json")
