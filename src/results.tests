@@ -1,3 +1,4 @@
+import ./design { Zone, ZoneName }
 import ./fixtures { lined_up, nest_and_toy, turned_walk, walk }
 
 test "every recording has a row, and only a scored one has numbers" {
@@ -15,4 +16,18 @@ test "every recording has a row, and only a scored one has numbers" {
     `"'=c.csv","unreadable: the file is empty"` + `,""`.repeat(12),
   ]
   expect is_table(text) and not is_table(walk)
+}
+
+// The signs that a spreadsheet or a CSV file gives a meaning to, and some that it doesn't.
+const signs = "=@+-,;|\"' \{}\\%.1aé".char_list()
+
+test "whatever its zones are named, a table is known as one" (names: List<List<u8>>) {
+  var design = Design {}
+  for picks in names {
+    name = ZoneName.of(picks.map(pick => "{signs[pick % signs.size]}").join("")) else continue
+    if design.find_zone(name) is not none { continue }
+    design = Design { zones: design.zones + [Zone { ..nest_and_toy().zones[0], name }] }
+  }
+
+  expect is_table(to_csv(design, [], []))
 }
