@@ -47,5 +47,9 @@ pub fn to_csv(design: Design, batch: [Recording], outcomes: [Outcome]) -> Text {
 
 // Tells a table that this program wrote from a recording, or any other file.
 pub fn is_table(bytes: [u8]) -> Bool {
-  (bytes.strip_prefix(byte_order_mark) else bytes).starts_with("recording,status,min_samples,")
+  text = bytes.strip_prefix(byte_order_mark) else bytes
+
+  // A sign such as + in one zone's name makes the writer put every heading in quotes.
+  text.starts_with("recording,status,min_samples,")
+    or text.starts_with(`"recording","status","min_samples",`)
 }
