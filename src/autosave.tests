@@ -41,6 +41,22 @@ test "of two technicians who draw at once, one is saved and the other is told" w
   })
 }
 
+test "a technician whose design was overwritten after it was saved is told at the end"
+    with scenarios {
+  scenarios.run(main.main, autostart: false, () => {
+    write_file("mice/a.csv", walk)
+    (ann, bo) = (start(), start())
+    ann.type_text(draw("ann"))
+    expect becomes_true(5s, () => saved_names() == ["ann"])
+    bo.type_text("{draw("bo")}wq")
+    expect bo.wait_for_exit(5s) == 0
+
+    ann.type_text("q")
+    expect ann.wait_for_exit(5s) == 1 and ann.terminal_output().contains(`"name": "ann"`)
+    expect saved_names() == ["bo"]
+  })
+}
+
 test "a file that's put in the design's place outlasts more changes, even a name with a w"
     with scenarios {
   scenarios.run(main.main, autostart: false, () => {
