@@ -1,6 +1,8 @@
 // These run whole copies of the program on one simulated machine.
 import extra/tui
-import server/scenarios { HostProcess, becomes_true, read_file, start_command, wait, write_file }
+import server/scenarios {
+  HostProcess, becomes_true, read_file, remove_file, start_command, wait, write_file,
+}
 import ./fixtures { lined_up, nest_and_toy, walk }
 import ./main
 import ./recording { Recording }
@@ -54,6 +56,42 @@ test "a technician whose design was overwritten after it was saved is told at th
     ann.type_text("q")
     expect ann.wait_for_exit(5s) == 1 and ann.terminal_output().contains(`"name": "ann"`)
     expect saved_names() == ["bo"]
+  })
+}
+
+test "however the program ends, a changed design is in its file or else printed" with scenarios {
+  scenarios.run(main.main, autostart: false, () => {
+    write_file("mice/a.csv", walk)
+    opened = lined_up(nest_and_toy(), Recording.parse("a.csv", walk)).to_saved()
+    write_file("design.json", opened)
+    program = start()
+    is_changed = each(true, false)
+    if is_changed {
+      program.type_text(draw("dot"))
+      expect becomes_true(5s, () => saved_names().has("dot"))
+    }
+
+    // This is what somebody else then leaves in the file.
+    mine = read_file("design.json") else panic("it was written")
+    (left, is_mine) = each<(Text?, Bool)>(
+      (mine, true),
+      (mine.replace("\n", "\r\n"), true),
+      (opened, not is_changed),
+      (Design {}.to_saved(), false),
+      (Text(mine.first_bytes(100)), false),
+      (none, false),
+    )
+    if left is some(text) { write_file("design.json", text) } else { remove_file("design.json") }
+
+    match each("q", "Ctrl-C", "SIGTERM") {
+      "q" => program.type_text("q")
+      "Ctrl-C" => program.type_text("\x03")
+      else => program.signal(:term)
+    }
+
+    expect program.wait_for_exit(10s) is not none and read_file("design.json") == left
+    is_printed = program.terminal_output().replace("\r", "").contains(mine)
+    expect is_printed == (is_changed and not is_mine)
   })
 }
 
