@@ -63,7 +63,8 @@ None.
 - Zones' names are distinct, and can't contain `>`.
 - Undo goes back through every change since the program was started.
 - If something else has changed the design's file, it isn't overwritten until the technician presses
-  `w`. A design that's still unsaved at the end is printed, and the exit code is 1.
+  `w`. A design that's still unsaved at the end is printed, and the exit code is 1. So is one that
+  was changed and saved in this run, if its file no longer holds it by then.
 
 ### The screen and the table
 - As in a video, y grows downward.

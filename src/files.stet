@@ -20,6 +20,12 @@ pub fn load_design(path: Path) -> Design? {
   }
 }
 
+// A file that can't be read doesn't count as holding it.
+pub fn holds_design(path: Path, design: Design) -> Bool {
+  found = load_design(path) catch _ { return false }
+  found == design
+}
+
 pub type SaveFailure = changed_elsewhere | failed(Text)
 
 // If `expected` is given, a file that holds anything else is left alone.

@@ -103,9 +103,16 @@ fn edit_design(options: Options) -> u8 {
   study = Study(design, files.load_batch(options.folder.path()))
   var state = State { app: App(study), autosave: Autosave(design) }
   ending = run_on_screen(edit state, options)
+  latest = state.app.study.design
   if state.autosave.failure is not none {
-    Console.print(state.app.study.design.to_saved())
+    Console.print(latest.to_saved())
     fail Problem { message: "the design wasn't saved, so it's printed above" }
+  }
+
+  // Somebody else may have replaced or removed the file since the last save.
+  if latest != design and not files.holds_design(options.design.path(), latest) {
+    Console.print(latest.to_saved())
+    fail Problem { message: "your design can't be read back from its file, so it's printed above" }
   }
 
   match ending {
