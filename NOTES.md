@@ -27,7 +27,8 @@ None.
   millionth of a unit, and must be within ±1,000,000.
 - Two rows may have the same time. A time that goes backward, a cell that isn't a number or a row
   of the wrong width makes the file unreadable. It's still listed, with the reason.
-- Hidden files, subfolders' files and exported tables in the folder aren't recordings.
+- Hidden files, subfolders' files and exported tables in the folder aren't recordings. Nor is the
+  file that `--table > FILE` is about to fill. Any other empty file is listed as unreadable.
 
 ### Scores
 - A recording's length runs from its first row to its last, even if the mouse was lost in those.

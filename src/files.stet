@@ -113,9 +113,17 @@ fn is_recording_name(name: Str) -> Bool {
 }
 
 fn load_recording(folder: Path, name: Str) -> Recording? {
-  bytes = io.read("{folder}/{name}") catch e {
+  path: Path = "{folder}/{name}"
+  bytes = io.read(path) catch e {
     return Recording { name, contents: :unreadable("{e.unquoted()}") }
   }
 
-  if results.is_table(bytes) { none } else { Recording.parse(name, bytes) }
+  is_table = if bytes.is_empty() { is_our_output(path) } else { results.is_table(bytes) }
+  if is_table { none } else { Recording.parse(name, bytes) }
+}
+
+// After `--table > FILE`, the shell has made the table's file before there's anything in it. If
+// there's no telling, the file is listed like any other.
+fn is_our_output(path: Path) -> Bool {
+  io.is_same_file(path, "/dev/stdout") catch _ { false }
 }
