@@ -17,6 +17,11 @@ test "tabs, semicolons, decimal commas and exponents are read" {
   expect parse(text).samples == [Sample { time: 0, position: Point { x: 1.5, y: -0.002 } }]
 }
 
+test "commas in another column don't hide the tabs" {
+  text = "time\tx\ty\tbox (l, t, w, h, a)\n0\t1\t2\t1, 2, 3, 4, 5\n"
+  expect parse(text).samples == [Sample { time: 0, position: at(1, 2) }]
+}
+
 test "a row where the mouse was lost has no sample, but counts toward the length" {
   lost = each("", " ", "-", "NA", "NaN", "nan")
   expect parse("time,x,y\n1,{lost},{lost}\n2,5,5\n3,5,{lost}\n4,{lost},5")
