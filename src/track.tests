@@ -22,6 +22,23 @@ test "commas in another column don't hide the tabs" {
   expect parse(text).samples == [Sample { time: 0, position: at(1, 2) }]
 }
 
+test "whichever the separator is, the others mean nothing in another column" {
+  signs = [",", ";", "\t", "|"]
+  separator = each(signs)
+  sign = each(signs.filter(other => other != separator))
+  (heading, note) = ("h{sign}".repeat(each(0, 1, 9)), "1{sign}".repeat(each(0, 1, 9)))
+  var text = ""
+  place = each(0..=3)
+  for i, row in [["time", "x", "y"], ["0", "1", "2"], ["1", "3", "4"]] {
+    var cells = row.map(cell => Text(cell))
+    cells.insert(place, if i == 0 { heading } else { note })
+    text.add("{cells.join(separator)}\n")
+  }
+
+  expect parse(text).samples
+    == [Sample { time: 0, position: at(1, 2) }, Sample { time: 1, position: at(3, 4) }]
+}
+
 test "a row where the mouse was lost has no sample, but counts toward the length" {
   lost = each("", " ", "-", "NA", "NaN", "nan")
   expect parse("time,x,y\n1,{lost},{lost}\n2,5,5\n3,5,{lost}\n4,{lost},5")
