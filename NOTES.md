@@ -20,7 +20,8 @@ None.
 ## Other rules
 ### Recordings
 - Headings may be in any order or case, and other columns are ignored. `t`, `time_s` and `seconds`
-  also mean time. Commas, semicolons and tabs all separate cells, and a decimal comma is read.
+  also mean time. Cells are separated by commas, semicolons, tabs or bars, whichever parts those
+  headings. A decimal comma is read.
 - `-`, `NA` and `NaN` in x or y also mean that the mouse was lost. A stand-in such as -1 or 0 is
   taken as a real position.
 - Times are rounded to a millisecond, and count from the first row. Positions are rounded to a

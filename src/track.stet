@@ -28,20 +28,37 @@ const time_headings: List<Text> = ["time", "t", "time_s", "seconds"]
 const lost_marks: List<Text> = ["", "-", "na", "nan"]
 
 pub fn parse(text: Str) -> Track {
-  read_rows(text, csv.guess_separator(text)) catch csv.ParseError(problem) {
+  read_rows(text, find_separator(text)) catch csv.ParseError(problem) {
     fail BadTrack { reason: "{problem}" }
+  }
+}
+
+// Another column can be so full of commas that the guess is wrong, so the headings settle it.
+fn find_separator(text: Str) -> csv.Separator {
+  guess = csv.guess_separator(text)
+  separators: List<csv.Separator> = [guess, '\t', ';', '|', ',']
+  separators.first_where(separator => has_headings(text, separator)) else guess
+}
+
+fn has_headings(text: Str, separator: csv.Separator) -> Bool {
+  var reader = csv.reader(text, separator)
+  _ = read_headings(edit reader) catch _ { return false }
+  true
+}
+
+fn read_headings(edit reader: csv.Reader) -> Columns {
+  if not reader.next() { fail BadTrack { reason: "the file is empty" } }
+  Columns {
+    time: find_column(reader.row, time_headings),
+    x: find_column(reader.row, ["x"]),
+    y: find_column(reader.row, ["y"]),
   }
 }
 
 fn read_rows(text: Str, separator: csv.Separator) -> Track {
   var reader = csv.reader(text, separator)
-  if not reader.next() { fail BadTrack { reason: "the file is empty" } }
+  columns = read_headings(edit reader)
   width = reader.row.size
-  columns = Columns {
-    time: find_column(reader.row, time_headings),
-    x: find_column(reader.row, ["x"]),
-    y: find_column(reader.row, ["y"]),
-  }
 
   var samples = List<Sample>(), start: Seconds? = none, latest: Elapsed = 0
   while reader.next() {
