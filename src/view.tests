@@ -28,6 +28,11 @@ test "the arrows move the cursor, and further with Shift" {
   expect desk.press("++{right}").contains("x 19.8  y 17")
 }
 
+test "0 brings the zones back into view when the cursor is far from them" {
+  var desk = Desk.with_zones()
+  expect desk.press("j100 17\r0").lines().count(line => line.contains("toy")) == 3
+}
+
 test "the brackets go round the batch, and a bad file says what's wrong" {
   var desk = Desk.with_zones()
   expect desk.press("]").contains("b.csv (2 of 3)")
