@@ -3,6 +3,7 @@ import ./desk { Desk, backspace, batch, down, escape, has_row, left, right, shif
 import ./fit { Fit, Landmarks }
 import ./fixtures { at, line_up_at_an_angle, lined_up, nest_and_toy, place, turned_walk, walk }
 import ./geometry { Polygon, Ring, Shape }
+import ./plot { Plot }
 import ./recording { Recording }
 import ./results
 import ./score { Measure }
@@ -31,6 +32,17 @@ test "the arrows move the cursor, and further with Shift" {
 test "0 brings the zones back into view when the cursor is far from them" {
   var desk = Desk.with_zones()
   expect desk.press("j100 17\r0").lines().count(line => line.contains("toy")) == 3
+}
+
+test "0 shows the whole track, the zones and the cursor, from anywhere" (cursor: Point, zooms: u8) {
+  var desk = Desk.with_zones()
+  _ = desk.press("j{cursor.x} {cursor.y}\r{"+".repeat(zooms % 4)}0")
+  track = desk.app.study.track() else panic("it can be read")
+  points = track.samples.map(sample => sample.position)
+    + nest_and_toy().zones.flat_map(zone => zone.shape.extremes())
+    + [cursor]
+  plot = Plot(40, 20, desk.app.viewport)
+  expect desk.app.cursor == cursor and points.all(point => plot.cell_of(point) is not none)
 }
 
 test "the brackets go round the batch, and a bad file says what's wrong" {
