@@ -49,21 +49,19 @@ pub fn App.new(take study: Study) -> App {
   App { study, viewport, cursor: viewport.center() }
 }
 
-// The view that shows all of the track, and the zones if they're lined up with it.
-fn whole_view(study: Study) -> Viewport {
+// The view that shows all of the track, the zones if they're lined up with it, and any cursor.
+fn whole_view(study: Study, cursor: Point? = none) -> Viewport {
   var points = List<Point>()
   if study.track() is some(track) { points = track.samples.map(sample => sample.position) }
   if study.fit() is some(fit) and study.design.shapes(fit) is some(shapes) {
     for shape in shapes { points.append(shape.extremes()) }
   }
 
+  if cursor is some(point) { points.push(point) }
   Viewport.fitting(points)
 }
 
-pub fn App.show_all(edit self) {
-  @viewport = whole_view(@study)
-  @viewport.follow(@cursor)
-}
+pub fn App.show_all(edit self) { @viewport = whole_view(@study, @cursor) }
 
 // Goes round from the last recording to the first.
 pub fn App.step_recording(edit self, steps: Int) {
