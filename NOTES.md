@@ -1,7 +1,24 @@
 # Notes
 
 ## Open questions
-None.
+In each of the first five, a number can be wrong with no warning.
+
+- **Does any tracker write 0 or -1 for a lost mouse?** That's taken as a position, so the gap is
+  credited to whichever zone is there. A setting could name the stand-in.
+- **Should a zone move when the recording that it was drawn on is lined up afresh?** It does, along
+  with the rest of the drawing, though rule 8 can be read as forbidding that. It could stay put on
+  that recording, and move on all the others.
+- **Do any files have thousands separators?** `"1,002"` is read as 1.002. A file that has both
+  decimal points and commas in its numbers could be refused.
+- **May a note in another column span lines?** It may, as in any CSV file, so two lone `"` marks
+  there hide all the rows between them, which become a gap. Such files could be refused.
+- **Should a camera that only moved by whole pixels keep a zone's border exact?** It doesn't if the
+  zone was drawn on a turned or scaled recording, since it's rounded on the way. The rounding could
+  be left until the end, which would change some saved designs' numbers slightly.
+- **Should an export ask before it replaces a table?** It replaces any file that begins like one,
+  even another batch's, or one to which somebody has added columns.
+- **Are recordings ever many hours long?** Each key redraws the whole track, so on 24 hours of it,
+  holding an arrow for 2 s keeps the program busy for 30 s. The picture could be kept between keys.
 
 ## Rules that must always hold
 1. A visit counts only after the mouse has stayed inside for the chosen number of samples, and
