@@ -1,25 +1,9 @@
 // These run whole copies of the program on one simulated machine.
-import extra/tui
-import server/scenarios {
-  HostProcess, becomes_true, read_file, remove_file, start_command, wait, write_file,
-}
+import server/scenarios { becomes_true, read_file, remove_file, wait, write_file }
 import ./fixtures { lined_up, nest_and_toy, walk }
+import ./lab { shows, start }
 import ./main
 import ./recording { Recording }
-
-fn shows(copy_of_program: HostProcess, text: Str) -> Bool {
-  becomes_true(5s, () => {
-    var pane = tui.Pane.new(80, 24, 0)
-    _ = pane.push(copy_of_program.terminal_output().bytes)
-    pane.frame(0).text().contains(text)
-  })
-}
-
-fn start() -> HostProcess {
-  started = start_command("design.json mice", has_terminal: true)
-  expect shows(started, "a.csv")
-  started
-}
 
 fn draw(name: Str) -> Text { "c\rj20 20\r\r{name}\r" }
 

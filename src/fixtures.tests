@@ -63,7 +63,7 @@ pub fn lined_up(take design: Design, recording: Recording, fit: Fit = Fit.as_dra
 
 // This file is as the first version saved it, so it also shows that such designs still open.
 pub const demo_design: [u8] = embed "../demo/design.json"
-const demo_mice = embed "../demo/mice/"
+pub const demo_mice = embed "../demo/mice/"
 
 pub fn demo_batch() -> List<Recording> {
   demo_mice.map(((name, bytes)) => Recording.parse(name, bytes))
