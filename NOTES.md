@@ -15,8 +15,6 @@ In each of the first five, a number can be wrong with no warning.
 - **Should a camera that only moved by whole pixels keep a zone's border exact?** It doesn't if the
   zone was drawn on a turned or scaled recording, since it's rounded on the way. The rounding could
   be left until the end, which would change some saved designs' numbers slightly.
-- **Should an export ask before it replaces a table?** It replaces any file that begins like one,
-  even another batch's, or one to which somebody has added columns.
 - **Are recordings ever many hours long?** Each key redraws the whole track, so on 24 hours of it,
   holding an arrow for 2 s keeps the program busy for 30 s. The picture could be kept between keys.
 
@@ -33,6 +31,8 @@ In each of the first five, a number can be wrong with no warning.
 8. A zone scores the recording that I drew it on exactly as I drew it: its border is inside, and
    nothing beyond it is. The same goes for any recording that's lined up identically.
 9. Saving a design and opening it again changes no number.
+10. An export never destroys anything that this run didn't write, unless I've said yes to replacing
+    it.
 
 ## Other rules
 ### Recordings
@@ -91,5 +91,10 @@ In each of the first five, a number can be wrong with no warning.
   found. Otherwise no line is drawn there.
 - The table has a row for every recording. One that wasn't scored has the reason and blank cells,
   and `--table` then exits with 1.
+- An export asks before it replaces an earlier table, unless the file already holds exactly the new
+  one or exactly what this run last exported. It doesn't ask about a missing or empty file. A yes is
+  for the file as it was when the question was put, so if it has changed, it's looked at afresh.
+- A file that isn't a table is never replaced. A table is known by its first three headings, so one
+  with a column added among those is left alone too.
 - The table is written for spreadsheets: it begins with a byte-order mark, and a name that could run
   as a formula gets a leading `'`.

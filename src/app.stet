@@ -16,6 +16,12 @@ pub type Question = position | new_name(Shape) | other_name | min_samples | max_
 // Whether the selection is a zone's number or a visit in the order.
 pub type Highlight = nothing | number | visit
 
+// Main writes the table when it's wanted or agreed to, and asks if an earlier one is in the way.
+pub type Export = idle | wanted | asking(EarlierTable) | agreed(EarlierTable)
+
+// A yes is only for these contents. `has_changed` says that the last yes was for others.
+pub data EarlierTable { file: Text, contents: List<u8>, has_changed: Bool }
+
 pub data App {
   study: Study,
   viewport: Viewport,
@@ -32,8 +38,7 @@ pub data App {
   piece: Size? = none,
   // Every recording's outcome, while the table of them is open. The design can't change meanwhile.
   batch_table: Frozen<List<Outcome>>? = none,
-  // Asks main to write that table to a file.
-  wants_export: Bool = false,
+  export: Export = :idle,
   sketch: Sketch? = none,
   question: Question? = none,
   typed: Text = "",
@@ -160,10 +165,12 @@ pub fn App.open_table(edit self) {
 }
 
 // The table is opened too, so the technician sees what was written.
-pub fn App.export(edit self) {
+pub fn App.begin_export(edit self) {
   if @batch_table is none { @open_table() }
-  @wants_export = true
+  @export = :wanted
 }
+
+pub fn App.decline_export(edit self) { (@export, @notice) = (:idle, "Nothing was exported.") }
 
 pub fn App.move_in_table(edit self, right: Int, down: Int) {
   @measure = Measure.all.get(Int(@measure) + right) else @measure

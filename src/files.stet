@@ -64,30 +64,49 @@ fn design_over(contents: [u8]?, design: Design, expected: Design?) -> List<u8> {
   design.to_saved().into_bytes()
 }
 
-pub data NotExported { reason: Text }
+// `needs_yes` has the earlier table that's in the way.
+pub type NotExported = needs_yes(List<u8>) | failed(Text)
+
+// The earlier tables that an export may replace: the one that this run last wrote, and the one that
+// the technician has just said yes to.
+pub data Replaceable { own: List<u8>?, agreed: List<u8>? }
 
 // Replaces only an earlier table, so a slip on the command line can't cost a recording or a design.
-pub fn save_table(path: Path, table_text: Str) {
+pub fn save_table(path: Path, new_table: [u8], replaceable: Replaceable) {
   claim never uses files except [io.update]
   claim if succeeds { check_replaceable returned _ }
 
   io.update(path, wait: 2s, contents => {
     claim if succeeds {
-      any check_replaceable(_, seen) returned _ { seen == contents }
+      result == new_table and any check_replaceable(_, seen, written, allowed) returned _ {
+        seen == contents and written == new_table and allowed == replaceable
+      }
     }
 
-    check_replaceable(path, contents)
-    copy table_text.bytes
+    check_replaceable(path, contents, new_table, replaceable)
+    copy new_table
   }) catch io.Error(e) {
-    fail NotExported { reason: "{e.unquoted()}" }
+    fail NotExported.failed("{e.unquoted()}")
   }
 }
 
-fn check_replaceable(path: Path, contents: [u8]?) {
-  claim fails == (contents is some(bytes) and not bytes.is_empty() and not results.is_table(bytes))
+fn check_replaceable(path: Path, contents: [u8]?, new_table: [u8], replaceable: Replaceable) {
+  claim if contents is some(bytes) and not bytes.is_empty() {
+    succeeds
+      == (results.is_table(bytes)
+        and (bytes == new_table or replaceable.own == bytes or replaceable.agreed == bytes))
+  } else {
+    succeeds
+  }
 
-  if contents is some(bytes) and not bytes.is_empty() and not results.is_table(bytes) {
-    fail NotExported { reason: "{path.display()} holds something else, so it was left alone" }
+  bytes = contents else return
+  if bytes.is_empty() { return }
+  if not results.is_table(bytes) {
+    fail NotExported.failed("{path.display()} holds something else, so it was left alone")
+  }
+
+  if bytes != new_table and replaceable.own != bytes and replaceable.agreed != bytes {
+    fail NotExported.needs_yes(copy bytes)
   }
 }
 

@@ -95,7 +95,7 @@ fn dispatch(edit app: App) {
   if is_typed('s') { app.ask(:min_samples) }
   if is_typed('g') { app.ask(:max_gap) }
   if is_typed('t') { app.open_table() }
-  if is_typed('e') { app.export() }
+  if is_typed('e') { app.begin_export() }
   if is_typed('u') { app.undo() }
   if is_typed('[') { app.step_recording(-1) }
   if is_typed(']') { app.step_recording(1) }
@@ -106,7 +106,7 @@ fn table_keys(edit app: App) {
   selection_keys((right, down) => app.move_in_table(right, down))
   if ui.is_pressed(:tab) { app.next_zone() }
   if ui.is_pressed(:enter) or ui.is_pressed(:escape) or is_typed('t') { app.close_table() }
-  if is_typed('e') { app.export() }
+  if is_typed('e') { app.begin_export() }
   if is_typed('q') { ui.quit() }
 }
 

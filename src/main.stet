@@ -6,10 +6,10 @@ import io
 import screen_io { ScreenIo }
 import terminal
 import extra/term_ui as ui
-import ./app { App }
+import ./app { App, EarlierTable }
 import ./autosave { Autosave }
 import ./design { Design }
-import ./files { Problem }
+import ./files { Problem, Replaceable }
 import ./results
 import ./study { Study }
 import ./view
@@ -32,7 +32,8 @@ Options is cli.Cli {
 // How long the program has to finish after a signal such as SIGTERM.
 const time_to_stop = 5s
 
-data State { app: App, autosave: Autosave }
+// `exported` is the table that this run last wrote.
+data State { app: App, autosave: Autosave, exported: List<u8>? = none }
 
 // The view knows nothing about files, so this writes them after it has handled a key.
 fn write_files(edit state: State, options: Options) {
@@ -40,9 +41,8 @@ fn write_files(edit state: State, options: Options) {
   claim state.autosave.latest == state.app.study.design
   claim state.app.alarm.is_empty() == (state.autosave.failure is none)
 
-  if replace(edit state.app.wants_export, false) {
-    state.app.notice =
-      export(state.app, if options.out is some(file) { file.path() } else { "results.csv" })
+  if state.app.export is :wanted | :agreed(_) {
+    export(edit state, if options.out is some(file) { file.path() } else { "results.csv" })
   }
 
   state.autosave.keep(options.design.path(), state.app.study.design)
@@ -58,12 +58,37 @@ fn write_files(edit state: State, options: Options) {
   }
 }
 
-// Returns what to tell the technician.
-fn export(app: App, path: Path) -> Text {
+fn export(edit state: State, path: Path) {
+  // Only this run's own table, or one that has just had a yes, is given up. A yes is used once.
+  claim before files.save_table(_, _, replaceable) {
+    replaceable.own == old state.exported
+      and (replaceable.agreed is none
+        or (old state.app.export is :agreed(earlier) and replaceable.agreed == earlier.contents))
+  }
+
+  claim state.app.export is :idle | :asking(_)
+  claim state.exported == old state.exported
+    or any files.save_table(_, written, _) returned _ { state.exported == written }
+
+  edit app = state.app
   outcomes = app.batch_table else panic("the table is opened before it's exported")
-  text = results.to_csv(app.study.design, app.study.batch.value, outcomes.value)
-  files.save_table(path, text) catch problem { return "Not exported: {problem.reason}." }
-  "Wrote the results to {path.display()}."
+  new_table = results.to_csv(app.study.design, app.study.batch.value, outcomes.value).into_bytes()
+  agreed = if replace(edit app.export, :idle) is :agreed(earlier) { earlier.contents } else { none }
+  files.save_table(path, new_table, Replaceable { own: state.exported, agreed }) catch problem {
+    match problem {
+      :needs_yes(contents) => app.export = :asking(EarlierTable {
+        file: "{path.display()}",
+        contents,
+        has_changed: agreed is not none,
+      })
+      :failed(reason) => app.notice = "Not exported: {reason}."
+    }
+
+    return
+  }
+
+  app.notice = "Wrote the results to {path.display()}."
+  state.exported = new_table
 }
 
 // Takes over the terminal, runs the view until it ends, and then puts the terminal back.

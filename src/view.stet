@@ -1,7 +1,7 @@
 // The layout of the screen.
 import extra/term_ui as ui
 import extra/tui { Style }
-import ./app { App, Question }
+import ./app { App, EarlierTable, Question }
 import ./batch_view
 import ./geometry { Point }
 import ./keys
@@ -29,6 +29,7 @@ pub fn show(edit app: App) {
   status_line(app)
   ui.label(keys.hint(app), style: ui.theme().muted)
   if app.question is some(question) { question_dialog(edit app, prompt(question)) }
+  if app.export is :asking(earlier) { replace_dialog(edit app, earlier) }
   if app.shows_help { help_dialog(edit app) }
 }
 
@@ -101,6 +102,19 @@ fn question_dialog(edit app: App, heading: Str) {
     if ui.is_pressed(:escape) { app.question = none }
     if not app.notice.is_empty() { ui.text(app.notice, style: notice_style) }
     ui.label("Enter accept  Esc cancel", style: ui.theme().muted)
+  })
+}
+
+fn replace_dialog(edit app: App, earlier: EarlierTable) {
+  ui.dialog("replace", "Replace the earlier table?", width: :fixed(62), () => {
+    if earlier.has_changed {
+      ui.text("The file changed while you were being asked.", style: notice_style)
+    }
+
+    ui.text("{earlier.file} holds a different table, and all that's in it would be lost.")
+    ui.label("y replace it  n or Esc leave it", style: ui.theme().muted)
+    if ui.is_pressed(:char('y')) { app.export = :agreed(earlier) }
+    if ui.is_pressed(:char('n')) or ui.is_pressed(:escape) { app.decline_export() }
   })
 }
 

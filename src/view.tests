@@ -369,7 +369,7 @@ test "the table has every recording, for one zone at a time" {
 test "there's no table to show or export until there's a zone" {
   var desk = Desk(Design {})
   expect desk.press(each("t", "e")).contains("Draw a zone first.")
-  expect desk.app.batch_table is none and not desk.app.wants_export
+  expect desk.app.batch_table is none and desk.app.export is :idle
 }
 
 test "a number in the table leads to its track" {
