@@ -69,6 +69,9 @@ pub fn demo_batch() -> List<Recording> {
   demo_mice.map(((name, bytes)) => Recording.parse(name, bytes))
 }
 
+// The file of the demo's first, second or third mouse.
+pub fn demo_mouse(number: Int) -> Text { demo_mice[number - 1].1.utf8_lossy() }
+
 // A mouse spends a second at the middle of each side of the box from 150 100 to 250 200.
 pub fn edge_walk(first_second: Int = 0) -> Text {
   var text = "time,x,y\n"

@@ -77,3 +77,23 @@ test "what a tracker writes is read back" (rows: List<(u16, Point)>) {
 
   expect parse(text) == Track { samples, length: time }
 }
+
+// The demo's first mouse, with a fourth column that has this note at these times.
+fn with_notes(note: Str, times: [Str], separator: Str = ",") -> Text {
+  var text = ""
+  for i, line in fixtures.demo_mouse(1).lines() {
+    cell = if i == 0 { "note" } else if times.has(line.cut(',').0) { note } else { "" }
+    text.add("{line.replace(",", separator)}{separator}{cell}\n")
+  }
+
+  text
+}
+
+test "two ditto marks don't hide the minute of track between them" {
+  expect reason(with_notes(`"`, ["10", "70"], each(",", "\t")))
+    == "line 102: a cell in quotes runs on past the end of the line"
+}
+
+test "a note in quotes on one line changes nothing" {
+  expect parse(with_notes(`"grooms, then rears"`, ["10"])) == parse(fixtures.demo_mouse(1))
+}
