@@ -97,3 +97,52 @@ test "two ditto marks don't hide the minute of track between them" {
 test "a note in quotes on one line changes nothing" {
   expect parse(with_notes(`"grooms, then rears"`, ["10"])) == parse(fixtures.demo_mouse(1))
 }
+
+// What a person might leave in a notes column, and whether its quotes end on its own line.
+table Note     | text: Str    | is_closed: Bool {
+  blank        | ""           | true
+  quoted       | `"a, b; c"`  | true
+  inches       | `"5"" wide"` | true
+  ditto        | `"`          | false
+  ditto_space  | `" `         | false
+  unfinished   | `"a`         | false
+  two_lines    | "\"a\nb\""   | false
+  old_mac      | "\"a\rb\""   | false
+  just_a_break | "\"\n\""     | false
+}
+
+// `is_empty` leaves the time and the position out, and `follows_space` puts a blank line first.
+data NotedLine { note: Note, is_empty: Bool, follows_space: Bool }
+
+test "every line is read as a row, or else the first whose note runs on is named" (
+  heading: Note,
+  lines: List<NotedLine>,
+  is_note_first: Bool,
+  style: u8,
+) {
+  (separator, ending) = ([",", "\t", ";", "|"][style % 4], ["\n", "\r\n"][style / 4 % 2])
+  plain = NotedLine { note: :blank, is_empty: false, follows_space: false }
+  var text = "", samples = List<Sample>(), runs_on_at: Int? = none
+  for i, line in [NotedLine { ..plain, note: heading }, plain] + lines {
+    if line.follows_space { text.add(ending) }
+    if not line.note.is_closed and runs_on_at is none { runs_on_at = text.count("\n") + 1 }
+    cells = if i == 0 { "time,x,y" } else if line.is_empty { ",," } else { "{i - 1},{i},7" }
+    if i > 0 and not line.is_empty {
+      samples.push(Sample { time: Seconds(i - 1), position: at(i, 7) })
+    }
+
+    parts = [cells.replace(",", separator), Text(line.note.text)]
+    text.add(
+      "{(if is_note_first { parts.reversed() } else { copy parts[..] }).join(separator)}{ending}"
+    )
+  }
+
+  if runs_on_at is some(line) {
+    expect [
+      "line {line}: a cell in quotes runs on past the end of the line",
+      "a quote isn't closed, on line {line}",
+    ].has(reason(text))
+  } else {
+    expect parse(text).samples == samples
+  }
+}
