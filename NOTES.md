@@ -10,8 +10,6 @@ In each of the first five, a number can be wrong with no warning.
   that recording, and move on all the others.
 - **Do any files have thousands separators?** `"1,002"` is read as 1.002. A file that has both
   decimal points and commas in its numbers could be refused.
-- **May a note in another column span lines?** It may, as in any CSV file, so two lone `"` marks
-  there hide all the rows between them, which become a gap. Such files could be refused.
 - **Should a camera that only moved by whole pixels keep a zone's border exact?** It doesn't if the
   zone was drawn on a turned or scaled recording, since it's rounded on the way. The rounding could
   be left until the end, which would change some saved designs' numbers slightly.
@@ -45,6 +43,8 @@ In each of the first five, a number can be wrong with no warning.
   millionth of a unit, and must be within ±1,000,000.
 - Two rows may have the same time. A time that goes backward, a cell that isn't a number or a row
   of the wrong width makes the file unreadable. It's still listed, with the reason.
+- A cell that spans lines, in any column, makes the file unreadable. The reason has the line on
+  which its row begins. A lone CR in quotes counts as a line break.
 - Hidden files, subfolders' files and exported tables in the folder aren't recordings. Nor is the
   file that `--table > FILE` is about to fill. Any other empty file is listed as unreadable.
 

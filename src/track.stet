@@ -26,12 +26,8 @@ data Columns { time: Size, x: Size, y: Size }
 
 const time_headings: List<Text> = ["time", "t", "time_s", "seconds"]
 const lost_marks: List<Text> = ["", "-", "na", "nan"]
-
-pub fn parse(text: Str) -> Track {
-  read_rows(text, find_separator(text)) catch csv.ParseError(problem) {
-    fail BadTrack { reason: "{problem}" }
-  }
-}
+const line_breaks = ascii_set("\r\n")
+const runs_on = "a cell in quotes runs on past the end of the line"
 
 // Another column can be so full of commas that the guess is wrong, so the headings settle it.
 fn find_separator(text: Str) -> csv.Separator {
@@ -42,26 +38,43 @@ fn find_separator(text: Str) -> csv.Separator {
 
 fn has_headings(text: Str, separator: csv.Separator) -> Bool {
   var reader = csv.reader(text, separator)
-  _ = read_headings(edit reader) catch _ { return false }
-  true
+  has_row = reader.next() catch _ { return false }
+  _ = find_columns(reader.row) catch _ { return false }
+  has_row
 }
 
-fn read_headings(edit reader: csv.Reader) -> Columns {
-  if not reader.next() { fail BadTrack { reason: "the file is empty" } }
+fn find_columns(headings: [Text]) -> Columns {
   Columns {
-    time: find_column(reader.row, time_headings),
-    x: find_column(reader.row, ["x"]),
-    y: find_column(reader.row, ["y"]),
+    time: find_column(headings, time_headings),
+    x: find_column(headings, ["x"]),
+    y: find_column(headings, ["y"]),
   }
 }
 
-fn read_rows(text: Str, separator: csv.Separator) -> Track {
-  var reader = csv.reader(text, separator)
-  columns = read_headings(edit reader)
+// A row has to fit on a line, since there's no telling one long note from two ditto marks with rows
+// between them.
+fn next_row(edit reader: csv.Reader) -> Bool {
+  has_row = reader.next() catch problem {
+    // A stray quote runs on to the next one, so the mistake is where the row began.
+    if problem.line > reader.line { fail bad_line(reader.line, runs_on) }
+    fail BadTrack { reason: "{problem}" }
+  }
+
+  if has_row and reader.row.any(cell => cell.find_in(line_breaks) is not none) {
+    fail bad_line(reader.line, runs_on)
+  }
+
+  has_row
+}
+
+pub fn parse(text: Str) -> Track {
+  var reader = csv.reader(text, find_separator(text))
+  if not next_row(edit reader) { fail BadTrack { reason: "the file is empty" } }
+  columns = find_columns(reader.row)
   width = reader.row.size
 
   var samples = List<Sample>(), start: Seconds? = none, latest: Elapsed = 0
-  while reader.next() {
+  while next_row(edit reader) {
     (row, line) = (reader.row[..], reader.line)
     if row.all(cell => cell.is_blank()) { continue }
     if row.size != width {

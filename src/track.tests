@@ -126,8 +126,11 @@ test "every line is read as a row, or else the first whose note runs on is named
   for i, line in [NotedLine { ..plain, note: heading }, plain] + lines {
     if line.follows_space { text.add(ending) }
     if not line.note.is_closed and runs_on_at is none { runs_on_at = text.count("\n") + 1 }
-    cells = if i == 0 { "time,x,y" } else if line.is_empty { ",," } else { "{i - 1},{i},7" }
-    if i > 0 and not line.is_empty {
+
+    // A row with a note and no time is refused for that.
+    is_empty = line.is_empty and line.note is not :quoted | :inches
+    cells = if i == 0 { "time,x,y" } else if is_empty { ",," } else { "{i - 1},{i},7" }
+    if i > 0 and not is_empty {
       samples.push(Sample { time: Seconds(i - 1), position: at(i, 7) })
     }
 
@@ -137,7 +140,10 @@ test "every line is read as a row, or else the first whose note runs on is named
     )
   }
 
-  if runs_on_at is some(line) {
+  // A stray quote among the headings hides the separator, so it can seem to be inside a cell.
+  if runs_on_at == 1 and reason(text).starts_with("an unquoted cell contains a quote, on line 1 ") {
+    expect heading is :ditto | :ditto_space | :unfinished
+  } else if runs_on_at is some(line) {
     expect [
       "line {line}: a cell in quotes runs on past the end of the line",
       "a quote isn't closed, on line {line}",
