@@ -152,3 +152,22 @@ test "every line is read as a row, or else the first whose note runs on is named
     expect parse(text).samples == samples
   }
 }
+
+fn mixed_marks(line: Int) -> Text {
+  "line {line}: the numbers have both a point and a comma, so one may be a thousands separator"
+}
+
+test "a thousands separator isn't taken for a decimal comma, if there's a point too" {
+  var text = "time,x,y\n"
+  first_x = each("998.5", "998")
+  for i in 0..20 {
+    text.add("{i / 10}.{i % 10},{if i < 10 { first_x } else { `"1,002"` }},5\n")
+  }
+
+  expect reason(text) == mixed_marks(12)
+}
+
+test "a point in another column doesn't clash with decimal commas" {
+  text = with_notes("v1.2", ["10"], ";").replace(".", ",").replace("v1,2", "v1.2")
+  expect text.contains("v1.2") and parse(text) == parse(fixtures.demo_mouse(1))
+}
