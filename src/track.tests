@@ -171,3 +171,64 @@ test "a point in another column doesn't clash with decimal commas" {
   text = with_notes("v1.2", ["10"], ";").replace(".", ",").replace("v1,2", "v1.2")
   expect text.contains("v1.2") and parse(text) == parse(fixtures.demo_mouse(1))
 }
+
+// The ways to write a number. `digits` follows its whole part.
+table Style           | digits: Str | has_point: Bool | has_comma: Bool {
+  whole               | ""          | false           | false
+  point               | ".500"      | true            | false
+  comma               | ",500"      | false           | true
+  thousands_and_point | ",000.5"    | true            | true
+  thousands_and_comma | ".000,5"    | true            | true
+}
+
+// A position that's none is blank.
+data StyledRow { time: Style, x: Style?, y: Style?, note: Style }
+
+// In thousandths.
+fn Style.value(self, whole: Int) -> Int {
+  1000 * whole + if self is :whole { 0 } else { 500 }
+}
+
+fn check_styles(rows: [StyledRow]) {
+  var text = "y;note.a,b;time;x\n0;;0;0\n", styles = List<Style>()
+  var samples: List<Sample> = [Sample { time: 0, position: at(0, 0) }], mixed_at: Int? = none
+  for i, row in rows {
+    (x, y) =
+      (row.x.map(style => "3{style.digits}") else "", row.y.map(style => "4{style.digits}") else "")
+    text.add("{y};5{row.note.digits};{i + 1}{row.time.digits};{x}\n")
+    styles.append([some(row.time), row.x, row.y].filter_map(style => style))
+    if mixed_at is none
+        and styles.any(style => style.has_point)
+        and styles.any(style => style.has_comma) {
+      mixed_at = i + 3
+    }
+
+    if row.x is some(x_style) and row.y is some(y_style) {
+      position = Point.from_millionths(1000 * x_style.value(3), 1000 * y_style.value(4))
+        else panic("it's in range")
+      samples.push(Sample { time: Seconds.units(row.time.value(i + 1)), position })
+    }
+  }
+
+  if mixed_at is some(line) {
+    expect reason(text) == mixed_marks(line)
+  } else {
+    expect parse(text).samples == samples
+  }
+}
+
+test "a file is read with one decimal mark, or else refused by the line that has shown both" (
+  rows: List<StyledRow>,
+) {
+  check_styles(rows)
+}
+
+fn row_with(style: Style, column: Int) -> StyledRow {
+  [time, x, y, note] = [0, 1, 2, 3].map(i => if i == column { style } else { Style.whole })
+    else panic("there are four")
+  StyledRow { time, x, y, note }
+}
+
+test "any two of the time, x and y have to agree on the mark, and no other column does" {
+  check_styles([row_with(each(Style.all), each(0..4)), row_with(each(Style.all), each(0..4))])
+}
