@@ -8,8 +8,6 @@ In each of the first five, a number can be wrong with no warning.
 - **Should a zone move when the recording that it was drawn on is lined up afresh?** It does, along
   with the rest of the drawing, though rule 8 can be read as forbidding that. It could stay put on
   that recording, and move on all the others.
-- **Do any files have thousands separators?** `"1,002"` is read as 1.002. A file that has both
-  decimal points and commas in its numbers could be refused.
 - **Should a camera that only moved by whole pixels keep a zone's border exact?** It doesn't if the
   zone was drawn on a turned or scaled recording, since it's rounded on the way. The rounding could
   be left until the end, which would change some saved designs' numbers slightly.
@@ -36,7 +34,9 @@ In each of the first five, a number can be wrong with no warning.
 ### Recordings
 - Headings may be in any order or case, and other columns are ignored. `t`, `time_s` and `seconds`
   also mean time. Cells are separated by commas, semicolons, tabs or bars, whichever parts those
-  headings. A decimal comma is read.
+  headings.
+- If the numbers for time, x and y, taken together, have both a point and a comma, the file is
+  unreadable. The reason has the first line by which both have appeared.
 - `-`, `NA` and `NaN` in x or y also mean that the mouse was lost. A stand-in such as -1 or 0 is
   taken as a real position.
 - Times are rounded to a millisecond, and count from the first row. Positions are rounded to a

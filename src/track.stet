@@ -24,6 +24,9 @@ pub data BadTrack { reason: Text }
 
 data Columns { time: Size, x: Size, y: Size }
 
+// Whether the numbers so far have had a point, and a comma.
+data Marks { has_point: Bool = false, has_comma: Bool = false }
+
 const time_headings: List<Text> = ["time", "t", "time_s", "seconds"]
 const lost_marks: List<Text> = ["", "-", "na", "nan"]
 const line_breaks = ascii_set("\r\n")
@@ -73,12 +76,21 @@ pub fn parse(text: Str) -> Track {
   columns = find_columns(reader.row)
   width = reader.row.size
 
-  var samples = List<Sample>(), start: Seconds? = none, latest: Elapsed = 0
+  var samples = List<Sample>(), start: Seconds? = none, latest: Elapsed = 0, marks = Marks {}
   while next_row(edit reader) {
     (row, line) = (reader.row[..], reader.line)
     if row.all(cell => cell.is_blank()) { continue }
     if row.size != width {
       fail bad_line(line, "it has {row.size} cells, and not {width}")
+    }
+
+    // This comes first, since a misread time could also seem to go backward.
+    for column in [columns.time, columns.x, columns.y] { marks.add(row[column]) }
+    if marks.has_point and marks.has_comma {
+      fail bad_line(
+        line,
+        "the numbers have both a point and a comma, so one may be a thousands separator",
+      )
     }
 
     stamp = parse_seconds(row[columns.time]) else fail bad_line(line, "the time isn't a number")
@@ -110,6 +122,16 @@ fn find_column(headings: [Text], names: [Text]) -> Size {
 
   cleaned.find_where(heading => names.has(heading))
     else fail BadTrack { reason: "no column is headed {names[0]}" }
+}
+
+fn Marks.add(edit self, cell: Str) {
+  if not @has_point and cell.has('.') { @has_point = is_number_with_marks(cell) }
+  if not @has_comma and cell.has(',') { @has_comma = is_number_with_marks(cell) }
+}
+
+// True of 1,002.5 as well, but not of n.a.
+fn is_number_with_marks(cell: Str) -> Bool {
+  cell.replace(",", "").replace(".", "").trim().to_float() is not none
 }
 
 fn bad_line(line: Size, reason: Str) -> BadTrack { BadTrack { reason: "line {line}: {reason}" } }

@@ -60,6 +60,7 @@ test reason {
   "time,x,y\n0,1,2\n2e12,1,2"     => "line 3: the time is out of range"
   "time,x,y\n-9e15,1,2\n9e15,1,2" => "line 3: the time is out of range"
   "time,x,y\n0,left,"             => "line 2: a position isn't a number"
+  "time;x;y\n0,5;n.a.;1"          => "line 2: a position isn't a number"
   "time,x,y\n0,1,1000001"         => "line 2: a position is beyond ±1,000,000"
 }
 
@@ -165,6 +166,10 @@ test "a thousands separator isn't taken for a decimal comma, if there's a point 
   }
 
   expect reason(text) == mixed_marks(12)
+}
+
+test "a time with a thousands separator is reported as that, and not as going backward" {
+  expect reason("time,x,y\n999.5,1,1\n\"1,000\",1,1") == mixed_marks(3)
 }
 
 test "a point in another column doesn't clash with decimal commas" {
