@@ -4,6 +4,7 @@ import extra/tui { Frame }
 import ./app { App }
 import ./design { Design }
 import ./fixtures { lined_up, nest_and_toy, turned_walk, walk }
+import ./map
 import ./recording { Recording }
 import ./study { Study }
 import ./view
@@ -40,6 +41,14 @@ pub fn Desk.frame_after(edit self, keys: Str) -> Frame {
 }
 
 pub fn Desk.press(edit self, keys: Str) -> Text { @frame_after(keys).text() }
+
+// Types the keys, and returns the map alone, with its styles.
+pub fn Desk.map_after(edit self, keys: Str) -> List<List<tui.Run>> {
+  var frame = Frame.new((40, 20))
+  _ = @press(keys)
+  map.draw(edit frame, @app)
+  frame.runs()
+}
 
 pub fn has_row(screen: Str, cells: Str) -> Bool {
   screen.lines().any(line => line.words().list().join(" ").ends_with(cells))

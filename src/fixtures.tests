@@ -72,6 +72,11 @@ pub fn demo_batch() -> List<Recording> {
 // The file of the demo's first, second or third mouse.
 pub fn demo_mouse(number: Int) -> Text { demo_mice[number - 1].1.utf8_lossy() }
 
+// The same, from a tracker that writes this for both x and y when it has lost the mouse.
+pub fn demo_mouse_with(number: Int, stand_in: Str) -> Text {
+  demo_mouse(number).replace(",,\n", ",{stand_in},{stand_in}\n")
+}
+
 // A mouse spends a second at the middle of each side of the box from 150 100 to 250 200.
 pub fn edge_walk(first_second: Int = 0) -> Text {
   var text = "time,x,y\n"

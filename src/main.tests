@@ -187,6 +187,28 @@ test "a zone keeps its border through A, new landmarks, an export and quitting" 
   expect boxes == ["1 3.900 0.000 0.000", "1 3.900 0.000 0.000"]
 }
 
+test "the stand-in is saved, and covers the whole batch in the printed table" {
+  run_as_written()
+  Fs.files["design.json"] = copy fixtures.demo_design
+  for mouse in 1..=2 {
+    Fs.files["lost/{mouse}.csv"] = fixtures.demo_mouse_with(mouse, "0").into_bytes()
+    Fs.files["blank/{mouse}.csv"] = fixtures.demo_mouse(mouse).into_bytes()
+  }
+
+  Env.arguments = ["design.json", "blank", "--table"]
+  expect main() == 0
+  expected = replace(edit Stdout.out, "")
+
+  Env.arguments = ["design.json", "lost"]
+  Stdin.after(1s, "Az0\re")
+  Stdin.after(2s, "q")
+  expect main() == 0 and Fs.files["results.csv"] == expected
+
+  Stdout.out.clear()
+  Env.arguments.push("--table")
+  expect main() == 0 and Stdout.out == expected
+}
+
 test "an earlier table or a hidden file in the folder isn't taken for a recording" {
   Env.arguments.push("--table")
   Fs.files["mice/b.CSV"] = results.to_csv(nest_and_toy(), [], []).into_bytes()
