@@ -3,8 +3,10 @@
 ## Open questions
 In each of the first five, a number can be wrong with no warning.
 
-- **Does any tracker write 0 or -1 for a lost mouse?** That's taken as a position, so the gap is
-  credited to whichever zone is there. A setting could name the stand-in.
+- **Does any tracker write decimal commas, but a stand-in with a point, such as -1.0?** That file
+  has both marks, so it's unreadable whatever the stand-in is, though with blanks it would be scored.
+  It gets no wrong number. Rows at the stand-in could be let off, if files were read again whenever
+  the setting changed.
 - **Should a zone move when the recording that it was drawn on is lined up afresh?** It does, along
   with the rest of the drawing, though rule 8 can be read as forbidding that. It could stay put on
   that recording, and move on all the others.
@@ -29,6 +31,7 @@ In each of the first five, a number can be wrong with no warning.
 9. Saving a design and opening it again changes no number.
 10. An export never destroys anything that this run didn't write, unless I've said yes to replacing
     it.
+11. A recording with the chosen stand-in scores exactly as it would with those positions blank.
 
 ## Other rules
 ### Recordings
@@ -37,8 +40,11 @@ In each of the first five, a number can be wrong with no warning.
   headings.
 - If the numbers for time, x and y, taken together, have both a point and a comma, the file is
   unreadable. The reason has the first line by which both have appeared.
-- `-`, `NA` and `NaN` in x or y also mean that the mouse was lost. A stand-in such as -1 or 0 is
-  taken as a real position.
+- `-`, `NA` and `NaN` in x or y also mean that the mouse was lost. So does a row whose x and y both
+  equal the stand-in, in the recording's own coordinates. One with just one of them is a position.
+- The stand-in is one number within ±1,000,000, and is rounded as a position is. It's typed with a
+  point, since `999,999` could be meant as a pair. It covers the whole batch, and changes no lining
+  up. A design has none until it's set.
 - Times are rounded to a millisecond, and count from the first row. Positions are rounded to a
   millionth of a unit, and must be within ±1,000,000.
 - Two rows may have the same time. A time that goes backward, a cell that isn't a number or a row
@@ -87,6 +93,7 @@ In each of the first five, a number can be wrong with no warning.
 
 ### The screen and the table
 - As in a video, y grows downward.
+- Setting the stand-in, or undoing that, resets the view and the cursor, as opening a recording does.
 - Unknown time is highlighted as a straight line from where the mouse was lost to where it was
   found. Otherwise no line is drawn there.
 - The table has a row for every recording. One that wasn't scored has the reason and blank cells,

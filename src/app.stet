@@ -1,7 +1,7 @@
 // The state of the interface, and what the technician can do to it. This module knows nothing
 // about keys or the screen.
 import ./fit { Fit }
-import ./geometry { Point, Shape }
+import ./geometry { Coordinate, Point, Shape }
 import ./results
 import ./score { Measure, Outcome, counts_toward }
 import ./sketch { Sketch, Tool }
@@ -11,7 +11,7 @@ import ./track
 import ./viewport { Viewport }
 
 // What a line of text is being typed for.
-pub type Question = position | new_name(Shape) | other_name | min_samples | max_gap
+pub type Question = position | new_name(Shape) | other_name | min_samples | max_gap | stand_in
 
 // Whether the selection is a zone's number or a visit in the order.
 pub type Highlight = nothing | number | visit
@@ -57,7 +57,7 @@ pub fn App.new(take study: Study) -> App {
 // The view that shows all of the track, the zones if they're lined up with it, and any cursor.
 fn whole_view(study: Study, cursor: Point? = none) -> Viewport {
   var points = List<Point>()
-  if study.track() is some(track) { points = track.samples.map(sample => sample.position) }
+  if study.track is some(track) { points = track.samples.map(sample => sample.position) }
   if study.fit() is some(fit) and study.design.shapes(fit) is some(shapes) {
     for shape in shapes { points.append(shape.extremes()) }
   }
@@ -71,9 +71,14 @@ pub fn App.show_all(edit self) { @viewport = whole_view(@study, @cursor) }
 // Goes round from the last recording to the first.
 pub fn App.step_recording(edit self, steps: Int) {
   @study.open((@study.current + steps).floor_mod(@study.batch.size))
+  @reset_view()
+  @settle()
+}
+
+// Call this when the track changes. A view that was fitted to a stand-in can be far too wide.
+fn App.reset_view(edit self) {
   @viewport = whole_view(@study)
   @cursor = @viewport.center()
-  @settle()
 }
 
 // Call this after changing the study, to keep the selection on something that exists.
@@ -153,7 +158,7 @@ pub fn App.step_piece(edit self, steps: Int) {
   next = ((@piece else pieces.size) + steps).floor_mod(pieces.size + 1)
   @piece = if next == pieces.size { none } else { next }
   if pieces.get(next) is some(piece)
-      and @study.track() is some(track)
+      and @study.track is some(track)
       and piece.path(track.samples).first() is some(start) {
     @put_cursor(start.position)
   }
@@ -247,7 +252,9 @@ pub fn App.remove_zone(edit self) {
 }
 
 pub fn App.undo(edit self) {
+  before = @study.design.stand_in
   @study.undo()
+  if @study.design.stand_in != before { @reset_view() }
   @settle()
 }
 
@@ -273,6 +280,10 @@ pub fn App.answer(edit self) {
         else fail Refusal { reason: "Type a number of seconds, 0.001 or more." }
       @study.set_rules(Rules { ..@study.design.rules, max_gap })
     }
+    :stand_in => {
+      @study.set_stand_in(parse_stand_in(@typed))
+      @reset_view()
+    }
   }
 
   @question = none
@@ -282,6 +293,16 @@ pub fn App.answer(edit self) {
 fn parse_point(text: Str) -> Point? {
   [x, y] = text.replace(",", " ").words().map(word => word.to_float()) else return none
   Point { x: try geometry.coordinate(try x), y: try geometry.coordinate(try y) }
+}
+
+// It takes no decimal comma, or the pair 999,999 would pass for one number and match no row.
+fn parse_stand_in(text: Str) -> Coordinate? {
+  if text.is_blank() { return none }
+  if text.trim().to_float() is some(number) and geometry.coordinate(number) is some(stand_in) {
+    return stand_in
+  }
+
+  fail Refusal { reason: "Type one number within ±1,000,000, as in -1, or nothing." }
 }
 
 fn parse_sample_count(text: Str) -> SampleCount? { SampleCount.of(try text.trim().to_int()) }

@@ -1,7 +1,7 @@
 // The design: all that the technician decides, and all that the program saves.
 import json { Json }
 import ./fit { Fit, Landmarks, are_identical, points_of }
-import ./geometry { Shape }
+import ./geometry { Coordinate, Shape }
 import ./timeline { Rules }
 
 // The order of zones is written as "center > toy", so a name can't have that sign.
@@ -48,6 +48,8 @@ pub data LinedUp { file: Text, fit: Fit }
 pub data Design {
   zones: List<Zone> = [],
   rules: Rules = Rules {},
+  // What the tracker writes for both x and y when it has lost the mouse, if it isn't a blank.
+  stand_in: Coordinate? = none,
   // Like a zone, these are kept as they were placed, on a recording that was lined up by
   // `marked_on`.
   landmarks: Landmarks? = none,

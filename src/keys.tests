@@ -136,7 +136,7 @@ fn Camera.circle(self, place: Place) -> Shape {
 fn Drawing.score(self, recording: Size) -> Score? {
   camera = try @cameras[recording]
   :readable(file) = Camera.all[recording].recording().contents else panic("it can be read")
-  Score(file.track.value, @zones.map(place => camera.circle(place)), @rules)
+  Score(file.track(none).value, @zones.map(place => camera.circle(place)), @rules)
 }
 
 fn cells(score: Score?, zone: Size) -> Text {

@@ -18,7 +18,7 @@ pub fn zone_style(zone: Size) -> Style { Style { color: zone_colors[zone % zone_
 
 // From the bottom up: the track, the zones, the highlight, names, the cursor and the landmarks.
 pub fn draw(edit frame: Frame, app: App) {
-  track = app.study.track() else return
+  track = app.study.track else return
   (design, fit) = (app.study.design, app.shown_fit())
   shapes = design.shapes(fit) else []
 

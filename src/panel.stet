@@ -39,6 +39,12 @@ pub fn show(app: App, screen_columns: Size, screen_rows: Size) {
       "Stay {design.rules.min_samples.with_noun("sample", "samples")}, gap over {gap} s",
       style: ui.theme().muted,
     )
+    if design.stand_in is some(stand_in) {
+      ui.label(
+        "Stand-in for lost: {stand_in.text().without_trailing_zeros()}",
+        style: ui.theme().muted,
+      )
+    }
   })
 }
 

@@ -2,14 +2,26 @@
 // neither stops the others nor goes missing from the results.
 import codec
 import sha256
+import ./geometry { Coordinate }
 import ./track { Track }
 
 pub data Recording { name: Text, contents: Contents }
 
 pub type Contents = readable(Readable) | unreadable(Text)
 
-// The track is shared, since the interface copies its state at every key.
-pub data Readable { fingerprint: Text, track: Frozen<Track> }
+// The track is shared, since the interface copies its state at every key. It's private, so that
+// nothing can score or draw it without saying what the stand-in is.
+pub type Readable { pub readonly fingerprint: Text, as_read: Frozen<Track> }
+
+pub fn Readable.track(self, stand_in: Coordinate?) -> Frozen<Track> {
+  // Just the rows whose x and y are both the stand-in are lost, and they still count toward length.
+  claim result.length == @as_read.length
+  claim result.samples == @as_read.samples.filter(sample => {
+    not (stand_in == sample.position.x and stand_in == sample.position.y)
+  })
+
+  if stand_in is some(number) { Frozen.of(@as_read.without(number)) } else { @as_read }
+}
 
 pub fn Recording.parse(name: Str, bytes: [u8]) -> Recording {
   // The columns that matter are ASCII, so the others may be in any encoding that extends it.
@@ -18,5 +30,5 @@ pub fn Recording.parse(name: Str, bytes: [u8]) -> Recording {
   }
 
   fingerprint = codec.hex(sha256.sha256(bytes))
-  Recording { name, contents: :readable(Readable { fingerprint, track: Frozen.of(parsed) }) }
+  Recording { name, contents: :readable(Readable { fingerprint, as_read: Frozen.of(parsed) }) }
 }

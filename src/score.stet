@@ -134,7 +134,8 @@ pub fn outcome(design: Design, recording: Recording) -> Outcome {
       some(own) => if any zone in design.zones { zone.shape_on(own.fit) is none } {
         result is :out_of_range
       } else {
-        result is :scored(score) and is_score(score, file.track.value, design, own.fit)
+        result is :scored(score)
+          and is_score(score, file.track(design.stand_in).value, design, own.fit)
       }
     }
   }
@@ -144,7 +145,7 @@ pub fn outcome(design: Design, recording: Recording) -> Outcome {
     :readable(file) => {
       fit = design.fit_of(file.fingerprint) else return :not_lined_up
       shapes = design.shapes(fit) else return :out_of_range
-      :scored(Score(file.track.value, shapes, design.rules))
+      :scored(Score(file.track(design.stand_in).value, shapes, design.rules))
     }
   }
 }

@@ -4,7 +4,7 @@ part study_spec
 
 import ./design { Design, LinedUp, Zone, ZoneName }
 import ./fit { Fit, Landmarks }
-import ./geometry { Shape }
+import ./geometry { Coordinate, Shape }
 import ./recording { Recording }
 import ./score { Outcome, Score }
 import ./timeline { Rules }
@@ -14,6 +14,8 @@ pub type Study {
   pub readonly batch: Frozen<List<Recording>>,
   pub readonly design: Design,
   pub readonly current: Size,
+  // The open recording's track, which is none if it can't be read.
+  pub readonly track: Frozen<Track>?,
   pub readonly outcome: Frozen<Outcome>,
   // Earlier designs, for undo.
   history: List<Frozen<Design>> = [],
@@ -21,6 +23,9 @@ pub type Study {
   // The score is never out of date.
   claim @current < @batch.size
     and identical(@outcome.value, score.outcome(@design, @batch.value[@current]))
+
+  // The track that's drawn is the one that was scored.
+  claim @current < @batch.size and @track == track_of(@design, @batch.value[@current])
 
   // A refused change changes nothing.
   claim every pub method {
@@ -52,7 +57,12 @@ pub fn Study.new(take design: Design, take batch: List<Recording>) -> Study {
   claim identical(result.design, old design) and identical(result.batch.value, old batch)
 
   outcome = Frozen.of(score.outcome(design, batch[0]))
-  Study { batch: Frozen.of(batch), design, current: 0, outcome }
+  track = track_of(design, batch[0])
+  Study { batch: Frozen.of(batch), design, current: 0, track, outcome }
+}
+
+fn track_of(design: Design, recording: Recording) -> Frozen<Track>? {
+  if recording.contents is :readable(file) { file.track(design.stand_in) } else { none }
 }
 
 pub fn Study.open(edit self, position: Size) {
@@ -60,14 +70,11 @@ pub fn Study.open(edit self, position: Size) {
   claim @current == position and identical(@design, old @design)
 
   @outcome = Frozen.of(score.outcome(@design, @batch.value[position]))
+  @track = track_of(@design, @batch.value[position])
   @current = position
 }
 
 pub fn Study.recording(self) -> read Recording { @batch.value[@current] }
-
-pub fn Study.track(self) -> Frozen<Track>? {
-  if @recording().contents is :readable(file) { file.track } else { none }
-}
 
 pub fn Study.score(self) -> read Score? {
   if @outcome.value is :scored(score) { score } else { none }
@@ -97,6 +104,7 @@ fn Study.change(edit self, take design: Design) {
 // Returns the design that it replaces.
 fn Study.swap_design(edit self, take design: Design) -> Design {
   @outcome = Frozen.of(score.outcome(design, @batch.value[@current]))
+  @track = track_of(design, @batch.value[@current])
   replace(edit @design, design)
 }
 
@@ -181,6 +189,12 @@ pub fn Study.remove_zone(edit self, zone: Size) {
 }
 
 pub fn Study.set_rules(edit self, rules: Rules) { @change(Design { ..@design, rules }) }
+
+pub fn Study.set_stand_in(edit self, stand_in: Coordinate?) {
+  claim @design == Design { ..old @design, stand_in }
+
+  @change(Design { ..@design, stand_in })
+}
 
 // Chooses the drawing's landmarks, given in the open recording's coordinates. No zone moves.
 pub fn Study.mark(edit self, landmarks: Landmarks) {

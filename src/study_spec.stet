@@ -21,6 +21,7 @@ spec fn is_given_fit(before: Study, after: Study, fit: Fit, for_the_rest: Bool) 
 spec fn has_same_drawing(a: Design, b: Design) -> Bool {
   a.zones == b.zones
     and a.rules == b.rules
+    and a.stand_in == b.stand_in
     and a.landmarks == b.landmarks
     and a.marked_on == b.marked_on
 }

@@ -1,6 +1,6 @@
 // A recorded track, and reading one from a CSV file.
 import csv
-import ./geometry { Point }
+import ./geometry { Coordinate, Point }
 
 // Times are whole milliseconds, so they add up exactly, both here and as they're shown.
 pub type Seconds = Decimal(3)
@@ -17,6 +17,12 @@ pub data Track { samples: List<Sample>, length: Elapsed } where is_in_order(samp
 fn is_in_order(samples: [Sample], length: Elapsed) -> Bool {
   samples.all(sample => sample.time <= length)
     and every i in 1..samples.size { samples[i - 1].time <= samples[i].time }
+}
+
+// Some trackers write a stand-in, such as 0, for both x and y when they've lost the mouse.
+pub fn Track.without(self, stand_in: Coordinate) -> Track {
+  lost = Point { x: stand_in, y: stand_in }
+  Track { samples: @samples.filter(sample => sample.position != lost), length: @length }
 }
 
 // Why a file isn't a track, in words for the technician.
@@ -137,7 +143,7 @@ fn is_number_with_marks(cell: Str) -> Bool {
 fn bad_line(line: Size, reason: Str) -> BadTrack { BadTrack { reason: "line {line}: {reason}" } }
 
 // Returns none if the cell says that the tracker had lost the mouse.
-fn parse_coordinate(cell: Str, line: Size) -> geometry.Coordinate? {
+fn parse_coordinate(cell: Str, line: Size) -> Coordinate? {
   if parse_number(cell) is some(number) and not number.is_nan() {
     return geometry.coordinate(number) else fail bad_line(line, "a position is beyond ±1,000,000")
   }

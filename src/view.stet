@@ -91,6 +91,7 @@ table prompt(question: Question) -> Str {
   :other_name  => "Rename the selected zone"
   :min_samples => "How many samples in a row make a stay?"
   :max_gap     => "After how many seconds is a gap unknown time?"
+  :stand_in    => "Which number in x and y means lost? (blank for none)"
 }
 
 fn question_dialog(edit app: App, heading: Str) {
@@ -120,7 +121,7 @@ fn replace_dialog(edit app: App, earlier: EarlierTable) {
 
 fn recording_view(app: App, columns: Size, rows: Size) {
   ui.row(height: :fill, gap: 1, () => {
-    if app.study.track() is none {
+    if app.study.track is none {
       ui.text(app.study.outcome.value.status(), style: ui.theme().error, width: :fill)
     } else {
       ui.canvas((edit frame) => map.draw(edit frame, app))
@@ -135,7 +136,7 @@ fn recording_view(app: App, columns: Size, rows: Size) {
 fn title(app: App) {
   study = app.study
   name = " {study.recording().name} ({study.current + 1} of {study.batch.size})"
-  length = if study.track() is some(track) { ", {track.length} s long" } else { "" }
+  length = if study.track is some(track) { ", {track.length} s long" } else { "" }
   ui.row(style: Style { reverse: true }, () => {
     ui.label("{name}{length}", style: Style { reverse: true, bold: true }, width: :fill)
     ui.label("{point_text(app.cursor)} ", style: Style { reverse: true })

@@ -37,7 +37,7 @@ test "0 brings the zones back into view when the cursor is far from them" {
 test "0 shows the whole track, the zones and the cursor, from anywhere" (cursor: Point, zooms: u8) {
   var desk = Desk.with_zones()
   _ = desk.press("j{cursor.x} {cursor.y}\r{"+".repeat(zooms % 4)}0")
-  track = desk.app.study.track() else panic("it can be read")
+  track = desk.app.study.track else panic("it can be read")
   points = track.samples.map(sample => sample.position)
     + nest_and_toy().zones.flat_map(zone => zone.shape.extremes())
     + [cursor]
@@ -337,7 +337,7 @@ test "Tab goes to the scores, the order and the map, and the selection stays in 
 
 // The times of the samples along each highlighted piece.
 fn Desk.lit(self) -> List<List<Int>> {
-  track = @app.study.track() else return []
+  track = @app.study.track else return []
   @app.highlighted()
     .map(piece => piece.path(track.samples).map(sample => sample.time.to_int(:down)))
 }
@@ -419,7 +419,11 @@ test "a number in the table leads to its track" {
 
 test "? lists the keys" {
   var desk = Desk.with_zones()
-  expect desk.press("?").contains("rename or remove") and not desk.press(escape).contains("rename")
+  screen = desk.press("?")
+  expect ["stand in for a lost mouse", "rename or remove", "quit (each"].all(
+    text => screen.contains(text)
+  )
+  expect not desk.press(escape).contains("rename")
 }
 
 test "each screen can be drawn at any size" (columns: u8, rows: u8, screen: u8) {
@@ -445,11 +449,12 @@ test "whatever is pressed, the scores are those of the design and the recording"
     right,
     "s1\r",
     "g9\r",
+    "z30\r",
     "name\r",
     line_up_second(),
     "c\r{shift_right}\r{choices.size}\r",
   ]
-  steps = jobs + "bcrpmlaAjsgnxute[],.+-0?".char_list().map(key => "{key}")
+  steps = jobs + "bcrpmlaAjsgznxute[],.+-0?".char_list().map(key => "{key}")
   var desk = Desk.with_zones()
   for choice in choices {
     _ = desk.press(steps[choice % steps.size])

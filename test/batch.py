@@ -112,28 +112,40 @@ def expected_cells(rows, camera):
     return cells + [" > ".join(name for _, name in sorted(order, key=lambda visit: visit[0]))]
 
 
+def check_table(batch, expected, stand_in):
+    """The tracker writes `stand_in` for both x and y when it's lost the mouse, or else blanks."""
+    recordings, lost = {}, ("", "") if stand_in is None else (stand_in, stand_in)
+    for name, camera, rows in batch:
+        lines = [f"{seconds(ms)},%s,%s\n" % (filmed(camera, *at) if at else lost) for ms, at in rows]
+        contents = ("time,x,y\n" + "".join(lines)).encode()
+        with open(f"mice/{name}", "wb") as file:
+            file.write(contents)
+
+        recordings[hashlib.sha256(contents).hexdigest()] = {"file": name, "fit": fit(camera)}
+
+    with open("design.json", "w") as file:
+        zones = [{"name": name, "shape": shape} for name, (shape, _) in ZONES.items()]
+        spot = {"kind": "circle", "center": point(*SPOT[0]), "rim": point(*SPOT[1])}
+        zones.append({"name": "spot", "shape": spot, "drawn_on": fit(ANGLED)})
+        rules = {"min_samples": STAY, "max_gap": MAX_GAP_MS / 1000}
+        setting = {} if stand_in is None else {"stand_in": stand_in}
+        json.dump({"zones": zones, "rules": rules, "recordings": recordings} | setting, file)
+
+    table = subprocess.check_output([os.environ["PROGRAM"], "design.json", "mice", "--table"])
+    found = list(csv.reader(table.decode("utf-8-sig").splitlines()))[1:]
+    assert found == expected, ([row[:-1] for row in found], [row[:-1] for row in expected])
+
+
 os.mkdir("mice")
-recordings, expected = {}, []
 
 # The third recording is six hours long.
 cameras = [(1, 108_000), (3 + 4j, 108_000), (-2j, 648_000), (ANGLED, 108_000)]
-for number, (camera, count) in enumerate(cameras):
-    name, rows = f"mouse{number}.csv", walk(random.Random(number), count)
-    lines = [f"{seconds(ms)},%s,%s\n" % (filmed(camera, *at) if at else ("", "")) for ms, at in rows]
-    contents = ("time,x,y\n" + "".join(lines)).encode()
-    with open(f"mice/{name}", "wb") as file:
-        file.write(contents)
+batch = [
+    (f"mouse{number}.csv", camera, walk(random.Random(number), count))
+    for number, (camera, count) in enumerate(cameras)
+]
+expected = [[name, "scored", *expected_cells(rows, camera)] for name, camera, rows in batch]
+check_table(batch, expected, None)
 
-    recordings[hashlib.sha256(contents).hexdigest()] = {"file": name, "fit": fit(camera)}
-    expected.append([name, "scored", *expected_cells(rows, camera)])
-
-with open("design.json", "w") as file:
-    zones = [{"name": name, "shape": shape} for name, (shape, _) in ZONES.items()]
-    spot = {"kind": "circle", "center": point(*SPOT[0]), "rim": point(*SPOT[1])}
-    zones.append({"name": "spot", "shape": spot, "drawn_on": fit(ANGLED)})
-    rules = {"min_samples": STAY, "max_gap": MAX_GAP_MS / 1000}
-    json.dump({"zones": zones, "rules": rules, "recordings": recordings}, file)
-
-table = subprocess.check_output([os.environ["PROGRAM"], "design.json", "mice", "--table"])
-found = list(csv.reader(table.decode("utf-8-sig").splitlines()))[1:]
-assert found == expected, ([row[:-1] for row in found], [row[:-1] for row in expected])
+# Some real positions have an x of 7, but no camera can see one whose y is 7 as well.
+check_table(batch, expected, 7)
