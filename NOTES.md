@@ -1,20 +1,10 @@
 # Notes
 
 ## Open questions
-In each of the first five, a number can be wrong with no warning.
-
 - **Does any tracker write decimal commas, but a stand-in with a point, such as -1.0?** That file
-  has both marks, so it's unreadable whatever the stand-in is, though with blanks it would be scored.
-  It gets no wrong number. Rows at the stand-in could be let off, if files were read again whenever
-  the setting changed.
-- **Should a zone move when the recording that it was drawn on is lined up afresh?** It does, along
-  with the rest of the drawing, though rule 8 can be read as forbidding that. It could stay put on
-  that recording, and move on all the others.
-- **Should a camera that only moved by whole pixels keep a zone's border exact?** It doesn't if the
-  zone was drawn on a turned or scaled recording, since it's rounded on the way. The rounding could
-  be left until the end, which would change some saved designs' numbers slightly.
-- **Are recordings ever many hours long?** Each key redraws the whole track, so on 24 hours of it,
-  holding an arrow for 2 s keeps the program busy for 30 s. The picture could be kept between keys.
+  has both marks, so it's unreadable whatever the stand-in is, though with blanks it would be
+  scored. It gets no wrong number. Rows at the stand-in could be let off, if files were read again
+  whenever the setting changed.
 
 ## Rules that must always hold
 1. A visit counts only after the mouse has stayed inside for the chosen number of samples, and
@@ -26,8 +16,9 @@ In each of the first five, a number can be wrong with no warning.
 6. Lining up puts the drawing's landmarks exactly on the recording's, and a recording that nobody
    has lined up gets no numbers.
 7. My recordings are never written over, and my design is never lost without my being told.
-8. A zone scores the recording that I drew it on exactly as I drew it: its border is inside, and
-   nothing beyond it is. The same goes for any recording that's lined up identically.
+8. While the recording that I drew a zone on is lined up as it was then, the zone scores it exactly
+   as I drew it: its border is inside, and nothing beyond it is. The same goes for any recording
+   that's lined up identically with that.
 9. Saving a design and opening it again changes no number.
 10. An export never destroys anything that this run didn't write, unless I've said yes to replacing
     it.
@@ -93,7 +84,8 @@ In each of the first five, a number can be wrong with no warning.
 
 ### The screen and the table
 - As in a video, y grows downward.
-- Setting the stand-in, or undoing that, resets the view and the cursor, as opening a recording does.
+- Setting the stand-in, or undoing that, resets the view and the cursor, as opening a recording
+  does.
 - Unknown time is highlighted as a straight line from where the mouse was lost to where it was
   found. Otherwise no line is drawn there.
 - The table has a row for every recording. One that wasn't scored has the reason and blank cells,
