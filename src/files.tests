@@ -193,3 +193,19 @@ test "a yes covers only the file that was asked about, and only once" with scena
     Round { is_new_run: false, stay: 3, before: :put_back_first, replies: [] },
   ])
 }
+
+test "of two technicians who export at once, one writes and the other is asked" with scenarios {
+  scenarios.run(main.main, autostart: false, () => {
+    write_file("mice/a.csv", walk)
+    write_file("design.json", design_with(1).to_saved())
+    (ann, bo) = (start(), start())
+    _ = press(bo, "s2\r")
+    ann.type_text("e")
+    bo.type_text("e")
+    wait(1s)
+
+    (first, second) = if exported() == table_for(1) { (ann, bo) } else { (bo, ann) }
+    expect screen_of(first).contains(wrote) and asks(screen_of(second))
+    expect press(second, "y").contains(wrote) and asks(press(first, "e"))
+  })
+}
