@@ -67,8 +67,8 @@ fn export(edit state: State, path: Path) {
   }
 
   claim state.app.export is :idle | :asking(_)
-  claim state.exported == old state.exported
-    or any files.save_table(_, written, _) returned _ { state.exported == written }
+  claim state.exported == old state.exported or files.save_table returned _
+  claim every files.save_table(_, written, _) returned _ { state.exported == written }
 
   edit app = state.app
   outcomes = app.batch_table else panic("the table is opened before it's exported")

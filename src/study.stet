@@ -25,7 +25,12 @@ pub type Study {
     and identical(@outcome.value, score.outcome(@design, @batch.value[@current]))
 
   // The track that's drawn is the one that was scored.
-  claim @current < @batch.size and @track == track_of(@design, @batch.value[@current])
+  claim @current < @batch.size
+    and if @batch.value[@current].contents is :readable(file) {
+      @track == file.track(@design.stand_in)
+    } else {
+      @track is none
+    }
 
   // A refused change changes nothing.
   claim every pub method {
