@@ -1,17 +1,15 @@
 # Notes
 
 ## Open questions
-- **Does any tracker write decimal commas, but a stand-in with a point, such as -1.0?** That file
-  has both marks, so it's unreadable whatever the stand-in is, though with blanks it would be
-  scored. It gets no wrong number. Rows at the stand-in could be let off, if files were read again
-  whenever the setting changed.
+None.
 
 ## Rules that must always hold
 1. A visit counts only after the mouse has stayed inside for the chosen number of samples, and
    every such stay is part of a visit.
 2. Jitter at a border neither makes a visit nor splits one.
 3. A long tracking gap is unknown time, and no zone gets credit for it.
-4. For every zone, time inside, outside and unknown adds up exactly to the recording's length.
+4. For every zone, time inside, outside and unknown adds up exactly to the length of what's scored:
+   the test or a bin.
 5. The track that's highlighted for a number is the track that the number came from.
 6. Lining up puts the drawing's landmarks exactly on the recording's, and a recording that nobody
    has lined up gets no numbers.
@@ -23,6 +21,10 @@
 10. An export never destroys anything that this run didn't write, unless I've said yes to replacing
     it.
 11. A recording with the chosen stand-in scores exactly as it would with those positions blank.
+12. For every zone, the bins add up exactly to the test, in visits and in time inside, outside and
+    unknown.
+13. Choosing a start, a duration or bins never changes whether a moment is inside, outside or
+    unknown. With none of them set, the test is the whole recording.
 
 ## Other rules
 ### Recordings
@@ -30,7 +32,8 @@
   also mean time. Cells are separated by commas, semicolons, tabs or bars, whichever parts those
   headings.
 - If the numbers for time, x and y, taken together, have both a point and a comma, the file is
-  unreadable. The reason has the first line by which both have appeared.
+  unreadable. The reason has the first line by which both have appeared. That goes for a stand-in
+  too, such as -1.0 in a file with decimal commas.
 - `-`, `NA` and `NaN` in x or y also mean that the mouse was lost. So does a row whose x and y both
   equal the stand-in, in the recording's own coordinates. One with just one of them is a position.
 - The stand-in is one number within ±1,000,000, and is rounded as a position is. It's typed with a
@@ -62,6 +65,25 @@
   visits that begin at the same row in the order that their zones were drawn. Of two rows with the
   same time, the upper one came first.
 
+### The test and its bins
+- A test's start counts from the recording's first row. It's 0, or else before the recording's end.
+  It belongs to the file's contents, whether or not that's lined up, and survives lining up afresh.
+- The duration is over 0, and a bin is at least 1 s. Both cover the whole batch. Without a duration,
+  a test runs to its recording's end. Bins run from the test's start, and the last may be shorter.
+- The three settings are read as the gap is: with a point or a decimal comma, and rounded to a
+  millisecond. A blank answer clears one, and a start of 0 is the same as none.
+- A recording that ends too soon is scored as far as it goes, and its status says how short it is.
+  It counts as scored. One that a hand-edited design starts too late isn't scored, and says so.
+- Visits and gaps are found on the whole recording. Their time is then divided exactly at the edges,
+  even between samples.
+- A visit counts once, in the bin where it begins. On an edge, that's the later bin.
+- A visit that began before the test and ends after its start counts as beginning at the start.
+  Several such visits are in the order in which they really began.
+- A visit that begins just as the test ends is left out, unless the recording ends there too. Then
+  it's in the last bin. So a recording of no length has one bin, of no length.
+- A zone's latency is the time from the test's start to its first visit. With no visit it's blank,
+  never 0. Bins have none.
+
 ### The design
 - Lining up belongs to a file's contents. It survives a new name, and has to be done again after
   any edit to the file.
@@ -88,8 +110,20 @@
   does.
 - Unknown time is highlighted as a straight line from where the mouse was lost to where it was
   found. Otherwise no line is drawn there.
-- The table has a row for every recording. One that wasn't scored has the reason and blank cells,
-  and `--table` then exits with 1.
+- The scores, the order and the map's track are those of the period that's shown, and a visit's
+  times in the order are cut to it. The view and the bar below the map cover the whole recording.
+- `>` and `<` go round the whole test and as many bins as any readable recording has. A recording
+  that lacks the bin has no numbers and no track there. If a change leaves no recording with that
+  bin, the whole test is shown.
+- Over the batch's table, the period's times and the start are those of the selected recording. A
+  short recording's status comes before its order.
+- No highlight goes beyond its period, except to the nearest samples around an edge or a gap. A
+  visit that's carried over from an earlier bin is lit for time inside, but not for visits.
+- A latency highlights the track from the test's start to the visit, with any unknown time in that.
+- In the table, a scored recording has a row for the test, whose bin is `all`, and then one for each
+  bin, numbered from 1. From and to count from the recording's first row. Length and order are the
+  row's own. A recording that wasn't scored has one row, with the reason and blank cells, and
+  `--table` then exits with 1.
 - An export asks before it replaces an earlier table, unless the file already holds exactly the new
   one or exactly what this run last exported. It doesn't ask about a missing or empty file. A yes is
   for the file as it was when the question was put, so if it has changed, it's looked at afresh.
