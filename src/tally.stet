@@ -1,0 +1,81 @@
+// The share of a recording's score that falls in a period. Visits and gaps are found on the whole
+// recording, and this only divides them at the period's edges.
+import ./design { Design }
+import ./schedule { Period }
+import ./score { Measure, Score, ZoneScore }
+import ./timeline { Piece }
+import ./track { Elapsed, Seconds }
+
+// As much of a piece as is in the period.
+pub data Part { piece: Piece, from: Elapsed, to: Elapsed }
+
+pub fn Part.duration(self) -> Seconds { @to - @from }
+
+fn part_of(piece: Piece, period: Period) -> Part {
+  Part { piece, from: max(piece.from, period.from), to: min(piece.to, period.to) }
+}
+
+// A piece of no time that's right on the edge belongs to the later period.
+fn is_before(piece: Piece, period: Period) -> Bool {
+  piece.from < period.from and piece.to <= period.from
+}
+
+fn is_after(piece: Piece, period: Period) -> Bool {
+  piece.from >= period.to and not period.ends_recording
+}
+
+// A visit that's under way at a period's start counts there only if that's the test's start too.
+fn counts_earlier_visits(period: Period) -> Bool { period.bin <= 1 }
+
+// One zone's score for a period.
+pub type Tally { period: Period, parts: List<Part> }
+
+pub fn Tally.new(zone: ZoneScore, period: Period) -> Tally {
+  // A table can have thousands of bins, so each one mustn't look at every piece.
+  first = zone.pieces.partition_point(piece => is_before(piece, period))
+  end = zone.pieces.partition_point(piece => not is_after(piece, period))
+  Tally { period, parts: zone.pieces[first..end].map(piece => part_of(piece, period)) }
+}
+
+// The parts that a number is made from, which are also the ones to highlight for it.
+pub fn Tally.behind(self, measure: Measure) -> List<Part> {
+  match measure {
+    :visits => @parts.filter(part => @is_visit(part))
+    :inside => @parts.filter(part => part.piece.state is :inside)
+    :outside => @parts.filter(part => part.piece.state is :outside)
+    :unknown => @parts.filter(part => part.piece.state is :unknown)
+  }
+}
+
+fn Tally.is_visit(self, part: Part) -> Bool {
+  part.piece.state is :inside
+    and (part.piece.from >= @period.from or counts_earlier_visits(@period))
+}
+
+pub fn Tally.time(self, measure: Measure) -> Seconds {
+  Seconds.units(@behind(measure).sum(part => part.to.units - part.from.units))
+}
+
+pub fn Tally.number(self, measure: Measure) -> Text {
+  if measure is :visits { "{@behind(measure).size}" } else { "{@time(measure)}" }
+}
+
+// A visit that counts in the period. `zone` is a position in the design's zones.
+pub data CountedVisit { zone: Size, part: Part }
+
+pub fn order(score: Score, period: Period) -> List<CountedVisit> {
+  first = if counts_earlier_visits(period) {
+    0
+  } else {
+    score.order.partition_point(visit => visit.piece.from < period.from)
+  }
+
+  end = score.order.partition_point(visit => not is_after(visit.piece, period))
+  score.order[first..end]
+    .filter(visit => not is_before(visit.piece, period))
+    .map(visit => CountedVisit { zone: visit.zone, part: part_of(visit.piece, period) })
+}
+
+pub fn order_text(score: Score, period: Period, design: Design) -> Text {
+  order(score, period).map(visit => design.zones[visit.zone].name).join(" > ")
+}
