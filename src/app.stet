@@ -122,7 +122,7 @@ pub fn App.move_selection(edit self, right: Int, down: Int) {
 
 // The pieces of the recording that the selected number was made from.
 pub fn App.selected_pieces(self) -> List<Piece> {
-  claim if @study.outcome.value is :scored(score) {
+  claim if @study.outcome.value is :scored(score, _) {
     match @highlight {
       :nothing => result.is_empty()
       :number => score.zones.get(@zone) is some(zone)

@@ -9,7 +9,7 @@ import ./score { Measure, Outcome }
 
 pub fn show(app: App, outcomes: [Outcome], screen_columns: Size) {
   (design, batch) = (app.study.design, app.study.batch.value)
-  scored = outcomes.count(outcome => outcome is :scored(_))
+  scored = outcomes.count(outcome => outcome is :scored(_, _))
   ui.styled_text([
     Run { text: "Zone {app.zone + 1} of {design.zones.size}: " },
     Run { text: design.zones[app.zone].name, style: map.zone_style(app.zone) },
@@ -18,7 +18,7 @@ pub fn show(app: App, outcomes: [Outcome], screen_columns: Size) {
 
   longest_name = batch.map(recording => tui.display_width(recording.name)).max() else 0
   lengths =
-    outcomes.filter_map(outcome => if outcome is :scored(score) { score.length } else { none })
+    outcomes.filter_map(outcome => if outcome is :scored(score, _) { score.length } else { none })
   time_width = panel.time_width_for(lengths.max() else 0)
   var columns = [
     Column {
@@ -48,14 +48,14 @@ fn cell(app: App, outcome: Outcome, row: Size, column: Size) -> Run {
 
   if Measure.all.get(column - 1) is some(measure) {
     return Run {
-      text: if outcome is :scored(score) { score.zones[app.zone].number(measure) } else { "-" },
+      text: if outcome is :scored(score, _) { score.zones[app.zone].number(measure) } else { "-" },
       style: if is_current and measure == app.measure { grid.selected_style } else { Style {} },
     }
   }
 
   is_length = column == Measure.all.size + 1
   match outcome {
-    :scored(score) => Run {
+    :scored(score, _) => Run {
       text: if is_length { "{score.length}" } else { score.order_text(app.study.design) },
     }
     _ if is_length => Run { text: "-" }

@@ -2,7 +2,10 @@
 import json { Json }
 import ./fit { Fit, Landmarks, are_identical, points_of }
 import ./geometry { Coordinate, Shape }
+import ./recording { Readable }
+import ./schedule { BinLength, Schedule, TestDuration, can_start }
 import ./timeline { Rules }
+import ./track { Elapsed }
 
 // The order of zones is written as "center > toy", so a name can't have that sign.
 pub type ZoneName = Text
@@ -57,6 +60,11 @@ pub data Design {
   // A recording is known by a hash of its contents. Trackers reuse names such as trial1.csv, and
   // one day's camera position must never be applied to another day's file.
   recordings: Map<Text, LinedUp> = Map(),
+  // When each test starts, by the same hash, if that isn't 0. It's kept apart from the lining up,
+  // since either can be set without the other.
+  starts: Map<Text, Elapsed> = Map(),
+  duration: TestDuration? = none,
+  bin_length: BinLength? = none,
 } where has_distinct_names(zones), "two zones have the same name"
 
 pub Design is Json { is_saved = true }
@@ -77,6 +85,22 @@ pub fn Design.fit_of(self, fingerprint: Str) -> Fit? {
   claim if @recordings.get(fingerprint) is some(own) { result == own.fit } else { result is none }
 
   @recordings.get(fingerprint)?.fit
+}
+
+// Returns none if the test would start too late, as it can in a design that was edited by hand.
+pub fn Design.schedule_of(self, file: Readable) -> Schedule? {
+  spec own_start = @starts.get(file.fingerprint) else 0
+  claim (result is none) == (own_start > 0 and own_start >= file.length())
+  claim if result is some(planned) {
+    planned.length == file.length()
+      and planned.start == own_start
+      and planned.duration == @duration
+      and planned.bin_length == @bin_length
+  }
+
+  start = @starts.get(file.fingerprint) else 0
+  if not can_start(start, file.length()) { return none }
+  Schedule { length: file.length(), start, duration: @duration, bin_length: @bin_length }
 }
 
 // Returns the landmarks in a recording's coordinates, or none if they have no place there.

@@ -30,6 +30,9 @@ test "a design that breaks a rule, or has a field that a save would lose, is ref
     (`{"x": 9, "y": 9}`, `{"x": 0, "y": 0}`),
     (`, {"x": 0, "y": 1}`, ""),
     (`"rules"`, `"rulez"`),
+    (`"rules"`, `"starts": {"a": -1}, "rules"`),
+    (`"rules"`, `"duration": 0, "rules"`),
+    (`"rules"`, `"bin_length": 0.999, "rules"`),
   )
   expect Design.from_saved(sample.replace(good, bad)) fails json.Error { .. }
 }

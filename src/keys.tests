@@ -176,7 +176,7 @@ fn check_jobs(jobs: [Job]) {
   saved = Design.from_saved(desk.app.study.design.to_saved())
   for recording, outcome in results.outcomes(saved, batch) {
     expected = model.drawing.score(recording)
-    expect if outcome is :scored(score) { score == expected } else { expected is none }
+    expect if outcome is :scored(score, _) { score == expected } else { expected is none }
   }
 }
 

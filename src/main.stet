@@ -118,7 +118,7 @@ fn print_table(options: Options) -> u8 {
     fail Problem { message: "can't print the table: {e}" }
   }
 
-  unscored = outcomes.count(outcome => outcome is not :scored(_))
+  unscored = outcomes.count(outcome => outcome is not :scored(_, _))
   if unscored == 0 { return 0 }
   io.report(1, "arena: {unscored} of {batch.size} recordings weren't scored")
 }

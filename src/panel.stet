@@ -77,7 +77,7 @@ fn zone_name(design: Design, zone: Size) -> Run {
 
 fn score_cell(app: App, zone: Size, column: Size) -> Run {
   // The number that's shown as selected is the count or the total of the selection's pieces.
-  claim if column > 0 and result.style != (Style {}) and app.study.outcome.value is :scored(_) {
+  claim if column > 0 and result.style != (Style {}) and app.study.outcome.value is :scored(_, _) {
     is_number_for(result.text, app.measure, app.selected_pieces())
   }
 

@@ -3,7 +3,7 @@
 import codec
 import sha256
 import ./geometry { Coordinate }
-import ./track { Track }
+import ./track { Elapsed, Track }
 
 pub data Recording { name: Text, contents: Contents }
 
@@ -12,6 +12,8 @@ pub type Contents = readable(Readable) | unreadable(Text)
 // The track is shared, since the interface copies its state at every key. It's private, so that
 // nothing can score or draw it without saying what the stand-in is.
 pub type Readable { pub readonly fingerprint: Text, as_read: Frozen<Track> }
+
+pub fn Readable.length(self) -> Elapsed { @as_read.length }
 
 pub fn Readable.track(self, stand_in: Coordinate?) -> Frozen<Track> {
   // Just the rows whose x and y are both the stand-in are lost, and they still count toward length.

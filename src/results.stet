@@ -1,8 +1,10 @@
-// The results table for a batch, as CSV with a row for each recording.
+// The results table for a batch, as CSV with a row for each recording's test and each of its bins.
 import csv
 import ./design { Design }
 import ./recording { Recording }
-import ./score { Measure, Outcome }
+import ./schedule { Period, whole_test }
+import ./score { Measure, Outcome, Score }
+import ./tally { Tally }
 
 // Excel needs this to read names that aren't ASCII.
 const byte_order_mark = "\u{feff}"
@@ -18,7 +20,9 @@ pub fn outcomes(design: Design, batch: [Recording]) -> List<Outcome> {
 pub fn to_csv(design: Design, batch: [Recording], outcomes: [Outcome]) -> Text {
   require outcomes.size == batch.size
 
-  var headings: List<Text> = ["recording", "status", "min_samples", "max_gap_s", "length_s"]
+  var headings: List<Text> = [
+    "recording", "status", "min_samples", "max_gap_s", "bin", "from_s", "to_s", "length_s",
+  ]
   for zone in design.zones {
     for measure in Measure.all { headings.push("{zone.name} {measure.column}") }
   }
@@ -28,21 +32,39 @@ pub fn to_csv(design: Design, batch: [Recording], outcomes: [Outcome]) -> Text {
   var writer = csv.Writer.for_people(',', line_ending: :lf)
   writer.write_row(headings)
   for i, outcome in outcomes {
-    var cells: List<Text> = [batch[i].name, outcome.status()]
-    if outcome is :scored(scored) {
-      cells.extend(["{design.rules.min_samples}", "{design.rules.max_gap}", "{scored.length}"])
-      for zone in scored.zones {
-        for measure in Measure.all { cells.push(zone.number(measure)) }
+    (name, status) = (batch[i].name, outcome.status())
+    if outcome is :scored(scored, planned) {
+      for period in planned.periods() {
+        writer.write_row(scored_row(name, status, design, scored, period))
       }
-
-      cells.push(scored.order_text(design))
+    } else {
+      var cells: List<Text> = [name, status]
+      cells.grow_to(headings.size, "")
+      writer.write_row(cells)
     }
-
-    cells.grow_to(headings.size, "")
-    writer.write_row(cells)
   }
 
   "{byte_order_mark}{writer.take_text()}"
+}
+
+fn scored_row(name: Str, status: Str, design: Design, scored: Score, period: Period) -> List<Text> {
+  var cells: List<Text> = [
+    name,
+    status,
+    "{design.rules.min_samples}",
+    "{design.rules.max_gap}",
+    if period.bin == whole_test { "all" } else { "{period.bin}" },
+    "{period.from}",
+    "{period.to}",
+    "{period.length()}",
+  ]
+  for zone in scored.zones {
+    counted = Tally(zone, period)
+    for measure in Measure.all { cells.push(counted.number(measure)) }
+  }
+
+  cells.push(tally.order_text(scored, period, design))
+  cells
 }
 
 // Tells a table that this program wrote from a recording, or any other file.

@@ -5,6 +5,7 @@ import ./design { Design }
 import ./fit { Fit }
 import ./geometry { Shape }
 import ./recording { Recording }
+import ./schedule { Schedule }
 import ./timeline { Piece, Rules, State }
 import ./track { Elapsed, Seconds, Track }
 
@@ -123,7 +124,13 @@ pub fn Score.order_text(self, design: Design) -> Text {
   @order.map(visit => design.zones[visit.zone].name).join(" > ")
 }
 
-pub type Outcome = scored(Score) | not_lined_up | out_of_range | unreadable(Text)
+// The score is of the whole recording, whatever the schedule is.
+pub type Outcome =
+  | scored(Score, Schedule)
+  | not_lined_up
+  | out_of_range
+  | starts_too_late
+  | unreadable(Text)
 
 pub fn outcome(design: Design, recording: Recording) -> Outcome {
   // A recording is scored by its own lining up, and only if it has one.
@@ -133,8 +140,11 @@ pub fn outcome(design: Design, recording: Recording) -> Outcome {
       none => result is :not_lined_up
       some(own) => if any zone in design.zones { zone.shape_on(own.fit) is none } {
         result is :out_of_range
+      } else if design.schedule_of(file) is none {
+        result is :starts_too_late
       } else {
-        result is :scored(score)
+        result is :scored(score, planned)
+          and planned == design.schedule_of(file)
           and is_score(score, file.track(design.stand_in).value, design, own.fit)
       }
     }
@@ -145,16 +155,19 @@ pub fn outcome(design: Design, recording: Recording) -> Outcome {
     :readable(file) => {
       fit = design.fit_of(file.fingerprint) else return :not_lined_up
       shapes = design.shapes(fit) else return :out_of_range
-      :scored(Score(file.track(design.stand_in).value, shapes, design.rules))
+      planned = design.schedule_of(file) else return :starts_too_late
+      :scored(Score(file.track(design.stand_in).value, shapes, design.rules), planned)
     }
   }
 }
 
 pub fn Outcome.status(self) -> Text {
   match self {
-    :scored(_) => "scored"
+    :scored(_, planned) if planned.shortfall() > 0 => "scored, {planned.shortfall()} s short"
+    :scored(_, _) => "scored"
     :not_lined_up => "not lined up"
     :out_of_range => "its landmarks put a zone beyond ±1,000,000"
+    :starts_too_late => "it ends before its test starts"
     :unreadable(reason) => "unreadable: {reason}"
   }
 }

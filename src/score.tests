@@ -3,7 +3,7 @@ import ./fit { Fit, Landmarks }
 import ./fixtures { at, lined_up, nest_and_toy, turned_walk, walk }
 
 fn scored(design: Design, recording: Recording) -> Score {
-  :scored(score) = outcome(design, recording) else panic("it wasn't scored")
+  :scored(score, _) = outcome(design, recording) else panic("it wasn't scored")
   score
 }
 
@@ -78,4 +78,11 @@ test "a recording that can't be scored says why" {
   recording = Recording.parse("a.csv", walk)
   design = lined_up(nest_and_toy(), recording, fit_to(at(0, 0), at(900_000, 0)))
   expect outcome(design, recording) is :out_of_range
+}
+
+test "a recording isn't scored if a design that was edited by hand starts its test too late" {
+  recording = Recording.parse("a.csv", walk)
+  var design = lined_up(nest_and_toy(), recording)
+  design.starts[design.recordings.keys()[0]] = each(15, 99)
+  expect outcome(design, recording).status() == "it ends before its test starts"
 }

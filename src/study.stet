@@ -82,7 +82,7 @@ pub fn Study.open(edit self, position: Size) {
 pub fn Study.recording(self) -> read Recording { @batch.value[@current] }
 
 pub fn Study.score(self) -> read Score? {
-  if @outcome.value is :scored(score) { score } else { none }
+  if @outcome.value is :scored(score, _) { score } else { none }
 }
 
 // Returns none if the open recording isn't lined up.

@@ -24,6 +24,9 @@ spec fn has_same_drawing(a: Design, b: Design) -> Bool {
     and a.stand_in == b.stand_in
     and a.landmarks == b.landmarks
     and a.marked_on == b.marked_on
+    and a.starts == b.starts
+    and a.duration == b.duration
+    and a.bin_length == b.bin_length
 }
 
 // The open recording can be read, and this fit puts every zone in range.

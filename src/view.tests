@@ -56,7 +56,7 @@ test "zones are drawn a point at a time, and named" {
   expect desk.press("b").contains("Box: place one corner.")
   _ = desk.press("{place(["0 0", "10, 10"])}nest\rc{place(["30 30", "35 30"])} toy \r")
   expect desk.app.study.design.zones == nest_and_toy().zones
-  expect desk.app.study.outcome.value is :scored(_)
+  expect desk.app.study.outcome.value is :scored(_, _)
 }
 
 test "a ring takes three points, and a polygon ends on its last or first corner" {

@@ -1,6 +1,7 @@
 #!/usr/bin/env python3
 """Scores long, jittery recordings with the built program, $PROGRAM, and checks every cell of the
 table against a plain version that's written with regular expressions."""
+import bisect
 import csv
 import hashlib
 import json
@@ -85,7 +86,8 @@ def seconds(ms):
     return f"{ms // 1000}.{ms % 1000:03}"
 
 
-def expected_cells(rows, camera):
+def find_visits(rows, camera):
+    """Returns the spans in which the mouse was tracked, and each zone's visits, as (from, to)."""
     stretches = []
     for ms, position in rows:
         if position:
@@ -93,47 +95,87 @@ def expected_cells(rows, camera):
                 stretches.append([])
             stretches[-1].append((ms, position))
 
-    length = rows[-1][0]
-    tracked = sum(stretch[-1][0] - stretch[0][0] for stretch in stretches)
-    cells, order = [str(STAY), seconds(MAX_GAP_MS), seconds(length)], []
+    zones = {}
     tests = {name: holds for name, (_, holds) in ZONES.items()} | {"spot": spot_holds(camera)}
     for name, holds in tests.items():
-        visits = []
+        zones[name] = []
         for stretch in stretches:
             marks = "".join("i" if holds(*position) else "o" for _, position in stretch)
             for visit in re.finditer("i{%d,}(o{1,%d}i+)*" % (STAY, STAY - 1), marks):
                 last = min(visit.end(), len(stretch) - 1)
-                visits.append((stretch[visit.start()][0], stretch[last][0]))
+                zones[name].append((stretch[visit.start()][0], stretch[last][0]))
 
-        inside = sum(end - start for start, end in visits)
-        cells += [str(len(visits)), *map(seconds, [inside, tracked - inside, length - tracked])]
-        order += [(start, name) for start, _ in visits]
-
-    return cells + [" > ".join(name for _, name in sorted(order, key=lambda visit: visit[0]))]
+    return [(stretch[0][0], stretch[-1][0]) for stretch in stretches], zones
 
 
-def check_table(batch, expected, stand_in):
+def time_in(spans, low, high):
+    near = spans[max(bisect.bisect(spans, (low,)) - 1, 0) : bisect.bisect(spans, (high,))]
+    return sum(max(min(to, high) - max(since, low), 0) for since, to in near)
+
+
+def expected_rows(name, length, tracked, zones, start, duration, bin_length):
+    wanted = start + duration if duration else length
+    end = min(wanted, length)
+    status = f"scored, {seconds(wanted - end)} s short" if wanted > end else "scored"
+    periods = {"all": (start, end)}
+    if bin_length:
+        for number, low in enumerate(range(start, end, bin_length), 1):
+            periods[number] = (low, min(low + bin_length, end))
+
+    orders = {label: [] for label in periods}
+    visits = [(*visit, zone) for zone in zones for visit in zones[zone]]
+    for since, to, zone in sorted(visits, key=lambda visit: visit[0]):
+        begins = start if since < start < to else since
+        if start <= begins < end or begins == end == length:
+            orders["all"].append(zone)
+            if bin_length:
+                orders[min((begins - start) // bin_length + 1, len(periods) - 1)].append(zone)
+
+    for label, (low, high) in periods.items():
+        cells = [name, status, str(STAY), seconds(MAX_GAP_MS), str(label), *map(seconds, [low, high, high - low])]
+        seen = time_in(tracked, low, high)
+        for zone, spans in zones.items():
+            inside = time_in(spans, low, high)
+            cells += [str(orders[label].count(zone)), *map(seconds, [inside, seen - inside, high - low - seen])]
+
+        yield cells + [" > ".join(orders[label])]
+
+
+def check_table(batch, found_visits, stand_in=None, starts=(0, 0, 0, 0), duration=None, bin_length=None):
     """The tracker writes `stand_in` for both x and y when it's lost the mouse, or else blanks."""
     recordings, lost = {}, ("", "") if stand_in is None else (stand_in, stand_in)
-    for name, camera, rows in batch:
+    expected, saved_starts = [], {}
+    for (name, camera, rows), visits, start in zip(batch, found_visits, starts):
         lines = [f"{seconds(ms)},%s,%s\n" % (filmed(camera, *at) if at else lost) for ms, at in rows]
         contents = ("time,x,y\n" + "".join(lines)).encode()
         with open(f"mice/{name}", "wb") as file:
             file.write(contents)
 
-        recordings[hashlib.sha256(contents).hexdigest()] = {"file": name, "fit": fit(camera)}
+        fingerprint = hashlib.sha256(contents).hexdigest()
+        recordings[fingerprint] = {"file": name, "fit": fit(camera)}
+        if start:
+            saved_starts[fingerprint] = start / 1000
+
+        expected += expected_rows(name, rows[-1][0], *visits, start, duration, bin_length)
 
     with open("design.json", "w") as file:
         zones = [{"name": name, "shape": shape} for name, (shape, _) in ZONES.items()]
         spot = {"kind": "circle", "center": point(*SPOT[0]), "rim": point(*SPOT[1])}
         zones.append({"name": "spot", "shape": spot, "drawn_on": fit(ANGLED)})
         rules = {"min_samples": STAY, "max_gap": MAX_GAP_MS / 1000}
-        setting = {} if stand_in is None else {"stand_in": stand_in}
+        settings = {
+            "stand_in": stand_in,
+            "starts": saved_starts,
+            "duration": duration and duration / 1000,
+            "bin_length": bin_length and bin_length / 1000,
+        }
+        setting = {key: value for key, value in settings.items() if value}
         json.dump({"zones": zones, "rules": rules, "recordings": recordings} | setting, file)
 
     table = subprocess.check_output([os.environ["PROGRAM"], "design.json", "mice", "--table"])
     found = list(csv.reader(table.decode("utf-8-sig").splitlines()))[1:]
-    assert found == expected, ([row[:-1] for row in found], [row[:-1] for row in expected])
+    for row, expected_row in zip(found, expected, strict=True):
+        assert row == expected_row, (row[:-1], expected_row[:-1])
 
 
 os.mkdir("mice")
@@ -144,8 +186,13 @@ batch = [
     (f"mouse{number}.csv", camera, walk(random.Random(number), count))
     for number, (camera, count) in enumerate(cameras)
 ]
-expected = [[name, "scored", *expected_cells(rows, camera)] for name, camera, rows in batch]
-check_table(batch, expected, None)
+found_visits = [find_visits(rows, camera) for _, camera, rows in batch]
+check_table(batch, found_visits)
 
 # Some real positions have an x of 7, but no camera can see one whose y is 7 as well.
-check_table(batch, expected, 7)
+check_table(batch, found_visits, stand_in=7)
+
+# The last recording ends too soon for the ten minutes.
+starts = (0, 20_600, 1_234_567, 3_300_001)
+check_table(batch, found_visits, starts=starts, duration=600_000, bin_length=59_999)
+check_table(batch, found_visits, starts=starts, bin_length=1000)
