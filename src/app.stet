@@ -3,10 +3,12 @@
 import ./fit { Fit }
 import ./geometry { Coordinate, Point, Shape }
 import ./results
-import ./score { Measure, Outcome, counts_toward }
+import ./schedule { Period }
+import ./score { Outcome }
 import ./sketch { Sketch, Tool }
 import ./study { Refusal, Study }
-import ./timeline { GapLimit, Piece, Rules, SampleCount }
+import ./tally { CountedVisit, Measure, Part, Tally, parts_for }
+import ./timeline { GapLimit, Rules, SampleCount }
 import ./track
 import ./viewport { Viewport }
 
@@ -83,7 +85,7 @@ fn App.reset_view(edit self) {
 
 // Call this after changing the study, to keep the selection on something that exists.
 fn App.settle(edit self) {
-  (zones, visits) = (@study.design.zones.size, @visit_count())
+  (zones, visits) = (@study.design.zones.size, @order().size)
   @piece = none
   @zone = max(min(@zone, zones - 1), 0)
   @visit = max(min(@visit, visits - 1), 0)
@@ -92,8 +94,16 @@ fn App.settle(edit self) {
   }
 }
 
-fn App.visit_count(self) -> Size {
-  if @study.score() is some(score) { score.order.size } else { 0 }
+// The period of the open recording that's shown.
+pub fn App.period(self) -> Period? { @study.schedule()?.whole() }
+
+// Returns none if there are no numbers to show.
+pub fn App.tally(self, zone: Size) -> Tally? {
+  Tally((try @study.score()).zones[zone], try @period())
+}
+
+pub fn App.order(self) -> List<CountedVisit> {
+  tally.order(@study.score() else return [], @period() else return [])
 }
 
 // Takes the arrows from the map to the scores, to the order and back.
@@ -120,46 +130,45 @@ pub fn App.move_selection(edit self, right: Int, down: Int) {
   @settle()
 }
 
-// The pieces of the recording that the selected number was made from.
-pub fn App.selected_pieces(self) -> List<Piece> {
-  claim if @study.outcome.value is :scored(score, _) {
+// The parts of the recording that the selected number was made from.
+pub fn App.selected_parts(self) -> List<Part> {
+  claim if @study.outcome.value is :scored(score, _) and @period() is some(period) {
     match @highlight {
       :nothing => result.is_empty()
-      :number => score.zones.get(@zone) is some(zone)
-        and result == zone.pieces.filter(piece => counts_toward(piece, @measure))
-      :visit => score.order.get(@visit) is some(visit) and result == [visit.piece]
+      :number =>
+        score.zones.get(@zone) is some(zone) and result == parts_for(zone, period, @measure)
+      :visit => tally.order(score, period).get(@visit) is some(visit) and result == [visit.part]
     }
   } else {
     result.is_empty()
   }
 
-  score = @study.score() else return []
   match @highlight {
     :nothing => []
-    :number => score.zones[@zone].behind(@measure)
-    :visit => [score.order[@visit].piece]
+    :number => @tally(@zone)?.behind(@measure) else []
+    :visit => [@order()[@visit].part]
   }
 }
 
-pub fn App.highlighted(self) -> List<Piece> {
+pub fn App.highlighted(self) -> List<Part> {
   claim if @piece is some(one) {
-    @selected_pieces().get(one) is some(piece) and result == [piece]
+    @selected_parts().get(one) is some(part) and result == [part]
   } else {
-    result == @selected_pieces()
+    result == @selected_parts()
   }
 
-  pieces = @selected_pieces()
-  if @piece is some(one) { [pieces[one]] } else { pieces }
+  parts = @selected_parts()
+  if @piece is some(one) { [parts[one]] } else { parts }
 }
 
 // Goes through the selection's pieces one at a time, with all of them after the last.
 pub fn App.step_piece(edit self, steps: Int) {
-  pieces = @selected_pieces()
-  next = ((@piece else pieces.size) + steps).floor_mod(pieces.size + 1)
-  @piece = if next == pieces.size { none } else { next }
-  if pieces.get(next) is some(piece)
+  parts = @selected_parts()
+  next = ((@piece else parts.size) + steps).floor_mod(parts.size + 1)
+  @piece = if next == parts.size { none } else { next }
+  if parts.get(next) is some(part)
       and @study.track is some(track)
-      and piece.path(track.samples).first() is some(start) {
+      and part.path(track.samples).first() is some(start) {
     @put_cursor(start.position)
   }
 }

@@ -5,7 +5,8 @@ import ./app { App }
 import ./grid { Column }
 import ./map
 import ./panel
-import ./score { Measure, Outcome }
+import ./score { Outcome }
+import ./tally { Measure, Tally }
 
 pub fn show(app: App, outcomes: [Outcome], screen_columns: Size) {
   (design, batch) = (app.study.design, app.study.batch.value)
@@ -48,15 +49,23 @@ fn cell(app: App, outcome: Outcome, row: Size, column: Size) -> Run {
 
   if Measure.all.get(column - 1) is some(measure) {
     return Run {
-      text: if outcome is :scored(score, _) { score.zones[app.zone].number(measure) } else { "-" },
+      text: if outcome is :scored(score, planned) {
+        Tally(score.zones[app.zone], planned.whole()).number(measure)
+      } else {
+        "-"
+      },
       style: if is_current and measure == app.measure { grid.selected_style } else { Style {} },
     }
   }
 
   is_length = column == Measure.all.size + 1
   match outcome {
-    :scored(score, _) => Run {
-      text: if is_length { "{score.length}" } else { score.order_text(app.study.design) },
+    :scored(score, planned) => Run {
+      text: if is_length {
+        "{planned.whole().length()}"
+      } else {
+        tally.order_text(score, planned.whole(), app.study.design)
+      },
     }
     _ if is_length => Run { text: "-" }
     else => Run { text: outcome.status(), style: ui.theme().error }

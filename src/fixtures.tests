@@ -3,7 +3,11 @@ import ./design { Design, LinedUp, Zone }
 import ./fit { Fit }
 import ./geometry { Circle, Point, Shape }
 import ./recording { Recording }
+import ./schedule { Period, Schedule }
+import ./score { ZoneScore }
+import ./tally { Measure, Tally }
 import ./timeline { Rules }
+import ./track { Elapsed }
 
 pub fn at(x: Int, y: Int) -> Point {
   Point.from_millionths(i128(x) * 1_000_000, i128(y) * 1_000_000) else panic("it's out of range")
@@ -60,6 +64,16 @@ pub fn lined_up(take design: Design, recording: Recording, fit: Fit = Fit.as_dra
   design.recordings[file.fingerprint] = LinedUp { file: recording.name, fit }
   design
 }
+
+pub fn all_of(length: Elapsed) -> Period { Schedule { length }.whole() }
+
+// Visits, and time inside, outside and unknown.
+pub fn counts(tally: Tally) -> Text {
+  [Measure.visits, :inside, :outside, :unknown].map(measure => tally.number(measure)).join(" ")
+}
+
+// The same, over the whole recording.
+pub fn numbers(zone: ZoneScore) -> Text { counts(Tally(zone, all_of(zone.length))) }
 
 // This file is as the first version saved it, so it also shows that such designs still open.
 pub const demo_design: [u8] = embed "../demo/design.json"

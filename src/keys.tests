@@ -1,7 +1,7 @@
 // Whole jobs are typed, and the numbers on the screen are compared with a plain model's. The model
 // knows no fits or landmarks, only which camera each recording is taken to have.
 import ./design { Design, Zone }
-import ./score { Measure, Score }
+import ./score { Score }
 import ./desk { Desk, down, escape, has_row, up }
 import ./fit { Landmarks }
 import ./results
@@ -141,7 +141,7 @@ fn Drawing.score(self, recording: Size) -> Score? {
 
 fn cells(score: Score?, zone: Size) -> Text {
   scored = score else return "- - - -"
-  Measure.all.map(measure => scored.zones[zone].number(measure)).join(" ")
+  fixtures.numbers(scored.zones[zone])
 }
 
 fn check_jobs(jobs: [Job]) {

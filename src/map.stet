@@ -3,6 +3,7 @@ import extra/tui { Color, Frame, Style }
 import ./app { App }
 import ./geometry { Point, Shape }
 import ./plot { Plot }
+import ./schedule { Period }
 import ./sketch { Sketch }
 import ./timeline { Rules }
 import ./track { Sample }
@@ -24,15 +25,15 @@ pub fn draw(edit frame: Frame, app: App) {
 
   var plot = Plot(frame.columns, frame.rows, app.viewport)
   plot.pick_pen(track_style)
-  draw_track(edit plot, track.samples, design.rules)
+  if app.period() is some(period) { draw_track(edit plot, track.samples, period, design.rules) }
   for zone, shape in shapes {
     plot.pick_pen(zone_style(zone))
     plot.outline(shape)
   }
 
   plot.pick_pen(highlight_style)
-  for piece in app.highlighted() {
-    path = piece.path(track.samples)
+  for part in app.highlighted() {
+    path = part.path(track.samples)
     for i, sample in path { plot.line(path[max(i - 1, 0)].position, sample.position) }
   }
 
@@ -59,10 +60,14 @@ fn draw_cursor(edit frame: Frame, app: App) {
 }
 
 // No line is drawn across a long gap, since nobody knows where the mouse went.
-fn draw_track(edit plot: Plot, samples: [Sample], rules: Rules) {
+fn draw_track(edit plot: Plot, all_samples: [Sample], period: Period, rules: Rules) {
+  samples = track.spanning(all_samples, period.from, period.to)
   for i, sample in samples {
-    is_joined = i > 0 and sample.time - samples[i - 1].time <= rules.max_gap
-    plot.line(samples[if is_joined { i - 1 } else { i }].position, sample.position)
+    if i > 0 and sample.time - samples[i - 1].time <= rules.max_gap {
+      plot.line(samples[i - 1].position, sample.position)
+    } else if period.from <= sample.time <= period.to {
+      plot.line(sample.position, sample.position)
+    }
   }
 }
 

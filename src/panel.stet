@@ -5,7 +5,8 @@ import ./app { App }
 import ./design { Design }
 import ./grid { Column }
 import ./map
-import ./score { Measure, Outcome, Score, is_number_for }
+import ./score { Outcome }
+import ./tally { Measure, is_number_for }
 import ./track { Elapsed }
 
 pub fn show(app: App, screen_columns: Size, screen_rows: Size) {
@@ -27,8 +28,8 @@ pub fn show(app: App, screen_columns: Size, screen_rows: Size) {
       ui.label("")
     }
 
-    if scored is some(score) and not design.zones.is_empty() {
-      order_list(app, score, name, time_width)
+    if scored is not none and not design.zones.is_empty() {
+      order_list(app, name, time_width)
     } else {
       ui.text(advice(design, app.study.outcome.value))
       ui.spacer()
@@ -68,6 +69,8 @@ fn advice(design: Design, outcome: Outcome) -> Text {
     return "Its landmarks put a zone out of range. Press l to line it up again."
   }
 
+  if outcome is :starts_too_late { return "It ends before its test starts." }
+
   "This recording isn't lined up. Press l to find the two landmarks in it, or a to accept the drawing where it is."
 }
 
@@ -77,20 +80,20 @@ fn zone_name(design: Design, zone: Size) -> Run {
 
 fn score_cell(app: App, zone: Size, column: Size) -> Run {
   // The number that's shown as selected is the count or the total of the selection's pieces.
-  claim if column > 0 and result.style != (Style {}) and app.study.outcome.value is :scored(_, _) {
-    is_number_for(result.text, app.measure, app.selected_pieces())
+  claim if column > 0 and result.style != (Style {}) and app.tally(zone) is not none {
+    is_number_for(result.text, app.measure, app.selected_parts())
   }
 
   if column == 0 { return zone_name(app.study.design, zone) }
   measure = Measure.all[column - 1]
   is_selected = app.highlight is :number and zone == app.zone and measure == app.measure
   Run {
-    text: if app.study.score() is some(score) { score.zones[zone].number(measure) } else { "-" },
+    text: app.tally(zone)?.number(measure) else "-",
     style: if is_selected { selection_style(app) } else { Style {} },
   }
 }
 
-fn order_list(app: App, score: Score, name: Column, time_width: Size) {
+fn order_list(app: App, name: Column, time_width: Size) {
   columns = [
     name,
     Column { title: "Order", width: 6 },
@@ -98,15 +101,16 @@ fn order_list(app: App, score: Score, name: Column, time_width: Size) {
     Column { title: "To", width: time_width },
     Column { title: "Dwell", width: time_width },
   ]
-  grid.show(columns, score.order.size, app.visit, :fill, (row, column) => {
-    visit = score.order[row]
+  order = app.order()
+  grid.show(columns, order.size, app.visit, :fill, (row, column) => {
+    visit = order[row]
     if column == 0 { return zone_name(app.study.design, visit.zone) }
     Run {
       text: match column {
         1 => "{row + 1}"
-        2 => "{visit.piece.from}"
-        3 => "{visit.piece.to}"
-        else => "{visit.piece.duration()}"
+        2 => "{visit.part.from}"
+        3 => "{visit.part.to}"
+        else => "{visit.part.duration()}"
       },
       style: if app.highlight is :visit and row == app.visit {
         selection_style(app)

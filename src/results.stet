@@ -3,8 +3,8 @@ import csv
 import ./design { Design }
 import ./recording { Recording }
 import ./schedule { Period, whole_test }
-import ./score { Measure, Outcome, Score }
-import ./tally { Tally }
+import ./score { Outcome, Score }
+import ./tally { Measure, Tally }
 
 // Excel needs this to read names that aren't ASCII.
 const byte_order_mark = "\u{feff}"

@@ -6,16 +6,8 @@ import ./fit { Fit }
 import ./geometry { Shape }
 import ./recording { Recording }
 import ./schedule { Schedule }
-import ./timeline { Piece, Rules, State }
-import ./track { Elapsed, Seconds, Track }
-
-// The numbers that are reported for each zone, and the pieces that each is made from.
-pub table Measure | state: State | title: Str | column: Str {
-  visits          | :inside      | "Visits"   | "visits"
-  inside          | :inside      | "Inside"   | "inside_s"
-  outside         | :outside     | "Outside"  | "outside_s"
-  unknown         | :unknown     | "Unknown"  | "unknown_s"
-}
+import ./timeline { Piece, Rules }
+import ./track { Elapsed, Track }
 
 pub type ZoneScore { pub readonly pieces: List<Piece>, pub readonly length: Elapsed }
   claim @pieces.sum(piece => piece.to.units - piece.from.units) == @length.units
@@ -28,27 +20,6 @@ pub fn ZoneScore.new(track: Track, shape: Shape, rules: Rules) -> ZoneScore {
   pieces = timeline.cut(track, is_inside, rules)
   proof timeline_is_in_sequence(pieces, track, is_inside, rules)
   ZoneScore { pieces, length: track.length }
-}
-
-// The pieces that a number is made from, which are also the ones to highlight for it.
-pub fn ZoneScore.behind(self, measure: Measure) -> List<Piece> {
-  claim result == @pieces.filter(piece => counts_toward(piece, measure))
-
-  @pieces.filter(piece => piece.state == measure.state)
-}
-
-pub fn ZoneScore.time(self, measure: Measure) -> Seconds {
-  Seconds.units(@behind(measure).sum(piece => piece.to.units - piece.from.units))
-}
-
-pub proof fn times_add_up(zone: ZoneScore) {
-  claim zone.time(:inside) + zone.time(:outside) + zone.time(:unknown) == zone.length
-}
-
-pub fn ZoneScore.number(self, measure: Measure) -> Text {
-  claim is_number_for(result, measure, @behind(measure))
-
-  if measure is :visits { "{@behind(measure).size}" } else { "{@time(measure)}" }
 }
 
 // `zone` is a position in the design's zones.
@@ -118,10 +89,6 @@ fn order_of(zones: [ZoneScore]) -> List<Visit> {
   }
 
   order
-}
-
-pub fn Score.order_text(self, design: Design) -> Text {
-  @order.map(visit => design.zones[visit.zone].name).join(" > ")
 }
 
 // The score is of the whole recording, whatever the schedule is.

@@ -1,13 +1,16 @@
 import ./design { Zone }
+import ./tally
 import ./fit { Fit, Landmarks }
-import ./fixtures { at, lined_up, nest_and_toy, turned_walk, walk }
+import ./fixtures { all_of, at, lined_up, nest_and_toy, numbers, turned_walk, walk }
 
 fn scored(design: Design, recording: Recording) -> Score {
   :scored(score, _) = outcome(design, recording) else panic("it wasn't scored")
   score
 }
 
-fn numbers(zone: ZoneScore) -> Text { Measure.all.map(measure => zone.number(measure)).join(" ") }
+fn Score.order_text(self, design: Design) -> Text {
+  tally.order_text(self, all_of(@length), design)
+}
 
 fn fit_to(first: geometry.Point, second: geometry.Point) -> Fit {
   Fit {

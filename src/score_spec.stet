@@ -19,22 +19,6 @@ pub spec fn is_zone_score(zone: ZoneScore, track: Track, shape: Shape, rules: Ru
   zone.length == track.length and timeline.is_timeline(zone.pieces, track, is_inside, rules)
 }
 
-pub spec fn counts_toward(piece: Piece, measure: Measure) -> Bool {
-  match measure {
-    :visits | :inside => piece.state is :inside
-    :outside => piece.state is :outside
-    :unknown => piece.state is :unknown
-  }
-}
-
-// The text says how many the pieces are, or else how long they last in all.
-pub spec fn is_number_for(text: Str, measure: Measure, pieces: [Piece]) -> Bool {
-  if measure is :visits { return text == signed_decimal(pieces.size) }
-  every total: Seconds {
-    if total.units == pieces.sum(piece => piece.to.units - piece.from.units) { text == "{total}" }
-  }
-}
-
 // The order has each zone's visits and nothing else. As each comes strictly before the next, none
 // is there twice.
 pub spec fn is_order_of(order: [Visit], zones: [ZoneScore]) -> Bool {

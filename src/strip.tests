@@ -1,5 +1,7 @@
-fn piece(from: Elapsed, to: Elapsed) -> Piece {
-  Piece { state: :inside, first: 0, end: 0, from, to }
+import ./timeline { Piece }
+
+fn piece(from: Elapsed, to: Elapsed) -> Part {
+  Part { piece: Piece { state: :inside, first: 0, end: 0, from, to }, from, to }
 }
 
 test "a column is as tall as its share of highlighted time" {

@@ -6,6 +6,7 @@ import ./design { Design, LinedUp, Zone, ZoneName }
 import ./fit { Fit, Landmarks }
 import ./geometry { Coordinate, Shape }
 import ./recording { Recording }
+import ./schedule { Schedule }
 import ./score { Outcome, Score }
 import ./timeline { Rules }
 import ./track { Track }
@@ -83,6 +84,11 @@ pub fn Study.recording(self) -> read Recording { @batch.value[@current] }
 
 pub fn Study.score(self) -> read Score? {
   if @outcome.value is :scored(score, _) { score } else { none }
+}
+
+// A recording has one whether or not it's lined up.
+pub fn Study.schedule(self) -> Schedule? {
+  if @recording().contents is :readable(file) { @design.schedule_of(file) } else { none }
 }
 
 // Returns none if the open recording isn't lined up.

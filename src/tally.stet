@@ -1,15 +1,30 @@
 // The share of a recording's score that falls in a period. Visits and gaps are found on the whole
 // recording, and this only divides them at the period's edges.
+part tally_spec
+
 import ./design { Design }
-import ./schedule { Period }
-import ./score { Measure, Score, ZoneScore }
+import ./schedule { Period, whole_test }
+import ./score { Score, ZoneScore }
 import ./timeline { Piece }
-import ./track { Elapsed, Seconds }
+import ./track { Elapsed, Sample, Seconds }
+
+// The numbers that are reported for each zone.
+pub table Measure | title: Str | column: Str {
+  visits          | "Visits"   | "visits"
+  inside          | "Inside"   | "inside_s"
+  outside         | "Outside"  | "outside_s"
+  unknown         | "Unknown"  | "unknown_s"
+}
 
 // As much of a piece as is in the period.
 pub data Part { piece: Piece, from: Elapsed, to: Elapsed }
 
 pub fn Part.duration(self) -> Seconds { @to - @from }
+
+// Returns the samples that the part's time runs between.
+pub fn Part.path(self, samples: [Sample]) -> [Sample] {
+  track.spanning(@piece.path(samples), @from, @to)
+}
 
 fn part_of(piece: Piece, period: Period) -> Part {
   Part { piece, from: max(piece.from, period.from), to: min(piece.to, period.to) }
@@ -56,7 +71,17 @@ pub fn Tally.time(self, measure: Measure) -> Seconds {
   Seconds.units(@behind(measure).sum(part => part.to.units - part.from.units))
 }
 
+pub proof fn times_add_up(zone: ZoneScore, period: Period) {
+  require period.to <= zone.length
+  claim {
+    tally = Tally(zone, period)
+    tally.time(:inside) + tally.time(:outside) + tally.time(:unknown) == period.to - period.from
+  }
+}
+
 pub fn Tally.number(self, measure: Measure) -> Text {
+  claim is_number_for(result, measure, @behind(measure))
+
   if measure is :visits { "{@behind(measure).size}" } else { "{@time(measure)}" }
 }
 

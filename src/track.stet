@@ -25,6 +25,16 @@ pub fn Track.without(self, stand_in: Coordinate) -> Track {
   Track { samples: @samples.filter(sample => sample.position != lost), length: @length }
 }
 
+// Returns the samples from one time to another. Where an edge isn't on a sample, the nearest one
+// beyond it is included.
+pub fn spanning(samples: [Sample], from: Elapsed, to: Elapsed) -> [Sample] {
+  first = samples.partition_point(sample => sample.time < from)
+  end = samples.partition_point(sample => sample.time <= to)
+  starts_between = first > 0 and samples.get(first)?.time != from
+  ends_between = end < samples.size and samples.get(end - 1)?.time != to
+  samples[if starts_between { first - 1 } else { first }..if ends_between { end + 1 } else { end }]
+}
+
 // Why a file isn't a track, in words for the technician.
 pub data BadTrack { reason: Text }
 

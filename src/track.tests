@@ -237,3 +237,13 @@ fn row_with(style: Style, column: Int) -> StyledRow {
 test "any two of the time, x and y have to agree on the mark, and no other column does" {
   check_styles([row_with(each(Style.all), each(0..4)), row_with(each(Style.all), each(0..4))])
 }
+
+test "the samples that span two times go beyond them only where an edge is between samples" {
+  samples = parse("time,x,y\n0,0,0\n1,1,0\n1,2,0\n2,3,0\n3,4,0\n3,5,0\n4,6,0").samples
+  expect spanning(samples, 1, 3) == samples[1..6]
+  expect spanning(samples, 1.5, 2.5) == samples[2..5]
+  expect spanning(samples, 3.2, 3.4) == samples[5..]
+  expect spanning(samples[1..3], 0, 0.5) == samples[1..2]
+  expect spanning(samples[1..3], 2, 3) == samples[2..3]
+  expect spanning([], 0, 1).is_empty()
+}

@@ -8,7 +8,7 @@ import ./keys
 import ./map
 import ./panel
 import ./strip
-import ./timeline { Piece }
+import ./tally { Part }
 
 const alarm_style = Style { color: :red, bold: true }
 const notice_style = Style { color: :yellow, bold: true }
@@ -67,23 +67,26 @@ fn caption(app: App) -> Text {
     return if app.study.score() is none { app.study.outcome.value.status() } else { "" }
   }
 
-  score = app.study.score() else return ""
-  (zones, pieces) = (app.study.design.zones, app.selected_pieces())
+  (zones, parts) = (app.study.design.zones, app.selected_parts())
   match app.highlight {
     :nothing => ""
-    :visit => "Visit {app.visit + 1} of {score.order.size}, to {zones[score.order[app.visit].zone].name}: {span(pieces[0])}"
+    :visit => {
+      order = app.order()
+      "Visit {app.visit + 1} of {order.size}, to {zones[order[app.visit].zone].name}: {span(parts[0])}"
+    }
     :number => {
+      counted = app.tally(app.zone) else return ""
       subject = "{zones[app.zone].name}, {app.measure.name}"
       if app.piece is some(one) {
-        return "{subject}: piece {one + 1} of {pieces.size}, {span(pieces[one])}"
+        return "{subject}: piece {one + 1} of {parts.size}, {span(parts[one])}"
       }
 
-      "{subject}: {pieces.size.with_noun("piece", "pieces")}, {score.zones[app.zone].time(app.measure)} s in all"
+      "{subject}: {parts.size.with_noun("piece", "pieces")}, {counted.time(app.measure)} s in all"
     }
   }
 }
 
-fn span(piece: Piece) -> Text { "{piece.duration()} s, from {piece.from} to {piece.to}" }
+fn span(part: Part) -> Text { "{part.duration()} s, from {part.from} to {part.to}" }
 
 table prompt(question: Question) -> Str {
   :position    => "Jump to x and y"

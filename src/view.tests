@@ -6,7 +6,7 @@ import ./geometry { Polygon, Ring, Shape }
 import ./plot { Plot }
 import ./recording { Recording }
 import ./results
-import ./score { Measure }
+import ./score
 
 test "the track and the zones' names are drawn" {
   var desk = Desk.with_zones()
@@ -208,8 +208,7 @@ fn Desk.on_edge() -> Desk {
 fn Desk.numbers_after(edit self, keys: Str, name: Str = "new") -> Text {
   _ = @press(keys)
   zone = @app.study.design.find_zone(name) else panic("there's no such zone")
-  scored = @app.study.score() else panic("it wasn't scored")
-  Measure.all.map(measure => scored.zones[zone].number(measure)).join(" ")
+  fixtures.counts(@app.tally(zone) else panic("it wasn't scored"))
 }
 
 fn draw(tool: Str, positions: [Str]) -> Text { "{tool}{place(positions)}new\r" }
@@ -338,8 +337,7 @@ test "Tab goes to the scores, the order and the map, and the selection stays in 
 // The times of the samples along each highlighted piece.
 fn Desk.lit(self) -> List<List<Int>> {
   track = @app.study.track else return []
-  @app.highlighted()
-    .map(piece => piece.path(track.samples).map(sample => sample.time.to_int(:down)))
+  @app.highlighted().map(part => part.path(track.samples).map(sample => sample.time.to_int(:down)))
 }
 
 test "each number highlights the track that it came from" {
@@ -376,6 +374,18 @@ test "the highlight is painted where the mouse was" {
   expect lit_halves("") == (false, false)
   expect lit_halves("\t") == (true, false)
   expect lit_halves("\t{down}") == (false, true)
+}
+
+test "the scores, the order, the highlight and the batch's table are those of the test" {
+  var design = Design { ..lined_up(nest_and_toy(), batch()[0]), duration: 4 }
+  design.starts[design.recordings.keys()[0]] = 1.5
+  var desk = Desk(design)
+  screen = desk.press("\t{right}{right}")
+  expect has_row(screen, "nest 1 0.500 3.500 0.000") and has_row(screen, "toy 2 5.000 5.500 0.500")
+  expect desk.lit() == [[2, 3, 4, 5, 6]]
+  expect desk.press("\t").contains("Visit 1 of 2, to nest: 0.500 s, from 1.500 to 2.000")
+  expect desk.lit() == [[1, 2]]
+  expect has_row(desk.press("t"), "a.csv 1 0.500 3.500 0.000 4.000 nest > toy")
 }
 
 test "a new stay or gap changes the scores at once" {

@@ -1,0 +1,51 @@
+// The terms of the claims about a period's numbers. None of them calls the code that it judges.
+part of tally
+
+// The piece has some time in the period, or else begins in it. One that begins right at its end is
+// in it only if the recording ends there too.
+pub spec fn is_in(piece: Piece, period: Period) -> Bool {
+  piece.from < period.from < piece.to or begins_in(piece, period)
+}
+
+spec fn begins_in(piece: Piece, period: Period) -> Bool {
+  period.from <= piece.from < period.to or (piece.from == period.to and period.ends_recording)
+}
+
+// A visit counts where it begins. One that's under way at the test's start begins there.
+pub spec fn is_visit_in(piece: Piece, period: Period) -> Bool {
+  starts_test = period.bin == whole_test or period.bin == 1
+  piece.state is :inside
+    and (begins_in(piece, period) or (starts_test and piece.from < period.from < piece.to))
+}
+
+pub spec fn counts_toward(piece: Piece, period: Period, measure: Measure) -> Bool {
+  match measure {
+    :visits => is_visit_in(piece, period)
+    :inside => piece.state is :inside and is_in(piece, period)
+    :outside => piece.state is :outside and is_in(piece, period)
+    :unknown => piece.state is :unknown and is_in(piece, period)
+  }
+}
+
+pub spec fn cut_to(piece: Piece, period: Period) -> Part {
+  Part {
+    piece,
+    from: if piece.from < period.from { period.from } else { piece.from },
+    to: if piece.to > period.to { period.to } else { piece.to },
+  }
+}
+
+// The zone's pieces that count toward this number, each cut to the period.
+pub spec fn parts_for(zone: ZoneScore, period: Period, measure: Measure) -> [Part] {
+  zone.pieces
+    .filter(piece => counts_toward(piece, period, measure))
+    .map(piece => cut_to(piece, period))
+}
+
+// The text says how many the parts are, or else how long they last in all.
+pub spec fn is_number_for(text: Str, measure: Measure, parts: [Part]) -> Bool {
+  if measure is :visits { return text == signed_decimal(parts.size) }
+  every total: Seconds {
+    if total.units == parts.sum(part => part.to.units - part.from.units) { text == "{total}" }
+  }
+}
