@@ -3,17 +3,26 @@
 import ./fit { Fit }
 import ./geometry { Coordinate, Point, Shape }
 import ./results
-import ./schedule { Period }
+import ./schedule { BinLength, Period, TestDuration }
 import ./score { Outcome }
 import ./sketch { Sketch, Tool }
 import ./study { Refusal, Study }
 import ./tally { CountedVisit, Measure, Part, Tally, parts_for }
 import ./timeline { GapLimit, Rules, SampleCount }
-import ./track
+import ./track { Elapsed }
 import ./viewport { Viewport }
 
 // What a line of text is being typed for.
-pub type Question = position | new_name(Shape) | other_name | min_samples | max_gap | stand_in
+pub type Question =
+  | position
+  | new_name(Shape)
+  | other_name
+  | min_samples
+  | max_gap
+  | stand_in
+  | start
+  | duration
+  | bin_length
 
 // Whether the selection is a zone's number or a visit in the order.
 pub type Highlight = nothing | number | visit
@@ -293,6 +302,9 @@ pub fn App.answer(edit self) {
       @study.set_stand_in(parse_stand_in(@typed))
       @reset_view()
     }
+    :start => @study.set_start(parse_start(@typed))
+    :duration => @study.set_duration(parse_duration(@typed))
+    :bin_length => @study.set_bin_length(parse_bin_length(@typed))
   }
 
   @question = none
@@ -312,6 +324,33 @@ fn parse_stand_in(text: Str) -> Coordinate? {
   }
 
   fail Refusal { reason: "Type one number within ±1,000,000, as in -1, or nothing." }
+}
+
+fn parse_start(text: Str) -> Elapsed {
+  if text.is_blank() { return 0 }
+  if track.parse_seconds(text) is some(seconds) and Elapsed.of(seconds) is some(start) {
+    return start
+  }
+
+  fail Refusal { reason: "Type a number of seconds, 0 or more, or nothing." }
+}
+
+fn parse_duration(text: Str) -> TestDuration? {
+  if text.is_blank() { return none }
+  if track.parse_seconds(text) is some(seconds) and TestDuration.of(seconds) is some(duration) {
+    return duration
+  }
+
+  fail Refusal { reason: "Type a number of seconds, 0.001 or more, or nothing." }
+}
+
+fn parse_bin_length(text: Str) -> BinLength? {
+  if text.is_blank() { return none }
+  if track.parse_seconds(text) is some(seconds) and BinLength.of(seconds) is some(bin_length) {
+    return bin_length
+  }
+
+  fail Refusal { reason: "Type a number of seconds, 1 or more, or nothing." }
 }
 
 fn parse_sample_count(text: Str) -> SampleCount? { SampleCount.of(try text.trim().to_int()) }

@@ -8,13 +8,18 @@ import ./panel
 import ./score { Outcome }
 import ./tally { Measure, Tally }
 
+const short_style = Style { color: :yellow }
+
 pub fn show(app: App, outcomes: [Outcome], screen_columns: Size) {
   (design, batch) = (app.study.design, app.study.batch.value)
   scored = outcomes.count(outcome => outcome is :scored(_, _))
+  short = outcomes.count(outcome => outcome.is_short())
+  panel.test_settings(app)
   ui.styled_text([
     Run { text: "Zone {app.zone + 1} of {design.zones.size}: " },
     Run { text: design.zones[app.zone].name, style: map.zone_style(app.zone) },
     Run { text: ". Recordings scored: {scored} of {batch.size}." },
+    Run { text: if short > 0 { " Short: {short}." } else { "" }, style: short_style },
   ])
 
   longest_name = batch.map(recording => tui.display_width(recording.name)).max() else 0
@@ -59,15 +64,16 @@ fn cell(app: App, outcome: Outcome, row: Size, column: Size) -> Run {
   }
 
   is_length = column == Measure.all.size + 1
-  match outcome {
-    :scored(score, planned) => Run {
-      text: if is_length {
-        "{planned.whole().length()}"
-      } else {
-        tally.order_text(score, planned.whole(), app.study.design)
-      },
+  :scored(score, planned) = outcome else {
+    return if is_length {
+      Run { text: "-" }
+    } else {
+      Run { text: outcome.status(), style: ui.theme().error }
     }
-    _ if is_length => Run { text: "-" }
-    else => Run { text: outcome.status(), style: ui.theme().error }
   }
+
+  (period, style) = (planned.whole(), if outcome.is_short() { short_style } else { Style {} })
+  if is_length { return Run { text: "{period.length()}", style } }
+  order = tally.order_text(score, period, app.study.design)
+  Run { text: if outcome.is_short() { "{outcome.status()}  {order}" } else { order }, style }
 }

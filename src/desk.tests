@@ -34,6 +34,10 @@ pub fn Desk.new(design: Design, recordings: List<Recording> = batch()) -> Desk {
 // The nest and the toy are drawn, and the first recording is lined up.
 pub fn Desk.with_zones() -> Desk { Desk(lined_up(nest_and_toy(), batch()[0])) }
 
+pub fn Desk.with_demo(recordings: List<Recording> = fixtures.demo_batch()) -> Desk {
+  Desk(Design.from_saved(fixtures.demo_design), recordings)
+}
+
 // Types the keys, and returns what's then on the screen.
 pub fn Desk.frame_after(edit self, keys: Str) -> Frame {
   @session.send_keys(keys, uses_alt: false)
@@ -41,6 +45,13 @@ pub fn Desk.frame_after(edit self, keys: Str) -> Frame {
 }
 
 pub fn Desk.press(edit self, keys: Str) -> Text { @frame_after(keys).text() }
+
+// Types the keys, and returns a zone's visits and its time inside, outside and unknown.
+pub fn Desk.numbers_after(edit self, keys: Str, name: Str = "new") -> Text {
+  _ = @press(keys)
+  zone = @app.study.design.find_zone(name) else panic("there's no such zone")
+  fixtures.counts(@app.tally(zone) else panic("it wasn't scored"))
+}
 
 // Types the keys, and returns the map alone, with its styles.
 pub fn Desk.map_after(edit self, keys: Str) -> List<List<tui.Run>> {

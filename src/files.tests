@@ -79,6 +79,18 @@ test "a later run asks only if its table differs, and asks again if the file cha
   })
 }
 
+test "an export asks before it replaces a table from before there were bins" with scenarios {
+  scenarios.run(main.main, autostart: false, () => {
+    quit(export_demo())
+    earlier =
+      "\u{feff}recording,status,min_samples,max_gap_s,length_s,order\na.csv,not lined up,,,,\n"
+    write_file("results.csv", earlier)
+    program = start()
+    expect asks(press(program, "e")) and exported() == earlier
+    expect press(program, "y").contains(wrote) and exported() == printed_table()
+  })
+}
+
 // What somebody else does to the table's file.
 type Meddling =
   | leave

@@ -19,7 +19,7 @@ const tool_keys: [(Char, Tool); 6] = [
 ]
 
 // Every key, as the help lists them.
-pub const reference: [(Str, Str); 19] = [
+pub const reference: [(Str, Str); 21] = [
   ("arrows", "move the cursor, further with Shift"),
   ("j", "jump to an x and y that you type"),
   ("+ - 0", "zoom in, zoom out, show everything"),
@@ -31,6 +31,8 @@ pub const reference: [(Str, Str); 19] = [
   ("A", "the same, for all that aren't lined up yet"),
   ("s g", "set the samples in a stay, or the longest gap"),
   ("z", "set the x and y that stand in for a lost mouse"),
+  ("f", "set when this recording's test starts"),
+  ("d i", "set the duration of every test, or its bins' length"),
   ("Tab", "go to the scores, the order and the map"),
   (", .", "go through a number's pieces of track"),
   ("n x", "rename or remove the zone selected in the scores"),
@@ -96,6 +98,9 @@ fn dispatch(edit app: App) {
   if is_typed('s') { app.ask(:min_samples) }
   if is_typed('g') { app.ask(:max_gap) }
   if is_typed('z') { app.ask(:stand_in) }
+  if is_typed('f') { app.ask(:start) }
+  if is_typed('d') { app.ask(:duration) }
+  if is_typed('i') { app.ask(:bin_length) }
   if is_typed('t') { app.open_table() }
   if is_typed('e') { app.begin_export() }
   if is_typed('u') { app.undo() }

@@ -209,6 +209,25 @@ test "the stand-in is saved, and covers the whole batch in the printed table" {
   expect main() == 0 and Stdout.out == expected
 }
 
+test "a test's settings are saved, and a recording that's short doesn't fail the printed table" {
+  run_as_written()
+  Fs.files["design.json"] = copy fixtures.demo_design
+  for mouse in 1..=2 {
+    Fs.files["two/{mouse}.csv"] = fixtures.demo_mouse(mouse).into_bytes()
+  }
+
+  Env.arguments = ["design.json", "two"]
+  Stdin.after(1s, "f40\rd60\ri20\re")
+  Stdin.after(2s, "q")
+  expect main() == 0
+
+  Stdout.out.clear()
+  Env.arguments.push("--table")
+  expect main() == 0 and Fs.files["results.csv"] == Stdout.out
+  expect Stdout.out.lines().size == 9
+    and Stdout.out.lines().count(row => row.contains("s short")) == 4
+}
+
 test "an earlier table or a hidden file in the folder isn't taken for a recording" {
   Env.arguments.push("--table")
   Fs.files["mice/b.CSV"] = results.to_csv(nest_and_toy(), [], []).into_bytes()

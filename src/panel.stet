@@ -35,9 +35,9 @@ pub fn show(app: App, screen_columns: Size, screen_rows: Size) {
       ui.spacer()
     }
 
-    gap = design.rules.max_gap.text().without_trailing_zeros()
+    gap = seconds_text(design.rules.max_gap)
     ui.label(
-      "Stay {design.rules.min_samples.with_noun("sample", "samples")}, gap over {gap} s",
+      "Stay {design.rules.min_samples.with_noun("sample", "samples")}, gap over {gap}",
       style: ui.theme().muted,
     )
     if design.stand_in is some(stand_in) {
@@ -46,8 +46,25 @@ pub fn show(app: App, screen_columns: Size, screen_rows: Size) {
         style: ui.theme().muted,
       )
     }
+
+    test_settings(app)
   })
 }
+
+// Shows those of the open recording's start, the duration and the bins' length that are set.
+pub fn test_settings(app: App) {
+  design = app.study.design
+  start = app.study.schedule()?.start else 0
+  var settings = List<Text>()
+  if start > 0 { settings.push("start {seconds_text(start)}") }
+  if design.duration is some(duration) { settings.push("duration {seconds_text(duration)}") }
+  if design.bin_length is some(length) { settings.push("bins of {seconds_text(length)}") }
+  if not settings.is_empty() {
+    ui.text("Test: {settings.join(", ")}", style: ui.theme().muted)
+  }
+}
+
+fn seconds_text(time: Elapsed) -> Text { "{time.text().without_trailing_zeros()} s" }
 
 // No time is longer than its recording.
 pub fn time_width_for(length: Elapsed) -> Size { max("{length}".size, "Unknown".size) }
@@ -69,7 +86,9 @@ fn advice(design: Design, outcome: Outcome) -> Text {
     return "Its landmarks put a zone out of range. Press l to line it up again."
   }
 
-  if outcome is :starts_too_late { return "It ends before its test starts." }
+  if outcome is :starts_too_late {
+    return "It ends before its test starts. Press f to set the start."
+  }
 
   "This recording isn't lined up. Press l to find the two landmarks in it, or a to accept the drawing where it is."
 }

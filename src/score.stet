@@ -128,9 +128,11 @@ pub fn outcome(design: Design, recording: Recording) -> Outcome {
   }
 }
 
+pub fn Outcome.is_short(self) -> Bool { self is :scored(_, planned) and planned.shortfall() > 0 }
+
 pub fn Outcome.status(self) -> Text {
   match self {
-    :scored(_, planned) if planned.shortfall() > 0 => "scored, {planned.shortfall()} s short"
+    :scored(_, planned) if @is_short() => "scored, {planned.shortfall()} s short"
     :scored(_, _) => "scored"
     :not_lined_up => "not lined up"
     :out_of_range => "its landmarks put a zone beyond ±1,000,000"

@@ -5,11 +5,11 @@ part study_spec
 import ./design { Design, LinedUp, Zone, ZoneName }
 import ./fit { Fit, Landmarks }
 import ./geometry { Coordinate, Shape }
-import ./recording { Recording }
-import ./schedule { Schedule }
+import ./recording { Readable, Recording }
+import ./schedule { BinLength, Schedule, TestDuration, can_start }
 import ./score { Outcome, Score }
 import ./timeline { Rules }
-import ./track { Track }
+import ./track { Elapsed, Track }
 
 pub type Study {
   pub readonly batch: Frozen<List<Recording>>,
@@ -54,6 +54,9 @@ pub type Study {
   claim every pub method except [line_up, accept, add_zone, mark, undo] {
     @design.recordings == old @design.recordings
   }
+
+  // Nothing else changes when a test starts.
+  claim every pub method except [set_start, undo] { @design.starts == old @design.starts }
 
 // Why a change can't be made, in words for the technician.
 pub data Refusal { reason: Text }
@@ -127,11 +130,13 @@ pub fn Study.undo(edit self) {
   _ = @swap_design(earlier.value)
 }
 
-fn Study.fingerprint(self) -> Text {
+fn Study.file(self) -> read Readable {
   :readable(file) = @recording().contents
     else fail Refusal { reason: "This recording can't be read." }
-  file.fingerprint
+  file
 }
+
+fn Study.fingerprint(self) -> Text { @file().fingerprint }
 
 // Returns the design to draw on, and how it fits the open recording. A blank drawing takes the
 // coordinates of the recording that it's begun on.
@@ -205,6 +210,51 @@ pub fn Study.set_stand_in(edit self, stand_in: Coordinate?) {
   claim @design == Design { ..old @design, stand_in }
 
   @change(Design { ..@design, stand_in })
+}
+
+// Sets when the open recording's test starts.
+pub fn Study.set_start(edit self, start: Elapsed) {
+  claim if @batch.value[@current].contents is :readable(file)
+      and (start == 0 or start < file.length()) {
+    succeeds and every fingerprint: Text {
+      (@design.starts.get(fingerprint) else 0)
+        == if fingerprint == file.fingerprint {
+          start
+        } else {
+          (old @design).starts.get(fingerprint) else 0
+        }
+    }
+  } else {
+    fails
+  }
+
+  claim @design == Design { ..old @design, starts: @design.starts }
+
+  file = @file()
+  if not can_start(start, file.length()) {
+    fail Refusal { reason: "It has to be before the recording ends, at {file.length()} s." }
+  }
+
+  var starts = @design.starts
+  if start == 0 {
+    _ = starts.swap_remove(file.fingerprint)
+  } else {
+    starts[file.fingerprint] = start
+  }
+
+  @change(Design { ..@design, starts })
+}
+
+pub fn Study.set_duration(edit self, duration: TestDuration?) {
+  claim @design == Design { ..old @design, duration }
+
+  @change(Design { ..@design, duration })
+}
+
+pub fn Study.set_bin_length(edit self, bin_length: BinLength?) {
+  claim @design == Design { ..old @design, bin_length }
+
+  @change(Design { ..@design, bin_length })
 }
 
 // Chooses the drawing's landmarks, given in the open recording's coordinates. No zone moves.

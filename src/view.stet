@@ -17,6 +17,7 @@ const notice_style = Style { color: :yellow, bold: true }
 pub fn show(edit app: App) {
   keys.handle(edit app)
   title(app)
+  period_line(app)
   if not app.alarm.is_empty() { ui.text(app.alarm, style: alarm_style) }
   ui.with_size((columns, rows) => {
     if app.batch_table is some(outcomes) {
@@ -95,6 +96,9 @@ table prompt(question: Question) -> Str {
   :min_samples => "How many samples in a row make a stay?"
   :max_gap     => "After how many seconds is a gap unknown time?"
   :stand_in    => "Which number in x and y means lost? (blank for none)"
+  :start       => "At how many seconds does this test start? (blank for 0)"
+  :duration    => "How many seconds does every test last? (blank for all)"
+  :bin_length  => "How many seconds long is a bin? (blank for none)"
 }
 
 fn question_dialog(edit app: App, heading: Str) {
@@ -143,6 +147,17 @@ fn title(app: App) {
   ui.row(style: Style { reverse: true }, () => {
     ui.label("{name}{length}", style: Style { reverse: true, bold: true }, width: :fill)
     ui.label("{point_text(app.cursor)} ", style: Style { reverse: true })
+  })
+}
+
+// Says which period the numbers are for, and whether the recording ends too soon.
+fn period_line(app: App) {
+  period = app.period() else return ui.label("")
+  ui.row(() => {
+    ui.label("Whole test, from {period.from} to {period.to} s", width: :fill)
+    if app.study.outcome.value.is_short() {
+      ui.label(app.study.outcome.value.status(), style: notice_style)
+    }
   })
 }
 

@@ -93,6 +93,14 @@ test "a slip is refused with the reason, and the design stays as it was" {
     ("z2000000\r", "Type one number"),
     ("znan\r", "Type one number"),
     ("z999,999\r", "Type one number"),
+    ("f-1\r", "seconds, 0 or more"),
+    ("fabc\r", "seconds, 0 or more"),
+    ("fnan\r", "seconds, 0 or more"),
+    ("f15\r", "before the recording ends, at 15.000 s"),
+    ("[f1\r", "can't be read"),
+    ("d0\r", "seconds, 0.001 or more"),
+    ("d1e30\r", "seconds, 0.001 or more"),
+    ("i0.5\r", "seconds, 1 or more"),
     ("u", "nothing to undo"),
   )
   expect desk.press(keys).contains(reason) and desk.app.study.design == before
@@ -190,10 +198,6 @@ test "a recording that isn't lined up has no numbers, and says what to do" {
   expect has_row(screen, "nest - - - -") and screen.contains("isn't lined up")
 }
 
-fn Desk.with_demo(recordings: List<Recording> = fixtures.demo_batch()) -> Desk {
-  Desk(Design.from_saved(fixtures.demo_design), recordings)
-}
-
 // The demo's design, over two walks along the edge of a box. The first is lined up at an angle.
 fn Desk.on_edge() -> Desk {
   var desk = Desk.with_demo([
@@ -202,13 +206,6 @@ fn Desk.on_edge() -> Desk {
   ])
   _ = desk.press(line_up_at_an_angle())
   desk
-}
-
-// Types the keys, and returns a zone's visits and its time inside, outside and unknown.
-fn Desk.numbers_after(edit self, keys: Str, name: Str = "new") -> Text {
-  _ = @press(keys)
-  zone = @app.study.design.find_zone(name) else panic("there's no such zone")
-  fixtures.counts(@app.tally(zone) else panic("it wasn't scored"))
 }
 
 fn draw(tool: Str, positions: [Str]) -> Text { "{tool}{place(positions)}new\r" }
@@ -430,9 +427,8 @@ test "a number in the table leads to its track" {
 test "? lists the keys" {
   var desk = Desk.with_zones()
   screen = desk.press("?")
-  expect ["stand in for a lost mouse", "rename or remove", "quit (each"].all(
-    text => screen.contains(text)
-  )
+  expect keys.reference.all(((key, action)) => screen.contains("{key.pad_end(9)}{action}"))
+  expect screen.contains("Keys (Esc closes this)")
   expect not desk.press(escape).contains("rename")
 }
 
@@ -460,11 +456,14 @@ test "whatever is pressed, the scores are those of the design and the recording"
     "s1\r",
     "g9\r",
     "z30\r",
+    "f6.5\r",
+    "d10\r",
+    "i2\r",
     "name\r",
     line_up_second(),
     "c\r{shift_right}\r{choices.size}\r",
   ]
-  steps = jobs + "bcrpmlaAjsgznxute[],.+-0?".char_list().map(key => "{key}")
+  steps = jobs + "bcrpmlaAjsgzfdinxute[],.+-0?".char_list().map(key => "{key}")
   var desk = Desk.with_zones()
   for choice in choices {
     _ = desk.press(steps[choice % steps.size])
