@@ -3,7 +3,7 @@
 import ./fit { Fit }
 import ./geometry { Coordinate, Point, Shape }
 import ./results
-import ./schedule { BinLength, Period, TestDuration }
+import ./schedule { BinLength, Period, TestDuration, whole_test }
 import ./score { Outcome }
 import ./sketch { Sketch, Tool }
 import ./study { Refusal, Study }
@@ -40,6 +40,8 @@ pub data App {
   cursor: Point,
   // Otherwise, the arrows move the selection.
   is_on_map: Bool = true,
+  // Which period is shown, for every recording.
+  bin: Size = whole_test,
   highlight: Highlight = :nothing,
   // Each of these is 0 if there's nothing to select.
   zone: Size = 0,
@@ -94,6 +96,7 @@ fn App.reset_view(edit self) {
 
 // Call this after changing the study, to keep the selection on something that exists.
 fn App.settle(edit self) {
+  if @bin > @study.bin_count() { @bin = whole_test }
   (zones, visits) = (@study.design.zones.size, @order().size)
   @piece = none
   @zone = max(min(@zone, zones - 1), 0)
@@ -103,8 +106,18 @@ fn App.settle(edit self) {
   }
 }
 
-// The period of the open recording that's shown.
-pub fn App.period(self) -> Period? { @study.schedule()?.whole() }
+// Goes round from the last bin to the whole test.
+pub fn App.step_bin(edit self, steps: Int) {
+  if @study.design.bin_length is none {
+    fail Refusal { reason: "There are no bins. Press i on the map to set their length." }
+  }
+
+  @bin = (@bin + steps).floor_mod(@study.bin_count() + 1)
+  @settle()
+}
+
+// The period of the open recording that's shown, which is none if it lacks the bin.
+pub fn App.period(self) -> Period? { (try @study.schedule()).period(@bin) }
 
 // Returns none if there are no numbers to show.
 pub fn App.tally(self, zone: Size) -> Tally? {

@@ -3,7 +3,7 @@
 // to 34.5 s.
 import csv
 import ./design { Design }
-import ./desk { Desk, has_row }
+import ./desk { Desk, down, has_row, left, right }
 import ./fixtures { demo_mouse, line_up_at_an_angle, place }
 import ./recording { Recording }
 
@@ -142,4 +142,66 @@ test "a start that's too late in the design's file can be set again" {
   var desk = Desk(design)
   expect desk.press("\t").contains("It ends before its test starts.")
   expect desk.numbers_after("f\r", "nest") == "2 4.000 6.000 5.000"
+}
+
+// When each highlighted piece's track begins and ends.
+fn Desk.lit_after(edit self, keys: Str) -> List<Text> {
+  _ = @press(keys)
+  samples = (@app.study.track else panic("it can be read")).samples
+  @app.highlighted().map(part => {
+    path = part.path(samples)
+    "{path[0].time} to {path[path.size - 1].time}"
+  })
+}
+
+test "a bin has its own numbers, order and highlights, on the map and in the batch's table" {
+  var desk = Desk.with_demo()
+  var screen = desk.press("i16\r>>")
+  expect screen.contains("Bin 2 of 6, from 16.000 to 32.000 s") and screen.contains("bins of 16 s")
+  expect has_row(screen, "center 0 4.800 10.200 1.000")
+  expect desk.lit_after("\t").is_empty()
+  expect desk.lit_after(right) == ["16.000 to 20.800"]
+  expect desk.lit_after("{right}{right}") == ["31.000 to 34.500"]
+  expect desk.press("\t{down}").contains("Visit 2 of 3, to NE")
+
+  screen = desk.press("t")
+  expect screen.contains("Bin 2 of 6, from 16.000 to 32.000 s")
+  expect has_row(screen, "mouse1.csv 0 4.800 10.200 1.000 16.000 SE > NE > NW")
+  second = desk.rows_after("", "mouse2.csv", [
+    "center visits",
+    "center inside_s",
+    "center outside_s",
+    "center unknown_s",
+    "length_s",
+    "order",
+  ])
+  expect has_row(screen, "mouse2.csv {second[2]}")
+  expect has_row(
+    desk.press("<"),
+    "mouse1.csv 1 1.500 14.500 0.000 16.000 NW > toy > NE > toy > center",
+  )
+  expect desk.lit_after("{left}{left}\r") == ["14.500 to 16.000"]
+}
+
+test "the bins go round, by way of the whole test" {
+  var desk = Desk.with_demo()
+  expect desk.press("i16\r<").contains("Bin 6 of 6, from 80.000 to 90.000 s")
+  expect desk.press(">").contains("Whole test, from 0.000 to 90.000 s")
+}
+
+test "a recording that lacks the bin has no numbers there" {
+  var desk = Desk.with_demo()
+  var screen = desk.press("f60\ri20\r\t>>>")
+  expect screen.contains("Bin 3, but this recording has only 2")
+  expect has_row(screen, "center - - - -") and desk.lit_after("{right}{right}.").is_empty()
+  expect desk.press("]").contains("Bin 3 of 5, from 40.000 to 60.000 s")
+
+  screen = desk.press("t")
+  expect has_row(screen, "mouse1.csv - - - - - no such bin")
+    and not screen.contains("mouse2.csv  -")
+}
+
+test "the whole test is shown once no recording has the bin" {
+  var desk = Desk.with_demo()
+  expect desk.press("i16\r<{each("u", "i\r", "i45\r", "d20\r")}").contains("Whole test")
 }

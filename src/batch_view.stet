@@ -54,8 +54,8 @@ fn cell(app: App, outcome: Outcome, row: Size, column: Size) -> Run {
 
   if Measure.all.get(column - 1) is some(measure) {
     return Run {
-      text: if outcome is :scored(score, planned) {
-        Tally(score.zones[app.zone], planned.whole()).number(measure)
+      text: if outcome is :scored(score, planned) and planned.period(app.bin) is some(period) {
+        Tally(score.zones[app.zone], period).number(measure)
       } else {
         "-"
       },
@@ -65,15 +65,16 @@ fn cell(app: App, outcome: Outcome, row: Size, column: Size) -> Run {
 
   is_length = column == Measure.all.size + 1
   :scored(score, planned) = outcome else {
-    return if is_length {
-      Run { text: "-" }
-    } else {
-      Run { text: outcome.status(), style: ui.theme().error }
-    }
+    if is_length { return Run { text: "-" } }
+    return Run { text: outcome.status(), style: ui.theme().error }
   }
 
-  (period, style) = (planned.whole(), if outcome.is_short() { short_style } else { Style {} })
-  if is_length { return Run { text: "{period.length()}", style } }
-  order = tally.order_text(score, period, app.study.design)
+  (period, style) =
+    (planned.period(app.bin), if outcome.is_short() { short_style } else { Style {} })
+  if is_length {
+    return Run { text: period.map(shown => "{shown.length()}") else "-", style }
+  }
+
+  order = period.map(shown => tally.order_text(score, shown, app.study.design)) else "no such bin"
   Run { text: if outcome.is_short() { "{outcome.status()}  {order}" } else { order }, style }
 }

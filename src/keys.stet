@@ -19,7 +19,7 @@ const tool_keys: [(Char, Tool); 6] = [
 ]
 
 // Every key, as the help lists them.
-pub const reference: [(Str, Str); 21] = [
+pub const reference: [(Str, Str); 22] = [
   ("arrows", "move the cursor, further with Shift"),
   ("j", "jump to an x and y that you type"),
   ("+ - 0", "zoom in, zoom out, show everything"),
@@ -33,6 +33,7 @@ pub const reference: [(Str, Str); 21] = [
   ("z", "set the x and y that stand in for a lost mouse"),
   ("f", "set when this recording's test starts"),
   ("d i", "set the duration of every test, or its bins' length"),
+  ("< >", "go through the whole test and its bins"),
   ("Tab", "go to the scores, the order and the map"),
   (", .", "go through a number's pieces of track"),
   ("n x", "rename or remove the zone selected in the scores"),
@@ -84,6 +85,7 @@ fn dispatch(edit app: App) {
     if is_typed(char) { app.begin_sketch(tool) }
   }
 
+  bin_keys(edit app)
   if ui.is_pressed(:tab) { app.next_pane() }
   if ui.is_pressed(:escape) { app.back() }
   if is_typed(',') { app.step_piece(-1) }
@@ -111,6 +113,7 @@ fn dispatch(edit app: App) {
 
 fn table_keys(edit app: App) {
   selection_keys((right, down) => app.move_in_table(right, down))
+  bin_keys(edit app)
   if ui.is_pressed(:tab) { app.next_zone() }
   if ui.is_pressed(:enter) or ui.is_pressed(:escape) or is_typed('t') { app.close_table() }
   if is_typed('e') { app.begin_export() }
@@ -139,6 +142,11 @@ fn selection_keys(move: fn(Int, Int)) {
 
   if ui.is_pressed(:page_up) { move(0, -page) }
   if ui.is_pressed(:page_down) { move(0, page) }
+}
+
+fn bin_keys(edit app: App) {
+  if is_typed('<') { app.step_bin(-1) }
+  if is_typed('>') { app.step_bin(1) }
 }
 
 fn zoom_keys(edit app: App) {

@@ -5,6 +5,7 @@ import ./fixtures { at, lined_up }
 import ./grid
 import ./recording { Recording }
 import ./timeline { Piece }
+import ./track { Elapsed, Seconds }
 
 table Heading | dx: Int | dy: Int {
   east        | 1       | 0
@@ -49,7 +50,7 @@ fn desk_for(recording: Recording) -> Desk {
 const braille_dots: [Dot; 8] = [(0, 0), (0, 1), (0, 2), (1, 0), (1, 1), (1, 2), (0, 3), (1, 3)]
 
 // Draws the map with a dot for each unit, from -52 to 51 each way.
-fn lit_dots(app: App) -> List<Dot> {
+fn lit_dots(app: App, style: Style = highlight_style) -> List<Dot> {
   var frame = Frame.new((52, 26)), lit = List<Dot>()
   viewport = Viewport { x: -0.5, y: -0.5, half_width: 52.0, half_height: 52.0 }
   draw(edit frame, App { ..app, viewport })
@@ -57,7 +58,7 @@ fn lit_dots(app: App) -> List<Dot> {
     var column = 0
     for run in runs {
       for glyph in run.text.chars {
-        if run.style == highlight_style {
+        if run.style == style {
           for bit, (x, y) in braille_dots {
             if ((Int(glyph) >> bit) & 1) == 1 { lit.push((2 * column + x - 52, 4 * row + y - 52)) }
           }
@@ -127,6 +128,59 @@ test "a number lights just the dots where the mouse was in its time" (legs: Legs
 test "a visit lights just the dots where the mouse was during it" (legs: Legs) {
   set_time_limit(120s)
   check_visits(legs)
+}
+
+// In half seconds, so that an edge can be between two samples.
+type Halves = Int where 0 <= it <= 20
+
+fn halves(count: Int) -> Elapsed { Seconds.units(500 * count) }
+
+// The seconds in which the mouse was seen that are nearest to each end, and not between them.
+fn widened(from: Elapsed, to: Elapsed, samples: [Sample]) -> Piece {
+  first = samples.last_where(sample => sample.time <= from) else panic("it's seen at the start")
+  last = samples.first_where(sample => sample.time >= to) else panic("it's seen at the end")
+  Piece { state: :inside, first: 0, end: 0, from: first.time, to: last.time }
+}
+
+test "a bin's number lights just the dots of its time, as far as the nearest samples" (
+  legs: Legs,
+  start: Halves,
+  bin_length: Halves,
+  bin: Halves,
+) {
+  set_time_limit(120s)
+  (dots, recording) = walk(legs)
+  var desk = desk_for(recording)
+  first_half = start % max(2 * (dots.size - 1), 1)
+  _ = desk.press("f{halves(first_half)}\ri{halves(bin_length + 2)}\r{">".repeat(bin % 4)}\t")
+  period = desk.app.period() else panic("it's the only recording")
+  samples = (desk.app.study.track else panic("it can be read")).samples
+  pieces = (desk.app.study.score() else panic("it's lined up")).zones[0].pieces
+  for column, state in [timeline.State.inside, :inside, :outside, :unknown] {
+    var lit = List<Piece>()
+    for piece in pieces {
+      has_time = max(piece.from, period.from) < min(piece.to, period.to)
+      begins =
+        period.from <= piece.from < period.to or piece.from == period.to == Seconds(dots.size - 1)
+      is_carried_over = column == 0 and not begins and period.from > halves(first_half)
+      if piece.state == state and (has_time or begins) and not is_carried_over {
+        lit.push(widened(max(piece.from, period.from), min(piece.to, period.to), samples))
+      }
+    }
+
+    expect lit_dots(desk.app) == dots_during(lit, dots)
+    _ = desk.press(right)
+  }
+}
+
+test "the map has only the period's track, and nothing from across a long gap" {
+  east = Leg { heading: :east, seconds: 5, is_seen: true }
+  (_, recording) = walk([east, Leg { ..east, is_seen: false }, east])
+  var desk = Desk(Design {}, [recording])
+  (keys, first, last) = each((">", 1, 5), (">>", 4, 5), (">>>", 10, 11), ("d2\r", 1, 4))
+  _ = desk.press("f1.5\ri3\r{keys}")
+  expect lit_dots(App { ..desk.app, is_on_map: false }, track_style)
+    == List.filled_by(last - first + 1, i => (first + i, 0))
 }
 
 test "no line is drawn across a long gap unless it's highlighted" {

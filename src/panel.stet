@@ -28,7 +28,7 @@ pub fn show(app: App, screen_columns: Size, screen_rows: Size) {
       ui.label("")
     }
 
-    if scored is not none and not design.zones.is_empty() {
+    if scored is not none and app.period() is not none and not design.zones.is_empty() {
       order_list(app, name, time_width)
     } else {
       ui.text(advice(design, app.study.outcome.value))
@@ -89,6 +89,8 @@ fn advice(design: Design, outcome: Outcome) -> Text {
   if outcome is :starts_too_late {
     return "It ends before its test starts. Press f to set the start."
   }
+
+  if outcome is :scored(_, _) { return "This recording ends before this bin." }
 
   "This recording isn't lined up. Press l to find the two landmarks in it, or a to accept the drawing where it is."
 }

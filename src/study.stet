@@ -74,6 +74,10 @@ fn track_of(design: Design, recording: Recording) -> Frozen<Track>? {
   if recording.contents is :readable(file) { file.track(design.stand_in) } else { none }
 }
 
+fn schedule_of(design: Design, recording: Recording) -> Schedule? {
+  if recording.contents is :readable(file) { design.schedule_of(file) } else { none }
+}
+
 pub fn Study.open(edit self, position: Size) {
   require position < @batch.size
   claim @current == position and identical(@design, old @design)
@@ -90,8 +94,12 @@ pub fn Study.score(self) -> read Score? {
 }
 
 // A recording has one whether or not it's lined up.
-pub fn Study.schedule(self) -> Schedule? {
-  if @recording().contents is :readable(file) { @design.schedule_of(file) } else { none }
+pub fn Study.schedule(self) -> Schedule? { schedule_of(@design, @recording()) }
+
+// The most bins that any recording has.
+pub fn Study.bin_count(self) -> Size {
+  schedules = @batch.value.filter_map(recording => schedule_of(@design, recording))
+  schedules.map(planned => planned.bin_count()).max() else 0
 }
 
 // Returns none if the open recording isn't lined up.

@@ -7,6 +7,7 @@ import ./geometry { Point }
 import ./keys
 import ./map
 import ./panel
+import ./schedule { whole_test }
 import ./strip
 import ./tally { Part }
 
@@ -152,13 +153,22 @@ fn title(app: App) {
 
 // Says which period the numbers are for, and whether the recording ends too soon.
 fn period_line(app: App) {
-  period = app.period() else return ui.label("")
-  ui.row(() => {
-    ui.label("Whole test, from {period.from} to {period.to} s", width: :fill)
+  ui.row(gap: 2, () => {
+    ui.label(period_text(app))
+    if app.study.design.bin_length is not none { ui.label("< > bins", style: ui.theme().muted) }
+    ui.spacer()
     if app.study.outcome.value.is_short() {
       ui.label(app.study.outcome.value.status(), style: notice_style)
     }
   })
+}
+
+fn period_text(app: App) -> Text {
+  name = if app.bin == whole_test { "Whole test" } else { "Bin {app.bin}" }
+  planned = app.study.schedule() else return name
+  period = app.period() else return "{name}, but this recording has only {planned.bin_count()}"
+  count = if app.bin == whole_test { "" } else { " of {planned.bin_count()}" }
+  "{name}{count}, from {period.from} to {period.to} s"
 }
 
 fn point_text(point: Point) -> Text {

@@ -101,6 +101,7 @@ test "a slip is refused with the reason, and the design stays as it was" {
     ("d0\r", "seconds, 0.001 or more"),
     ("d1e30\r", "seconds, 0.001 or more"),
     ("i0.5\r", "seconds, 1 or more"),
+    (">", "There are no bins."),
     ("u", "nothing to undo"),
   )
   expect desk.press(keys).contains(reason) and desk.app.study.design == before
@@ -435,7 +436,7 @@ test "? lists the keys" {
 test "each screen can be drawn at any size" (columns: u8, rows: u8, screen: u8) {
   var desk = Desk.with_zones()
   desk.session.resize((columns, rows))
-  _ = desk.press(["", "\t", "t", "?", "r\r", "s", "["][screen % 7])
+  _ = desk.press(["", "\t", "t", "?", "r\r", "s", "[", "f1\rd20\ri2\r>t"][screen % 8])
 }
 
 test "whatever is pressed, the scores are those of the design and the recording" (
@@ -459,11 +460,12 @@ test "whatever is pressed, the scores are those of the design and the recording"
     "f6.5\r",
     "d10\r",
     "i2\r",
+    "i1\r>>",
     "name\r",
     line_up_second(),
     "c\r{shift_right}\r{choices.size}\r",
   ]
-  steps = jobs + "bcrpmlaAjsgzfdinxute[],.+-0?".char_list().map(key => "{key}")
+  steps = jobs + "bcrpmlaAjsgzfdinxute[]<>,.+-0?".char_list().map(key => "{key}")
   var desk = Desk.with_zones()
   for choice in choices {
     _ = desk.press(steps[choice % steps.size])
