@@ -116,7 +116,7 @@ None.
   that lacks the bin has no numbers and no track there. If a change leaves no recording with that
   bin, the whole test is shown.
 - Over the batch's table, the period's times and the start are those of the selected recording. A
-  short recording's status comes before its order.
+  row says how short its recording is before its order.
 - No highlight goes beyond its period, except to the nearest samples around an edge or a gap. A
   visit that's carried over from an earlier bin is lit for time inside, but not for visits.
 - A latency highlights the track from the test's start to the visit, with any unknown time in that.

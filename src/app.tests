@@ -90,7 +90,7 @@ test "a recording that ends too soon is scored as far as it goes, and says so" {
 
   screen = desk.press("t")
   expect screen.contains("Recordings scored: 2 of 3. Short: 1.")
-  expect screen.contains("50.000 scored, 10.000 s short")
+  expect screen.contains("50.000 10.000 s short: ")
   expect screen.contains("Test: duration 60 s, bins of 20 s")
 }
 
@@ -154,6 +154,33 @@ fn Desk.lit_after(edit self, keys: Str) -> List<Text> {
   })
 }
 
+test "a latency runs from the test's start, and is blank with no visit and in a bin" {
+  var desk = Desk.with_demo()
+  (keys, latencies) = each(
+    ("", "14.500"),
+    ("i16\r", "14.500,,,,,,"),
+    ("f20.6\rd60\r", "0.000"),
+    ("f20.8\rd60\r", "19.700"),
+    ("d14.5\r", ""),
+    ("d14.55\r", "14.500"),
+    ("f40\rd60\ri20\r", "0.500,,,"),
+  )
+  expect desk.rows_after(keys, "mouse1.csv", ["center latency_s"]).join(",") == latencies
+  center = desk.numbers_after("", "center")
+  expect has_row(desk.press(""), "center {center} {latencies.cut(',').0}".trim())
+}
+
+test "a zone that the mouse starts in has a latency of 0" {
+  var desk = Desk.with_demo()
+  expect desk.rows_after("", "mouse1.csv", ["NW latency_s"]) == ["0.000"]
+}
+
+test "back on the whole test, a latency lights the track from its start to the visit" {
+  var desk = Desk.with_demo()
+  expect desk.lit_after("i16\r>>t<<{right.repeat(4)}\r") == ["0.000 to 14.500"]
+  expect desk.lit_after("f2.05\r") == ["2.000 to 14.500"]
+}
+
 test "a bin has its own numbers, order and highlights, on the map and in the batch's table" {
   var desk = Desk.with_demo()
   var screen = desk.press("i16\r>>")
@@ -176,10 +203,9 @@ test "a bin has its own numbers, order and highlights, on the map and in the bat
     "order",
   ])
   expect has_row(screen, "mouse2.csv {second[2]}")
-  expect has_row(
-    desk.press("<"),
-    "mouse1.csv 1 1.500 14.500 0.000 16.000 NW > toy > NE > toy > center",
-  )
+  desk.session.resize((100, 24))
+  screen = desk.press("<")
+  expect has_row(screen, "mouse1.csv 1 1.500 14.500 0.000 16.000 NW > toy > NE > toy > center")
   expect desk.lit_after("{left}{left}\r") == ["14.500 to 16.000"]
 }
 
@@ -193,11 +219,11 @@ test "a recording that lacks the bin has no numbers there" {
   var desk = Desk.with_demo()
   var screen = desk.press("f60\ri20\r\t>>>")
   expect screen.contains("Bin 3, but this recording has only 2")
-  expect has_row(screen, "center - - - -") and desk.lit_after("{right}{right}.").is_empty()
+  expect has_row(screen, "center - - - - -") and desk.lit_after("{right}{right}.").is_empty()
   expect desk.press("]").contains("Bin 3 of 5, from 40.000 to 60.000 s")
 
   screen = desk.press("t")
-  expect has_row(screen, "mouse1.csv - - - - - no such bin")
+  expect has_row(screen, "mouse1.csv - - - - - - no such bin")
     and not screen.contains("mouse2.csv  -")
 }
 

@@ -76,5 +76,8 @@ fn cell(app: App, outcome: Outcome, row: Size, column: Size) -> Run {
   }
 
   order = period.map(shown => tally.order_text(score, shown, app.study.design)) else "no such bin"
-  Run { text: if outcome.is_short() { "{outcome.status()}  {order}" } else { order }, style }
+  Run {
+    text: if outcome.is_short() { "{planned.shortfall()} s short: {order}" } else { order },
+    style,
+  }
 }

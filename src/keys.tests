@@ -140,8 +140,10 @@ fn Drawing.score(self, recording: Size) -> Score? {
 }
 
 fn cells(score: Score?, zone: Size) -> Text {
-  scored = score else return "- - - -"
-  fixtures.numbers(scored.zones[zone])
+  scored = score else return "- - - - -"
+  latency =
+    scored.order.first_where(visit => visit.zone == zone).map(visit => " {visit.piece.from}")
+  "{fixtures.numbers(scored.zones[zone])}{latency else ""}"
 }
 
 fn check_jobs(jobs: [Job]) {

@@ -131,8 +131,8 @@ test "e writes the table, and replaces an earlier one" {
   Stdin.after(2s, "q")
   expect main() == 0 and Stdout.out.contains("Wrote the results to results.csv.")
   expect Fs.files["results.csv"].utf8_lossy().lines()[1..] == [
-    "a.csv,scored,3,1.000,all,0.000,15.000,15.000,1,2.000,8.000,5.000,1,2.000,8.000,5.000,toy > nest",
-    "b.CSV,not lined up,,,,,,,,,,,,,,,",
+    "a.csv,scored,3,1.000,all,0.000,15.000,15.000,1,2.000,8.000,5.000,13.000,1,2.000,8.000,5.000,5.000,toy > nest",
+    "b.CSV,not lined up,,,,,,,,,,,,,,,,,",
   ]
 }
 
@@ -162,8 +162,8 @@ test "--table prints a row for each recording, and fails if one wasn't scored" {
   Env.arguments.push("--table")
   expect main() == 1 and Log.lines == ["arena: 1 of 2 recordings weren't scored"]
   expect Stdout.out.lines()[1..] == [
-    "a.csv,scored,2,1.000,all,0.000,15.000,15.000,2,4.000,6.000,5.000,1,2.000,8.000,5.000,nest > toy > nest",
-    "b.CSV,not lined up,,,,,,,,,,,,,,,",
+    "a.csv,scored,2,1.000,all,0.000,15.000,15.000,2,4.000,6.000,5.000,0.000,1,2.000,8.000,5.000,5.000,nest > toy > nest",
+    "b.CSV,not lined up,,,,,,,,,,,,,,,,,",
   ]
 }
 
@@ -182,9 +182,9 @@ test "a zone keeps its border through A, new landmarks, an export and quitting" 
   Env.arguments.push("--table")
   expect main() == 0 and Fs.files["results.csv"] == Stdout.out
 
-  // The new zone's four cells come just before the order.
-  boxes = Stdout.out.lines()[1..].map(row => row.split(',').list().last_items(5)[..4].join(" "))
-  expect boxes == ["1 3.900 0.000 0.000", "1 3.900 0.000 0.000"]
+  // The new zone's five cells come just before the order.
+  boxes = Stdout.out.lines()[1..].map(row => row.split(',').list().last_items(6)[..5].join(" "))
+  expect boxes == ["1 3.900 0.000 0.000 0.000", "1 3.900 0.000 0.000 0.000"]
 }
 
 test "the stand-in is saved, and covers the whole batch in the printed table" {

@@ -101,8 +101,12 @@ fn zone_name(design: Design, zone: Size) -> Run {
 
 fn score_cell(app: App, zone: Size, column: Size) -> Run {
   // The number that's shown as selected is the count or the total of the selection's pieces.
-  claim if column > 0 and result.style != (Style {}) and app.tally(zone) is not none {
-    is_number_for(result.text, app.measure, app.selected_parts())
+  claim if column > 0 and result.style != (Style {}) and app.tally(zone) is some(counted) {
+    if counted.is_blank(app.measure) {
+      result.text == ""
+    } else {
+      is_number_for(result.text, app.measure, app.selected_parts())
+    }
   }
 
   if column == 0 { return zone_name(app.study.design, zone) }

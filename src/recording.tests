@@ -45,7 +45,7 @@ fn check_alike(take desk: Desk, take blank: Desk) {
   expect table_of(desk) == table_of(blank)
 
   // These show the plain map, each number's highlight and then a visit's.
-  for keys in ["", "\t", right, right, right, ".", "\t"] {
+  for keys in ["", "\t", right, right, right, ".", right, "\t"] {
     expect desk.map_after(keys) == blank.map_after(keys) and desk.app.cursor == blank.app.cursor
   }
 }

@@ -14,6 +14,7 @@ pub table Measure | title: Str | column: Str {
   inside          | "Inside"   | "inside_s"
   outside         | "Outside"  | "outside_s"
   unknown         | "Unknown"  | "unknown_s"
+  latency         | "Latency"  | "latency_s"
 }
 
 // As much of a piece as is in the period.
@@ -59,7 +60,17 @@ pub fn Tally.behind(self, measure: Measure) -> List<Part> {
     :inside => @parts.filter(part => part.piece.state is :inside)
     :outside => @parts.filter(part => part.piece.state is :outside)
     :unknown => @parts.filter(part => part.piece.state is :unknown)
+    :latency => if @first_visit() is some(first) { copy @parts[..first] } else { [] }
   }
+}
+
+// Returns the position of the visit that ends the latency. A bin has none.
+fn Tally.first_visit(self) -> Size? {
+  if @period.bin == whole_test { @parts.find_where(part => @is_visit(part)) } else { none }
+}
+
+pub fn Tally.is_blank(self, measure: Measure) -> Bool {
+  measure is :latency and @first_visit() is none
 }
 
 fn Tally.is_visit(self, part: Part) -> Bool {
@@ -80,8 +91,13 @@ pub proof fn times_add_up(zone: ZoneScore, period: Period) {
 }
 
 pub fn Tally.number(self, measure: Measure) -> Text {
-  claim is_number_for(result, measure, @behind(measure))
+  claim if @is_blank(measure) {
+    result == ""
+  } else {
+    is_number_for(result, measure, @behind(measure))
+  }
 
+  if @is_blank(measure) { return "" }
   if measure is :visits { "{@behind(measure).size}" } else { "{@time(measure)}" }
 }
 

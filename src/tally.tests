@@ -56,6 +56,12 @@ fn model_counts(visit: Piece, planned: Schedule, bin: Size) -> Bool {
   bin == min(ticks(begins - planned.start) / ticks(bin_length) + 1, planned.bin_count())
 }
 
+fn model_latency(zone: ZoneScore, planned: Schedule) -> Text {
+  visits = zone.pieces.filter(piece => piece.state is :inside)
+  first = visits.filter_map(visit => model_begins(visit, planned)).min() else return ""
+  "{first - planned.start}"
+}
+
 // Asks of each tick in the period what the mouse was doing then.
 fn model_time(zone: ZoneScore, period: Period, state: State) -> Text {
   var count = 0
@@ -83,6 +89,7 @@ test "each period has the numbers and the order that the plain version gives it"
         model_time(zone, period, :inside),
         model_time(zone, period, :outside),
         model_time(zone, period, :unknown),
+        if period.bin == 0 { model_latency(zone, planned) } else { "" },
       ]
     }
   }

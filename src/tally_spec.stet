@@ -18,15 +18,6 @@ pub spec fn is_visit_in(piece: Piece, period: Period) -> Bool {
     and (begins_in(piece, period) or (starts_test and piece.from < period.from < piece.to))
 }
 
-pub spec fn counts_toward(piece: Piece, period: Period, measure: Measure) -> Bool {
-  match measure {
-    :visits => is_visit_in(piece, period)
-    :inside => piece.state is :inside and is_in(piece, period)
-    :outside => piece.state is :outside and is_in(piece, period)
-    :unknown => piece.state is :unknown and is_in(piece, period)
-  }
-}
-
 pub spec fn cut_to(piece: Piece, period: Period) -> Part {
   Part {
     piece,
@@ -35,11 +26,24 @@ pub spec fn cut_to(piece: Piece, period: Period) -> Part {
   }
 }
 
-// The zone's pieces that count toward this number, each cut to the period.
+// The zone's pieces that are in the period, each cut to it.
+pub spec fn parts_in(zone: ZoneScore, period: Period) -> [Part] {
+  zone.pieces.filter(piece => is_in(piece, period)).map(piece => cut_to(piece, period))
+}
+
+// Those that count toward this number. For a latency, they're the ones before the first visit.
 pub spec fn parts_for(zone: ZoneScore, period: Period, measure: Measure) -> [Part] {
-  zone.pieces
-    .filter(piece => counts_toward(piece, period, measure))
-    .map(piece => cut_to(piece, period))
+  parts = parts_in(zone, period)
+  match measure {
+    :visits => parts.filter(part => is_visit_in(part.piece, period))
+    :inside => parts.filter(part => part.piece.state is :inside)
+    :outside => parts.filter(part => part.piece.state is :outside)
+    :unknown => parts.filter(part => part.piece.state is :unknown)
+    :latency => {
+      first = parts.find_where(part => is_visit_in(part.piece, period))
+      if period.bin == whole_test { parts[..first else 0] } else { [] }
+    }
+  }
 }
 
 // The text says how many the parts are, or else how long they last in all.

@@ -79,6 +79,10 @@ fn caption(app: App) -> Text {
     :number => {
       counted = app.tally(app.zone) else return ""
       subject = "{zones[app.zone].name}, {app.measure.name}"
+      if counted.is_blank(app.measure) {
+        return "{subject}: {if app.bin == whole_test { "there's no visit" } else { "a bin has none" }}"
+      }
+
       if app.piece is some(one) {
         return "{subject}: piece {one + 1} of {parts.size}, {span(parts[one])}"
       }

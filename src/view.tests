@@ -174,7 +174,7 @@ test "a recording that a later zone is out of range on says so, and has no numbe
   var desk = Desk.with_zones()
   _ = desk.press("m{place(["0 0", "40 0"])}]l{place(["0 0", "4000 0"])}[")
   screen = desk.press("{draw("c", ["0 0", "90000 0"])}]")
-  expect has_row(screen, "nest - - - -") and screen.contains("Its landmarks put a zone")
+  expect has_row(screen, "nest - - - - -") and screen.contains("Its landmarks put a zone")
   expect desk.press("t").contains("its landmarks put a zone beyond")
 }
 
@@ -189,14 +189,15 @@ test "a accepts one recording as shown, and A the rest, but none that's already 
 test "the scores and the order of visits are beside the map" {
   var desk = Desk.with_zones()
   screen = desk.press("")
-  expect has_row(screen, "nest 2 4.000 6.000 5.000") and has_row(screen, "toy 1 2.000 8.000 5.000")
+  expect has_row(screen, "nest 2 4.000 6.000 5.000 0.000")
+    and has_row(screen, "toy 1 2.000 8.000 5.000 5.000")
   expect has_row(screen, "toy 2 5.000 7.000 2.000") and screen.contains("15.000 s long")
 }
 
 test "a recording that isn't lined up has no numbers, and says what to do" {
   var desk = Desk.with_zones()
   screen = desk.press("]")
-  expect has_row(screen, "nest - - - -") and screen.contains("isn't lined up")
+  expect has_row(screen, "nest - - - - -") and screen.contains("isn't lined up")
 }
 
 // The demo's design, over two walks along the edge of a box. The first is lined up at an angle.
@@ -350,6 +351,16 @@ test "each number highlights the track that it came from" {
   expect desk.lit() == [[5, 6, 7]]
 }
 
+test "a latency highlights the track up to the first visit, with any gap on the way" {
+  var desk = Desk.with_zones()
+  expect desk.press("s3\r\t{right.repeat(4)}").contains("nest, latency: 3 pieces, 13.000 s in all")
+  expect desk.lit() == [[0, 1, 2, 3, 4, 5, 6, 7], [7, 12], [12, 13]]
+  expect desk.press("f5.5\r").contains("3 pieces, 7.500 s in all")
+  expect desk.lit() == [[5, 6, 7], [7, 12], [12, 13]]
+  expect desk.press("i9\r>").contains("nest, latency: a bin has none") and desk.lit().is_empty()
+  expect desk.press("<d7.5\r").contains("latency: there's no visit") and desk.lit().is_empty()
+}
+
 test "the pieces can be gone through one at a time" {
   var desk = Desk.with_zones()
   expect desk.press("\t..").contains("piece 2 of 2, 2.000 s, from 13.000 to 15.000")
@@ -379,24 +390,25 @@ test "the scores, the order, the highlight and the batch's table are those of th
   design.starts[design.recordings.keys()[0]] = 1.5
   var desk = Desk(design)
   screen = desk.press("\t{right}{right}")
-  expect has_row(screen, "nest 1 0.500 3.500 0.000") and has_row(screen, "toy 2 5.000 5.500 0.500")
+  expect has_row(screen, "nest 1 0.500 3.500 0.000 0.000")
+    and has_row(screen, "toy 2 5.000 5.500 0.500")
   expect desk.lit() == [[2, 3, 4, 5, 6]]
   expect desk.press("\t").contains("Visit 1 of 2, to nest: 0.500 s, from 1.500 to 2.000")
   expect desk.lit() == [[1, 2]]
-  expect has_row(desk.press("t"), "a.csv 1 0.500 3.500 0.000 4.000 nest > toy")
+  expect has_row(desk.press("t"), "a.csv 1 0.500 3.500 0.000 0.000 4.000 nest > toy")
 }
 
 test "a new stay or gap changes the scores at once" {
   var desk = Desk.with_zones()
-  expect has_row(desk.press("s3\r"), "nest 1 2.000 8.000 5.000")
+  expect has_row(desk.press("s3\r"), "nest 1 2.000 8.000 5.000 13.000")
   screen = desk.press("s1\rg5\r")
-  expect has_row(screen, "toy 2 8.000 7.000 0.000")
+  expect has_row(screen, "toy 2 8.000 7.000 0.000 3.000")
     and screen.contains("Stay 1 sample, gap over 5 s")
 }
 
 test "only a selected zone is renamed or removed" {
   var desk = Desk.with_zones()
-  expect has_row(desk.press("x\t{down}nball\r"), "ball 1 2.000 8.000 5.000")
+  expect has_row(desk.press("x\t{down}nball\r"), "ball 1 2.000 8.000 5.000 5.000")
   expect desk.press("x").contains("Removed ball.") and desk.app.zone == 0
   expect desk.press("x").contains("Draw a zone")
   expect desk.press("uuu").contains("toy") and desk.app.study.design.zones == nest_and_toy().zones
@@ -405,11 +417,11 @@ test "only a selected zone is renamed or removed" {
 test "the table has every recording, for one zone at a time" {
   var desk = Desk.with_zones()
   screen = desk.press("t")
-  expect has_row(screen, "a.csv 2 4.000 6.000 5.000 15.000 nest > toy > nest")
-  expect has_row(screen, "b.csv - - - - - not lined up") and screen.contains("scored: 1 of 3")
+  expect has_row(screen, "a.csv 2 4.000 6.000 5.000 0.000 15.000 nest > toy > nest")
+  expect has_row(screen, "b.csv - - - - - - not lined up") and screen.contains("scored: 1 of 3")
   expect has_row(
     desk.press("\r{line_up_second()}t\t"),
-    "b.csv 1 2.000 8.000 5.000 15.000 nest > toy > nest",
+    "b.csv 1 2.000 8.000 5.000 5.000 15.000 nest > toy > nest",
   )
 }
 

@@ -123,11 +123,13 @@ def expected_rows(name, length, tracked, zones, start, duration, bin_length):
             periods[number] = (low, min(low + bin_length, end))
 
     orders = {label: [] for label in periods}
+    latencies = {}
     visits = [(*visit, zone) for zone in zones for visit in zones[zone]]
     for since, to, zone in sorted(visits, key=lambda visit: visit[0]):
         begins = start if since < start < to else since
         if start <= begins < end or begins == end == length:
             orders["all"].append(zone)
+            latencies.setdefault(zone, seconds(begins - start))
             if bin_length:
                 orders[min((begins - start) // bin_length + 1, len(periods) - 1)].append(zone)
 
@@ -137,6 +139,7 @@ def expected_rows(name, length, tracked, zones, start, duration, bin_length):
         for zone, spans in zones.items():
             inside = time_in(spans, low, high)
             cells += [str(orders[label].count(zone)), *map(seconds, [inside, seen - inside, high - low - seen])]
+            cells.append(latencies.get(zone, "") if label == "all" else "")
 
         yield cells + [" > ".join(orders[label])]
 

@@ -46,7 +46,7 @@ fn main() {
 
   if not io.read_text("design.json").contains("den") { panic("the zone wasn't saved") }
   if not io.read_text("results.csv")
-      .contains("a.csv,scored,1,1.000,all,0.000,1.000,1.000,1,0.000,1.000,0.000,den") {
+      .contains("a.csv,scored,1,1.000,all,0.000,1.000,1.000,1,0.000,1.000,0.000,1.000,den") {
     panic("the results are wrong")
   }
 }
