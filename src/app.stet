@@ -7,7 +7,7 @@ import ./schedule { BinLength, Period, TestDuration, whole_test }
 import ./score { Outcome }
 import ./sketch { Sketch, Tool }
 import ./study { Refusal, Study }
-import ./tally { CountedVisit, Measure, Part, Tally, parts_for }
+import ./tally { CountedVisit, Measure, Part, Tally, parts_for, parts_in }
 import ./timeline { GapLimit, Rules, SampleCount }
 import ./track { Elapsed }
 import ./viewport { Viewport }
@@ -117,7 +117,16 @@ pub fn App.step_bin(edit self, steps: Int) {
 }
 
 // The period of the open recording that's shown, which is none if it lacks the bin.
-pub fn App.period(self) -> Period? { (try @study.schedule()).period(@bin) }
+pub fn App.period(self) -> Period? {
+  claim if @study.recording().contents is :readable(file)
+      and @study.design.schedule_of(file) is some(planned) {
+    result == planned.period(@bin)
+  } else {
+    result is none
+  }
+
+  (try @study.schedule()).period(@bin)
+}
 
 // Returns none if there are no numbers to show.
 pub fn App.tally(self, zone: Size) -> Tally? {
@@ -157,8 +166,8 @@ pub fn App.selected_parts(self) -> List<Part> {
   claim if @study.outcome.value is :scored(score, _) and @period() is some(period) {
     match @highlight {
       :nothing => result.is_empty()
-      :number =>
-        score.zones.get(@zone) is some(zone) and result == parts_for(zone, period, @measure)
+      :number => score.zones.get(@zone) is some(zone)
+        and result == parts_for(parts_in(zone, period), period, @measure)
       :visit => tally.order(score, period).get(@visit) is some(visit) and result == [visit.part]
     }
   } else {

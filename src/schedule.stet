@@ -12,6 +12,11 @@ pub data Period { bin: Size, from: Elapsed, to: Elapsed, ends_recording: Bool } 
 
 pub fn Period.length(self) -> Elapsed { @to - @from }
 
+// Whether a recording of this length can have the period. One of no length has only empty ones.
+pub fn Period.is_within(self, length: Elapsed) -> Bool {
+  @to <= length and @ends_recording == (@to == length) and (@from < @to or length == 0)
+}
+
 // `length` is the recording's.
 pub data Schedule {
   length: Elapsed,
@@ -71,8 +76,7 @@ pub fn Schedule.period(self, bin: Size) -> Period? {
       }
   }
 
-  // Only a recording of no length has a period of no length.
-  claim if result is some(period) { period.from < period.to or @length == 0 }
+  claim if result is some(period) { period.is_within(@length) }
 
   whole = @whole()
   if bin == whole_test { return whole }
@@ -86,5 +90,15 @@ pub fn Schedule.period(self, bin: Size) -> Period? {
 
 // The whole test, and then each bin.
 pub fn Schedule.periods(self) -> List<Period> {
+  claim result.size == @bin_count() + 1 and every bin, period in result { @period(bin) == period }
+
+  // The bins follow one another from the test's start to its end.
+  claim every bin, period in result { period.bin == bin and period.is_within(@length) }
+  claim every bin in 1..result.size {
+    result[bin].from == (if bin == 1 { result[0].from } else { result[bin - 1].to })
+  }
+
+  claim result[result.size - 1].to == result[0].to
+
   List.filled_by(@bin_count() + 1, bin => @period(bin) else panic("it has that many bins"))
 }

@@ -11,7 +11,7 @@ import ./track { Elapsed, Track }
 
 pub type ZoneScore { pub readonly pieces: List<Piece>, pub readonly length: Elapsed }
   claim @pieces.sum(piece => piece.to.units - piece.from.units) == @length.units
-  claim are_in_sequence(@pieces)
+  claim are_in_sequence(@pieces) and fill(@pieces, @length)
 
 pub fn ZoneScore.new(track: Track, shape: Shape, rules: Rules) -> ZoneScore {
   claim is_zone_score(result, track, shape, rules)
@@ -27,17 +27,24 @@ pub data Visit { zone: Size, piece: Piece }
 
 // `order` has every visit, by when it began. Visits that begin at the same sample are in the
 // design's order.
-pub data Score { length: Elapsed, zones: List<ZoneScore>, order: List<Visit> }
+pub type Score {
+  pub readonly length: Elapsed,
+  pub readonly zones: List<ZoneScore>,
+  pub readonly order: List<Visit>,
+}
+  // The harm, by the clock: no visit is listed after one that began later.
+  claim every j in 0..@order.size {
+    every i in 0..j { @order[i].piece.from <= @order[j].piece.from }
+  }
+
+  claim every visit in @order {
+    visit.piece.state is :inside and visit.piece.from <= visit.piece.to <= @length
+  }
 
 pub fn Score.new(track: Track, shapes: [Shape], rules: Rules) -> Score {
   claim result.length == track.length and result.zones.size == shapes.size
   claim every i in 0..shapes.size { is_zone_score(result.zones[i], track, shapes[i], rules) }
   claim is_order_of(result.order, result.zones)
-
-  // The harm, by the clock: no visit is listed after one that began later.
-  claim every i in 1..result.order.size {
-    result.order[i - 1].piece.from <= result.order[i].piece.from
-  }
 
   zones = shapes.map(shape => ZoneScore(track, shape, rules))
   order = order_of(zones)

@@ -8,7 +8,7 @@ spec fn is_listed_before(a: Visit, b: Visit) -> Bool {
 
 proof fn timeline_is_in_sequence(pieces: [Piece], track: Track, is_inside: [Bool], rules: Rules) {
   require timeline.is_timeline(pieces, track, is_inside, rules)
-  claim are_in_sequence(pieces)
+  claim are_in_sequence(pieces) and fill(pieces, track.length)
 
   prove every piece in pieces { piece.first <= piece.end }
 }

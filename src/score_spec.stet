@@ -52,3 +52,17 @@ spec fn are_in_sequence(pieces: [Piece]) -> Bool {
     }
   }
 }
+
+// The pieces follow one another in time, from the recording's start to its end.
+pub spec fn fill(pieces: [Piece], length: Elapsed) -> Bool {
+  (if pieces.last() is some(last) {
+    pieces[0].from == 0 and last.to == length
+  } else {
+    length == 0
+  })
+    and (every piece in pieces { piece.from <= piece.to <= length })
+    and (every k in 1..pieces.size { pieces[k].from == pieces[k - 1].to })
+    and every j in 0..pieces.size {
+      every i in 0..j { pieces[i].to <= pieces[j].from }
+    }
+}

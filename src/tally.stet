@@ -1,11 +1,11 @@
 // The share of a recording's score that falls in a period. Visits and gaps are found on the whole
 // recording, and this only divides them at the period's edges.
-part tally_spec
+part tally_spec, tally_proofs
 
 import ./design { Design }
-import ./schedule { Period, whole_test }
+import ./schedule { Period, Schedule, whole_test }
 import ./score { Score, ZoneScore }
-import ./timeline { Piece }
+import ./timeline { Piece, State }
 import ./track { Elapsed, Sample, Seconds }
 
 // The numbers that are reported for each zone.
@@ -24,6 +24,10 @@ pub fn Part.duration(self) -> Seconds { @to - @from }
 
 // Returns the samples that the part's time runs between.
 pub fn Part.path(self, samples: [Sample]) -> [Sample] {
+  claim if track.is_sorted_by_time(samples) and @from <= @to {
+    track.spans(result, @piece.path(samples), @from, @to)
+  }
+
   track.spanning(@piece.path(samples), @from, @to)
 }
 
@@ -45,16 +49,23 @@ fn counts_earlier_visits(period: Period) -> Bool { period.bin <= 1 }
 
 // One zone's score for a period.
 pub type Tally { period: Period, parts: List<Part> }
+  claim every part in @parts { is_in(part.piece, @period) }
 
 pub fn Tally.new(zone: ZoneScore, period: Period) -> Tally {
+  require period.is_within(zone.length)
+  claim result.period == period and result.parts == parts_in(zone, period)
+
   // A table can have thousands of bins, so each one mustn't look at every piece.
   first = zone.pieces.partition_point(piece => is_before(piece, period))
   end = zone.pieces.partition_point(piece => not is_after(piece, period))
+  proof filter_is_slice(zone.pieces, first, end, piece => is_in(piece, period))
   Tally { period, parts: zone.pieces[first..end].map(piece => part_of(piece, period)) }
 }
 
 // The parts that a number is made from, which are also the ones to highlight for it.
 pub fn Tally.behind(self, measure: Measure) -> List<Part> {
+  claim result == parts_for(@parts, @period, measure)
+
   match measure {
     :visits => @parts.filter(part => @is_visit(part))
     :inside => @parts.filter(part => part.piece.state is :inside)
@@ -82,14 +93,6 @@ pub fn Tally.time(self, measure: Measure) -> Seconds {
   Seconds.units(@behind(measure).sum(part => part.to.units - part.from.units))
 }
 
-pub proof fn times_add_up(zone: ZoneScore, period: Period) {
-  require period.to <= zone.length
-  claim {
-    tally = Tally(zone, period)
-    tally.time(:inside) + tally.time(:outside) + tally.time(:unknown) == period.to - period.from
-  }
-}
-
 pub fn Tally.number(self, measure: Measure) -> Text {
   claim if @is_blank(measure) {
     result == ""
@@ -105,6 +108,14 @@ pub fn Tally.number(self, measure: Measure) -> Text {
 pub data CountedVisit { zone: Size, part: Part }
 
 pub fn order(score: Score, period: Period) -> List<CountedVisit> {
+  require period.is_within(score.length)
+
+  // It has the visits that count in the period, in the order that they have in the recording.
+  claim result
+    == score.order
+      .filter(visit => is_visit_in(visit.piece, period))
+      .map(visit => CountedVisit { zone: visit.zone, part: cut_to(visit.piece, period) })
+
   first = if counts_earlier_visits(period) {
     0
   } else {
@@ -112,6 +123,7 @@ pub fn order(score: Score, period: Period) -> List<CountedVisit> {
   }
 
   end = score.order.partition_point(visit => not is_after(visit.piece, period))
+  proof filter_needs_only(score.order, first, end, visit => is_visit_in(visit.piece, period))
   score.order[first..end]
     .filter(visit => not is_before(visit.piece, period))
     .map(visit => CountedVisit { zone: visit.zone, part: part_of(visit.piece, period) })

@@ -32,8 +32,7 @@ pub spec fn parts_in(zone: ZoneScore, period: Period) -> [Part] {
 }
 
 // Those that count toward this number. For a latency, they're the ones before the first visit.
-pub spec fn parts_for(zone: ZoneScore, period: Period, measure: Measure) -> [Part] {
-  parts = parts_in(zone, period)
+pub spec fn parts_for(parts: [Part], period: Period, measure: Measure) -> [Part] {
   match measure {
     :visits => parts.filter(part => is_visit_in(part.piece, period))
     :inside => parts.filter(part => part.piece.state is :inside)
@@ -52,4 +51,10 @@ pub spec fn is_number_for(text: Str, measure: Measure, parts: [Part]) -> Bool {
   every total: Seconds {
     if total.units == parts.sum(part => part.to.units - part.from.units) { text == "{total}" }
   }
+}
+
+// A zone's visits in the period, or else its time there in milliseconds.
+pub spec fn amount(zone: ZoneScore, period: Period, measure: Measure) -> Int {
+  parts = parts_for(parts_in(zone, period), period, measure)
+  if measure is :visits { parts.size } else { parts.sum(part => part.to.units - part.from.units) }
 }

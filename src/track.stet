@@ -25,9 +25,35 @@ pub fn Track.without(self, stand_in: Coordinate) -> Track {
   Track { samples: @samples.filter(sample => sample.position != lost), length: @length }
 }
 
+pub spec fn is_sorted_by_time(samples: [Sample]) -> Bool {
+  every j in 0..samples.size {
+    every i in 0..j { samples[i].time <= samples[j].time }
+  }
+}
+
+// The path has all the samples in that time. Only its first can be earlier, and only its last
+// later, and then no other sample is nearer to the edge.
+pub spec fn spans(path: [Sample], samples: [Sample], from: Elapsed, to: Elapsed) -> Bool {
+  (every sample in samples {
+    if from <= sample.time <= to { path.has(sample) }
+  })
+    and every i, sample in path {
+      samples.has(sample)
+        and (sample.time >= from
+          or (i == 0 and not any other in samples { sample.time < other.time <= from }))
+        and (sample.time <= to
+          or (i == path.size - 1 and not any other in samples { to <= other.time < sample.time }))
+    }
+}
+
 // Returns the samples from one time to another. Where an edge isn't on a sample, the nearest one
 // beyond it is included.
 pub fn spanning(samples: [Sample], from: Elapsed, to: Elapsed) -> [Sample] {
+  claim if is_sorted_by_time(samples) and from <= to { spans(result, samples, from, to) }
+
+  // It cuts nothing from samples that are all within the times.
+  claim if every sample in samples { from <= sample.time <= to } { result == samples }
+
   first = samples.partition_point(sample => sample.time < from)
   end = samples.partition_point(sample => sample.time <= to)
   starts_between = first > 0 and samples.get(first)?.time != from
