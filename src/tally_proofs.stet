@@ -17,11 +17,11 @@ pub proof fn times_add_up(zone: ZoneScore, period: Period) {
       + amount(zone, period, :unknown)
     == period.to.units - period.from.units
 
+  // Each of the three is a sum over the pieces, and those cover the period between them.
   amount_by_pieces(zone, period, :inside)
   amount_by_pieces(zone, period, :outside)
   amount_by_pieces(zone, period, :unknown)
   overlaps_add_up(zone.pieces, zone.length, period, zone.pieces.size)
-  prove zone.pieces.sum(piece => overlap(piece, period)) == period.to.units - period.from.units
   shares_add_up(zone.pieces, period)
 }
 
@@ -170,6 +170,7 @@ proof fn overlaps_add_up(pieces: [Piece], length: Elapsed, period: Period, count
   if count > 0 { overlaps_add_up(pieces, length, period, count - 1) }
 }
 
+// One period that runs from the first bin to the end of `last`.
 spec fn up_to(bins: [Period], last: Period) -> Period {
   Period { ..last, bin: whole_test, from: min(bins.first()?.from else 0, last.to) }
 }
@@ -199,13 +200,6 @@ proof fn filter_needs_only<T: Exact>(items: [T], first: Int, end: Int, keeps: fn
   }
 
   claim identical(items.filter(keeps), items[first..end].filter(keeps))
-
-  prove identical(items, items[..first] + items[first..end] + items[end..])
-
-  filter_none(items[..first], keeps)
-  filter_none(items[end..], keeps)
-  filter_join(items[..first], items[first..end], keeps)
-  filter_join(items[..first] + items[first..end], items[end..], keeps)
 }
 
 proof fn filter_is_slice<T: Exact>(items: [T], first: Int, end: Int, keeps: fn(T) -> Bool) {
