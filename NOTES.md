@@ -16,7 +16,8 @@ None.
 7. My recordings are never written over, and my design is never lost without my being told.
 8. While the recording that I drew a zone on is lined up as it was then, the zone scores it exactly
    as I drew it: its border is inside, and nothing beyond it is. The same goes for any recording
-   that's lined up identically with that.
+   that's lined up identically with that, and for each part of a joined zone, wherever the others
+   were drawn.
 9. Saving a design and opening it again changes no number.
 10. An export never destroys anything that this run didn't write, unless I've said yes to replacing
     it.
@@ -25,6 +26,9 @@ None.
     unknown.
 13. Choosing a start, a duration or bins never changes whether a moment is inside, outside or
     unknown. With none of them set, the test is the whole recording.
+14. Joining two zones changes no other zone's numbers.
+15. A design in which nothing is joined, such as an older one, gives the table that it gave before
+    zones could be joined.
 
 ## Other rules
 ### Recordings
@@ -61,8 +65,11 @@ None.
   end comes first, it ends at its last sample, so with a stay of 1 a visit can take no time.
 - A border is inside its zone. A ring leaves out its hole. Where a polygon crosses itself, a part
   that it encloses twice is outside.
+- A sample is inside a joined zone if it's in any of its parts, and stays and visits are found from
+  that. So time in an overlap counts once, and a stay may run over several parts. Going from one
+  part to another is one visit, unless a stay outside them all or a long gap comes between.
 - Zones may overlap, and each is scored by itself. The order lists every visit by when it began, and
-  visits that begin at the same row in the order that their zones were drawn. Of two rows with the
+  visits that begin at the same row in the order that their zones are listed. Of two rows with the
   same time, the upper one came first.
 
 ### The test and its bins
@@ -98,7 +105,12 @@ None.
 - Marking new landmarks moves no zone, and recordings that were lined up stay so. Placing them at
   the two spots where they were marked lines a recording up identically with the one they were
   marked on.
-- Zones' names are distinct, and can't contain `>`.
+- Zones' names are distinct, and can't contain `>`. They're compared exactly, once the spaces around
+  a typed one are dropped. A design's file that lists two zones of one name is refused.
+- Giving a new or a renamed zone another's name joins the two, as one change. The joined zone takes
+  the place of the earlier, and after `n` it's the one that's selected. Giving a zone its own name
+  changes nothing.
+- `n` and `x` act on all of a zone's parts. Only undo parts them again.
 - Undo goes back through every change since the program was started.
 - If something else has changed the design's file, it isn't overwritten until the technician presses
   `w`. A design that's still unsaved at the end is printed, and the exit code is 1. So is one that
