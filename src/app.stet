@@ -72,7 +72,7 @@ fn whole_view(study: Study, cursor: Point? = none) -> Viewport {
   var points = List<Point>()
   if study.track is some(track) { points = track.samples.map(sample => sample.position) }
   if study.fit() is some(fit) and study.design.shapes(fit) is some(shapes) {
-    for shape in shapes { points.append(shape.extremes()) }
+    for shape in shapes.flat_map(own => own) { points.append(shape.extremes()) }
   }
 
   if cursor is some(point) { points.push(point) }

@@ -17,10 +17,10 @@ fn is_zone_name(name: Str) -> Bool {
 
 // Taking a point to the drawing rounds it, so `shape` is kept just as it was drawn, in the
 // coordinates of a recording that was lined up by `drawn_on`.
-pub data Zone { name: ZoneName, shape: Shape, drawn_on: Fit = Fit.as_drawn() }
+pub data ZonePart { shape: Shape, drawn_on: Fit = Fit.as_drawn() }
 
-// Returns the zone's shape in a recording's coordinates, or none if it lands out of range.
-pub fn Zone.shape_on(self, fit: Fit) -> Shape? {
+// Returns the part's shape in a recording's coordinates, or none if it lands out of range.
+pub fn ZonePart.shape_on(self, fit: Fit) -> Shape? {
   claim if fit == @drawn_on { result == @shape }
   claim if are_identical(fit, @drawn_on) {
     result == @shape
@@ -34,15 +34,46 @@ pub fn Zone.shape_on(self, fit: Fit) -> Shape? {
   fit.shape(try @drawn_on.reversed().shape(@shape))
 }
 
-// The harm: a zone is never left behind when the camera moves. A point of it that was drawn on a
-// landmark is on that landmark wherever it's found again.
-pub proof fn a_zone_follows_its_landmarks(zone: Zone, fit: Fit, i: Size) {
-  require fit.drawing == zone.drawn_on.drawing and i < points_of(zone.shape).size
-  claim if zone.shape_on(fit) is some(placed) {
-    (drawn, was) = (points_of(zone.shape)[i], zone.drawn_on.recording)
+// The harm: no part of a zone is left behind when the camera moves. A point of it that was drawn on
+// a landmark is on that landmark wherever it's found again.
+pub proof fn a_zone_follows_its_landmarks(part: ZonePart, fit: Fit, i: Size) {
+  require fit.drawing == part.drawn_on.drawing and i < points_of(part.shape).size
+  claim if part.shape_on(fit) is some(placed) {
+    (drawn, was) = (points_of(part.shape)[i], part.drawn_on.recording)
     (drawn != was.first or points_of(placed).get(i) == fit.recording.first)
       and (drawn != was.second or points_of(placed).get(i) == fit.recording.second)
   }
+}
+
+pub type ZoneParts = List<ZonePart> where it.size >= 1, "needs a part"
+
+// The mouse is in a zone when it's in any of its parts.
+pub data Zone { name: ZoneName, parts: ZoneParts }
+
+pub Zone is Json {
+  version = 2
+  fn upgrade(take old: ZoneV1) -> Zone { Zone(old.name, old.shape, old.drawn_on) }
+}
+
+// A zone as it was saved before zones could be joined.
+data ZoneV1 { name: ZoneName, shape: Shape, drawn_on: Fit = Fit.as_drawn() }
+pub ZoneV1 is Json
+
+pub fn Zone.new(take name: ZoneName, take shape: Shape, drawn_on: Fit = Fit.as_drawn()) -> Zone {
+  Zone { name, parts: [ZonePart { shape, drawn_on }] }
+}
+
+// Returns each part's shape in a recording's coordinates, or none if one lands out of range.
+pub fn Zone.shapes_on(self, fit: Fit) -> List<Shape>? {
+  claim (result is none) == any part in @parts { part.shape_on(fit) is none }
+  claim if result is some(shapes) {
+    shapes.size == @parts.size
+      and every i in 0..@parts.size { @parts[i].shape_on(fit) == shapes[i] }
+  }
+
+  var shapes = List<Shape>()
+  for part in @parts { shapes.push(try part.shape_on(fit)) }
+  shapes
 }
 
 // `file` is only a note for whoever reads the design.
@@ -143,15 +174,15 @@ pub fn Design.fit_to(self, spots: Landmarks) -> Fit? {
 
 pub fn Design.find_zone(self, name: Str) -> Size? { @zones.find_where(zone => zone.name == name) }
 
-// Returns each zone's shape in a recording's coordinates, or none if one lands out of range.
-pub fn Design.shapes(self, fit: Fit) -> List<Shape>? {
-  claim (result is none) == any zone in @zones { zone.shape_on(fit) is none }
+// Returns each zone's shapes in a recording's coordinates, or none if one lands out of range.
+pub fn Design.shapes(self, fit: Fit) -> List<List<Shape>>? {
+  claim (result is none) == any zone in @zones { zone.shapes_on(fit) is none }
   claim if result is some(shapes) {
     shapes.size == @zones.size
-      and every i in 0..@zones.size { @zones[i].shape_on(fit) == shapes[i] }
+      and every i in 0..@zones.size { @zones[i].shapes_on(fit) == shapes[i] }
   }
 
-  var shapes = List<Shape>()
-  for zone in @zones { shapes.push(try zone.shape_on(fit)) }
+  var shapes = List<List<Shape>>()
+  for zone in @zones { shapes.push(try zone.shapes_on(fit)) }
   shapes
 }

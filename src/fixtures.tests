@@ -52,8 +52,8 @@ pub const turned_walk = """
 pub fn nest_and_toy() -> Design {
   Design {
     zones: [
-      Zone { name: "nest", shape: Shape.box(at(0, 0), at(10, 10)) },
-      Zone { name: "toy", shape: :circle(Circle { center: at(30, 30), rim: at(35, 30) }) },
+      Zone("nest", Shape.box(at(0, 0), at(10, 10))),
+      Zone("toy", :circle(Circle { center: at(30, 30), rim: at(35, 30) })),
     ],
     rules: Rules { min_samples: 2, max_gap: 1 },
   }

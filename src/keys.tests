@@ -136,7 +136,7 @@ fn Camera.circle(self, place: Place) -> Shape {
 fn Drawing.score(self, recording: Size) -> Score? {
   camera = try @cameras[recording]
   :readable(file) = Camera.all[recording].recording().contents else panic("it can be read")
-  Score(file.track(none).value, @zones.map(place => camera.circle(place)), @rules)
+  Score(file.track(none).value, @zones.map(place => [camera.circle(place)]), @rules)
 }
 
 fn cells(score: Score?, zone: Size) -> Text {
@@ -149,10 +149,7 @@ fn cells(score: Score?, zone: Size) -> Text {
 fn check_jobs(jobs: [Job]) {
   var model = Model {}
   batch = Camera.all.map(camera => camera.recording())
-  design = Design {
-    zones: [Zone { name: "z1", shape: Camera.above.circle(1) }],
-    rules: model.drawing.rules,
-  }
+  design = Design { zones: [Zone("z1", Camera.above.circle(1))], rules: model.drawing.rules }
 
   marks = Landmarks {
     first: Camera.above.point(landmarks_at(0)[0]),

@@ -26,9 +26,9 @@ pub fn draw(edit frame: Frame, app: App) {
   var plot = Plot(frame.columns, frame.rows, app.viewport)
   plot.pick_pen(track_style)
   if app.period() is some(period) { draw_track(edit plot, track.samples, period, design.rules) }
-  for zone, shape in shapes {
+  for zone, own in shapes {
     plot.pick_pen(zone_style(zone))
-    plot.outline(shape)
+    for shape in own { plot.outline(shape) }
   }
 
   plot.pick_pen(highlight_style)
@@ -38,8 +38,10 @@ pub fn draw(edit frame: Frame, app: App) {
   }
 
   plot.paint(edit frame)
-  for zone, shape in shapes {
-    draw_name(edit frame, plot, shape, design.zones[zone].name, zone_style(zone))
+  for zone, own in shapes {
+    for shape in own {
+      draw_name(edit frame, plot, shape, design.zones[zone].name, zone_style(zone))
+    }
   }
 
   if app.is_on_map { draw_cursor(edit frame, app) }

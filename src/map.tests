@@ -1,5 +1,5 @@
 // The highlight is read back from the map dot by dot, and compared with where the mouse was.
-import ./design { Design, Zone }
+import ./design { Design, Zone, ZonePart }
 import ./desk { Desk, down, right }
 import ./fixtures { at, lined_up }
 import ./grid
@@ -39,8 +39,8 @@ fn walk(legs: [Leg]) -> (List<Dot>, Recording) {
 // The zones' tops are off the map, so their names hide nothing. Their borders cross the track.
 fn desk_for(recording: Recording) -> Desk {
   zones: List<Zone> = [
-    Zone { name: "west", shape: Shape.box(at(-99, -99), at(0, 99)) },
-    Zone { name: "north", shape: Shape.box(at(-99, -99), at(99, 1)) },
+    Zone("west", Shape.box(at(-99, -99), at(0, 99))),
+    Zone("north", Shape.box(at(-99, -99), at(99, 1))),
   ]
   design = Design { zones, rules: Rules { min_samples: 2, max_gap: 2 } }
   Desk(lined_up(design, recording), [recording])
@@ -202,4 +202,16 @@ test "the bar below the map shows when the highlighted pieces happened" {
   var desk = Desk.with_zones()
   expect desk.press("\t").lines().has("{"█".repeat(10)}▆{"·".repeat(58)}▆{"█".repeat(10)}")
   expect desk.press("..").lines().has("{"·".repeat(69)}▆{"█".repeat(10)}")
+}
+
+test "each part of a zone is in view, with the zone's color and name" {
+  (_, recording) = walk([])
+  boxes = [Shape.box(at(-40, -40), at(-20, -20)), Shape.box(at(20, 20), at(40, 40))]
+  arms = Zone { name: "arm", parts: boxes.map(shape => ZonePart { shape }) }
+  var desk = Desk(lined_up(Design { zones: [arms] }, recording), [recording])
+  colored = desk.map_after("").flat_map(row => row.filter(run => run.style == zone_style(0)))
+  expect colored.count(run => run.text.contains("arm")) == 2
+
+  dots = lit_dots(desk.app, zone_style(0))
+  expect dots.has((-40, -30)) and dots.has((40, 30))
 }

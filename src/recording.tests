@@ -26,7 +26,7 @@ fn desk_for(batch: [Rows], blanked: Place?) -> Desk {
   }
 
   design = Design {
-    zones: [Zone { name: "corner", shape: Shape.box(at(-1, -1), at(0, 0)) }],
+    zones: [Zone("corner", Shape.box(at(-1, -1), at(0, 0)))],
     rules: Rules { min_samples: 2, max_gap: 2 },
   }
 

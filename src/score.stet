@@ -13,10 +13,12 @@ pub type ZoneScore { pub readonly pieces: List<Piece>, pub readonly length: Elap
   claim @pieces.sum(piece => piece.to.units - piece.from.units) == @length.units
   claim are_in_sequence(@pieces) and fill(@pieces, @length)
 
-pub fn ZoneScore.new(track: Track, shape: Shape, rules: Rules) -> ZoneScore {
-  claim is_zone_score(result, track, shape, rules)
+// A zone's shapes are scored as one area. Adding up a score for each would count their overlaps
+// twice, and a border between two of them would split a visit.
+pub fn ZoneScore.new(track: Track, shapes: [Shape], rules: Rules) -> ZoneScore {
+  claim is_zone_score(result, track, shapes, rules)
 
-  is_inside = track.samples.map(sample => shape.contains(sample.position))
+  is_inside = track.samples.map(sample => shapes.any(shape => shape.contains(sample.position)))
   pieces = timeline.cut(track, is_inside, rules)
   proof timeline_is_in_sequence(pieces, track, is_inside, rules)
   ZoneScore { pieces, length: track.length }
@@ -41,12 +43,12 @@ pub type Score {
     visit.piece.state is :inside and visit.piece.from <= visit.piece.to <= @length
   }
 
-pub fn Score.new(track: Track, shapes: [Shape], rules: Rules) -> Score {
+pub fn Score.new(track: Track, shapes: [List<Shape>], rules: Rules) -> Score {
   claim result.length == track.length and result.zones.size == shapes.size
   claim every i in 0..shapes.size { is_zone_score(result.zones[i], track, shapes[i], rules) }
   claim is_order_of(result.order, result.zones)
 
-  zones = shapes.map(shape => ZoneScore(track, shape, rules))
+  zones = shapes.map(own => ZoneScore(track, own, rules))
   order = order_of(zones)
   prove every visit in order {
     visit.piece.first < track.samples.size
@@ -112,7 +114,7 @@ pub fn outcome(design: Design, recording: Recording) -> Outcome {
     :unreadable(reason) => result is :unreadable(given) and given == reason
     :readable(file) => match design.recordings.get(file.fingerprint) {
       none => result is :not_lined_up
-      some(own) => if any zone in design.zones { zone.shape_on(own.fit) is none } {
+      some(own) => if any zone in design.zones { zone.shapes_on(own.fit) is none } {
         result is :out_of_range
       } else if design.schedule_of(file) is none {
         result is :starts_too_late

@@ -1,4 +1,4 @@
-import ./design { Zone }
+import ./design { Zone, ZonePart }
 import ./tally
 import ./fit { Fit, Landmarks }
 import ./fixtures { all_of, at, lined_up, nest_and_toy, numbers, turned_walk, walk }
@@ -51,7 +51,7 @@ test "a zone that was saved without the fit that it was drawn on keeps its numbe
 test "zones that overlap are each scored by themselves" {
   recording = Recording.parse("a.csv", walk)
   var design = lined_up(nest_and_toy(), recording)
-  design.zones.push(Zone { name: "all", shape: Shape.box(at(0, 0), at(40, 40)) })
+  design.zones.push(Zone("all", Shape.box(at(0, 0), at(40, 40))))
   score = scored(design, recording)
   expect numbers(score.zones[2]) == "2 10.000 0.000 5.000"
   expect score.order_text(design) == "nest > all > toy > all > nest"
@@ -88,4 +88,36 @@ test "a recording isn't scored if a design that was edited by hand starts its te
   var design = lined_up(nest_and_toy(), recording)
   design.starts[design.recordings.keys()[0]] = each(15, 99)
   expect outcome(design, recording).status() == "it ends before its test starts"
+}
+
+// Scores a mouse that's at each x for a second, with a stay of 2, in a zone whose parts span these.
+fn numbers_in(spans: [(Int, Int)], xs: [Int]) -> Text {
+  var text = "time,x,y\n"
+  for second, x in xs { text.add("{second},{x},0\n") }
+  recording = Recording.parse("a.csv", text)
+  parts = spans.map(((low, high)) => ZonePart { shape: Shape.box(at(low, 0), at(high, 1)) })
+  design = Design { zones: [Zone { name: "arms", parts }], rules: Rules { min_samples: 2 } }
+  numbers(scored(lined_up(design, recording), recording).zones[0])
+}
+
+test "a zone has the visits to each of its parts" {
+  expect numbers_in([(0, 1), (8, 9)], [0, 0, 5, 5, 9, 9, 9, 5, 5]) == "2 5.000 3.000 0.000"
+}
+
+test "time where a zone's parts overlap counts once" {
+  expect numbers_in([(0, 5), (3, 9)], [0, 0, 4, 4, 9, 9, 20, 20]) == "1 6.000 1.000 0.000"
+}
+
+test "jitter between two parts neither splits a visit nor keeps it from counting" {
+  expect numbers_in([(0, 4), (5, 9)], [20, 4, 5, 4, 5, 20, 20]) == "1 4.000 2.000 0.000"
+  expect numbers_in([(0, 3), (5, 9)], [3, 3, 4, 5, 5, 20, 20]) == "1 5.000 1.000 0.000"
+}
+
+type Spot = Int where 0 <= it <= 9
+
+test "a box scores the same in two parts, wherever it's cut" (xs: List<Spot>, a: Spot, b: Spot) {
+  (one, other) = (a.clamp(2, 7), b.clamp(2, 7))
+  walked = [0] + xs.map(x => Int(x))
+  expect numbers_in([(2, max(one, other)), (min(one, other), 7)], walked)
+    == numbers_in([(2, 7)], walked)
 }

@@ -7,15 +7,17 @@ pub spec fn is_score(score: Score, track: Track, design: Design, fit: Fit) -> Bo
     and score.zones.size == design.zones.size
     and is_order_of(score.order, score.zones)
     and every i, zone in design.zones {
-      zone.shape_on(fit) is some(shape)
-        and is_zone_score(score.zones[i], track, shape, design.rules)
+      zone.shapes_on(fit) is some(shapes)
+        and is_zone_score(score.zones[i], track, shapes, design.rules)
     }
 }
 
-// The zone's pieces are this track, cut at the border of this shape by these rules.
-pub spec fn is_zone_score(zone: ZoneScore, track: Track, shape: Shape, rules: Rules) -> Bool {
+// The zone's pieces are this track, cut by these rules where it enters and leaves all that these
+// shapes cover.
+pub spec fn is_zone_score(zone: ZoneScore, track: Track, shapes: [Shape], rules: Rules) -> Bool {
   opaque
-  is_inside = track.samples.map(sample => geometry.holds(shape, sample.position))
+  is_inside =
+    track.samples.map(sample => shapes.any(shape => geometry.holds(shape, sample.position)))
   zone.length == track.length and timeline.is_timeline(zone.pieces, track, is_inside, rules)
 }
 

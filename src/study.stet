@@ -163,15 +163,16 @@ pub fn Study.ready_to_draw(self) -> (Design, Fit) {
 pub fn Study.add_zone(edit self, typed_name: Str, shape: Shape) {
   // On the recording that it's drawn on, the new zone is exactly the shape that was drawn.
   claim if succeeds {
-    @fit() is some(fit) and @design.zones.last()?.shape_on(fit) == shape
+    @fit() is some(fit) and @design.zones.last()?.shapes_on(fit) == [shape]
   }
 
   claim if succeeds {
     is_drawn_on(old self, @design)
       and @design.zones.last() is some(added)
       and @design.zones == old @design.zones + [added]
-      and added.shape == shape
-      and added.drawn_on == @fit()
+      and added.parts is [only]
+      and only.shape == shape
+      and only.drawn_on == @fit()
   }
 
   (design, fit) = @ready_to_draw()
@@ -181,7 +182,7 @@ pub fn Study.add_zone(edit self, typed_name: Str, shape: Shape) {
     fail Refusal { reason: "That's too far from the landmarks." }
   }
 
-  zone = Zone { name: @free_name(typed_name), shape, drawn_on: fit }
+  zone = Zone(@free_name(typed_name), shape, fit)
 
   // allow(slow-guard): a design has few zones.
   @change(Design { ..design, zones: design.zones + [zone] })

@@ -55,7 +55,7 @@ fn Job.study(self) -> Study? {
 
 fn Study.holds_exactly(self, shape: Shape) -> Bool {
   track = @track else panic("it can be read")
-  @score()?.zones == [score.ZoneScore(track.value, shape, @design.rules)]
+  @score()?.zones == [score.ZoneScore(track.value, [shape], @design.rules)]
 }
 
 fn Study.reopened(self) -> Study {

@@ -32,7 +32,7 @@ spec fn has_same_drawing(a: Design, b: Design) -> Bool {
 // The open recording can be read, and this fit puts every zone in range.
 spec fn can_take(study: Study, fit: Fit) -> Bool {
   study.batch.value[study.current].contents is :readable(_)
-    and every zone in study.design.zones { zone.shape_on(fit) is not none }
+    and every zone in study.design.zones { zone.shapes_on(fit) is not none }
 }
 
 // Drawing changes no lining up, unless it begins a blank drawing on a recording that had none. Then

@@ -29,7 +29,7 @@ fn Trial.score(self) -> Score {
     }
   }
 
-  shapes = [Shape.box(at(1, 0), at(2, 1)), Shape.box(at(0, 0), at(1, 1))]
+  shapes: List<List<Shape>> = [[Shape.box(at(1, 0), at(2, 1))], [Shape.box(at(0, 0), at(1, 1))]]
   Score(Track { samples, length: Seconds(clock) }, shapes, Rules { min_samples: @stay, max_gap: 2 })
 }
 

@@ -39,7 +39,7 @@ test "0 shows the whole track, the zones and the cursor, from anywhere" (cursor:
   _ = desk.press("j{cursor.x} {cursor.y}\r{"+".repeat(zooms % 4)}0")
   track = desk.app.study.track else panic("it can be read")
   points = track.samples.map(sample => sample.position)
-    + nest_and_toy().zones.flat_map(zone => zone.shape.extremes())
+    + nest_and_toy().zones.flat_map(zone => zone.parts[0].shape.extremes())
     + [cursor]
   plot = Plot(40, 20, desk.app.viewport)
   expect desk.app.cursor == cursor and points.all(point => plot.cell_of(point) is not none)
@@ -65,7 +65,7 @@ test "a ring takes three points, and a polygon ends on its last or first corner"
   _ = desk.press(
     "p{place(["0 0", "0 0", "9 0", "7 7"])}{backspace}{place(["0 9", each("0 9", "0 0")])}wedge\r"
   )
-  expect desk.app.study.design.zones.map(zone => zone.shape) == [
+  expect desk.app.study.design.zones.flat_map(zone => zone.parts).map(part => part.shape) == [
     Shape.ring(Ring { center: at(5, 5), rim: at(6, 5), other_rim: at(8, 5) }),
     :polygon(Polygon { corners: [at(0, 0), at(9, 0), at(0, 9)] }),
   ]
@@ -130,8 +130,8 @@ test "once it's lined up, a turned recording gets the same score" {
 test "a zone drawn over a turned recording goes on the drawing" {
   var desk = Desk.with_zones()
   _ = desk.press("{line_up_second()}b{place(["100 0", "80 20"])}den\r")
-  expect desk.app.study.design.zones[2].shape_on(Fit.as_drawn())
-    == :polygon(Polygon { corners: [at(0, 0), at(0, 10), at(10, 10), at(10, 0)] })
+  expect desk.app.study.design.zones[2].shapes_on(Fit.as_drawn())
+    == [Shape.polygon(Polygon { corners: [at(0, 0), at(0, 10), at(10, 10), at(10, 0)] })]
 }
 
 test "marking new landmarks moves no zone" {
