@@ -306,10 +306,13 @@ pub fn App.answer(edit self) {
     :position => @put_cursor(parse_point(@typed)
       else fail Refusal { reason: "Type two numbers, as in 12.5 30" })
     :new_name(shape) => {
-      @study.add_zone(@typed, shape)
+      if @study.add_zone(@typed, shape) is some(joined) { @note_join(joined) }
       @sketch = none
     }
-    :other_name => @study.rename_zone(@zone, @typed)
+    :other_name => if @study.rename_zone(@zone, @typed) is some(joined) {
+      @note_join(joined)
+      @zone = joined  // Its old position may be another zone's now, which x would remove.
+    }
     :min_samples => {
       min_samples = parse_sample_count(@typed)
         else fail Refusal { reason: "Type a whole number, 1 or more." }
@@ -331,6 +334,10 @@ pub fn App.answer(edit self) {
 
   @question = none
   @settle()
+}
+
+fn App.note_join(edit self, zone: Size) {
+  @notice = "The two zones were joined as {@study.design.zones[zone].name}. Press u to undo."
 }
 
 fn parse_point(text: Str) -> Point? {

@@ -1,28 +1,10 @@
 // The test period and its bins, from the keys to the screen and the table. On the demo, the first
 // mouse is in the center from 14.5 to 20.8, 40.5 to 46.4 and 50.2 to 56.3 s, and is lost from 31.0
 // to 34.5 s.
-import csv
 import ./design { Design }
 import ./desk { Desk, down, has_row, left, right }
 import ./fixtures { demo_mouse, line_up_at_an_angle, place }
 import ./recording { Recording }
-
-// Types the keys, and returns these columns of the recording's rows in the table.
-fn Desk.rows_after(edit self, keys: Str, name: Str, headings: [Str]) -> List<Text> {
-  _ = @press(keys)
-  (design, batch) = (@app.study.design, @app.study.batch.value)
-  text = results.to_csv(design, batch, results.outcomes(design, batch))
-  var reader = csv.reader(text, ','), rows = List<Text>()
-  expect reader.next()
-  columns = headings.map(heading => reader.row.find(heading) else panic("there's no {heading}"))
-  while reader.next() {
-    if reader.row[0] == name {
-      rows.push(columns.map(column => reader.row[column]).join(" "))
-    }
-  }
-
-  rows
-}
 
 fn Desk.center_after(edit self, keys: Str, name: Str = "mouse1.csv") -> List<Text> {
   @rows_after(keys, name, [

@@ -1,4 +1,5 @@
 // Runs the view with no terminal, for the tests that type keys.
+import csv
 import extra/term_ui as ui
 import extra/tui { Frame }
 import ./app { App }
@@ -6,6 +7,7 @@ import ./design { Design }
 import ./fixtures { lined_up, nest_and_toy, turned_walk, walk }
 import ./map
 import ./recording { Recording }
+import ./results
 import ./study { Study }
 import ./view
 
@@ -51,6 +53,23 @@ pub fn Desk.numbers_after(edit self, keys: Str, name: Str = "new") -> Text {
   _ = @press(keys)
   zone = @app.study.design.find_zone(name) else panic("there's no such zone")
   fixtures.counts(@app.tally(zone) else panic("it wasn't scored"))
+}
+
+// Types the keys, and returns these columns of the recording's rows in the table.
+pub fn Desk.rows_after(edit self, keys: Str, name: Str, headings: [Str]) -> List<Text> {
+  _ = @press(keys)
+  (design, batch) = (@app.study.design, @app.study.batch.value)
+  text = results.to_csv(design, batch, results.outcomes(design, batch))
+  var reader = csv.reader(text, ','), rows = List<Text>()
+  expect reader.next()
+  columns = headings.map(heading => reader.row.find(heading) else panic("there's no {heading}"))
+  while reader.next() {
+    if reader.row[0] == name {
+      rows.push(columns.map(column => reader.row[column]).join(" "))
+    }
+  }
+
+  rows
 }
 
 // Types the keys, and returns the map alone, with its styles.

@@ -2,7 +2,7 @@
 // this module, which scores the open recording again.
 part study_spec
 
-import ./design { Design, LinedUp, Zone, ZoneName }
+import ./design { Design, LinedUp, Zone, ZoneName, ZonePart }
 import ./fit { Fit, Landmarks }
 import ./geometry { Coordinate, Shape }
 import ./recording { Readable, Recording }
@@ -159,20 +159,32 @@ pub fn Study.ready_to_draw(self) -> (Design, Fit) {
   (Design { ..@design, recordings: Map.of_pairs([(fingerprint, only)]) }, only.fit)
 }
 
-// `shape` is in the open recording's coordinates.
-pub fn Study.add_zone(edit self, typed_name: Str, shape: Shape) {
-  // On the recording that it's drawn on, the new zone is exactly the shape that was drawn.
+// `shape` is in the open recording's coordinates. If a zone has the name already, the shape is
+// joined to it, and its position is returned.
+pub fn Study.add_zone(edit self, typed_name: Str, shape: Shape) -> Size? {
+  // On the recording that it's drawn on, the new part is exactly the shape that was drawn.
   claim if succeeds {
-    @fit() is some(fit) and @design.zones.last()?.shapes_on(fit) == [shape]
+    @fit() is some(fit)
+      and @design.zones.get(result else (old @design.zones).size) is some(zone)
+      and zone.parts.last()?.shape_on(fit) == shape
   }
 
+  claim if succeeds { is_drawn_on(old self, @design) }
   claim if succeeds {
-    is_drawn_on(old self, @design)
-      and @design.zones.last() is some(added)
-      and @design.zones == old @design.zones + [added]
-      and added.parts is [only]
-      and only.shape == shape
-      and only.drawn_on == @fit()
+    (before, name) = (old @design.zones, typed_name.trim())
+    @fit() is some(drawn_on)
+      and if result is some(joined) {
+        before.get(joined)?.name == name
+          and @design.zones.get(joined) is some(zone)
+          and @design.zones == before.with_item_at(joined, zone)
+          and zone.name == name
+          and zone.parts == before[joined].parts + [ZonePart { shape, drawn_on }]
+      } else {
+        @design.zones.last() is some(added)
+          and @design.zones == before + [added]
+          and added.name == name
+          and added.parts == [ZonePart { shape, drawn_on }]
+      }
   }
 
   (design, fit) = @ready_to_draw()
@@ -182,15 +194,18 @@ pub fn Study.add_zone(edit self, typed_name: Str, shape: Shape) {
     fail Refusal { reason: "That's too far from the landmarks." }
   }
 
-  zone = Zone(@free_name(typed_name), shape, fit)
-
-  // allow(slow-guard): a design has few zones.
-  @change(Design { ..design, zones: design.zones + [zone] })
+  added = Zone(parse_name(typed_name), shape, fit)
+  namesake = design.find_zone(added.name)
+  var zones = design.zones
+  if namesake is some(other) { zones[other].parts.append(added.parts) } else { zones.push(added) }
+  @change(Design { ..design, zones })  // allow(slow-guard): a design has few zones.
+  namesake
 }
 
-pub fn Study.rename_zone(edit self, zone: Size, typed_name: Str) {
+// If another zone has the name, the two are joined, and the position of the result is returned.
+pub fn Study.rename_zone(edit self, zone: Size, typed_name: Str) -> Size? {
   require zone < @design.zones.size
-  claim if succeeds {
+  claim if succeeds and result is none {
     @design.zones.get(zone) is some(renamed)
       and renamed.name == typed_name.trim()
       and @design.zones == (old @design.zones).with_item_at(zone, Zone {
@@ -199,9 +214,18 @@ pub fn Study.rename_zone(edit self, zone: Size, typed_name: Str) {
       })
   }
 
-  var zones = @design.zones
-  if typed_name.trim() != zones[zone].name { zones[zone].name = @free_name(typed_name) }
+  name = parse_name(typed_name)
+  var zones = @design.zones, joined: Size? = none
+  zones[zone].name = name
+  if @design.find_zone(name) is some(other) and other != zone {
+    (earlier, later) = (min(zone, other), max(zone, other))
+    parts = zones.remove(later).parts
+    zones[earlier].parts.append(parts)
+    joined = earlier
+  }
+
   @change(Design { ..@design, zones })  // allow(slow-guard): a design has few zones.
+  joined
 }
 
 pub fn Study.remove_zone(edit self, zone: Size) {
@@ -347,9 +371,7 @@ fn Study.use_fit(edit self, fit: Fit, for_the_rest: Bool) {
   @change(design)
 }
 
-fn Study.free_name(self, typed: Str) -> ZoneName {
-  name = ZoneName.of(typed.trim())
+fn parse_name(typed: Str) -> ZoneName {
+  ZoneName.of(typed.trim())
     else fail Refusal { reason: "A name can't be blank, or have a > or a control character." }
-  if @design.find_zone(name) is not none { fail Refusal { reason: "That name is taken." } }
-  name
 }

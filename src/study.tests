@@ -49,7 +49,7 @@ fn Job.study(self) -> Study? {
   study.mark(try landmarks_at(@on_drawing))
   study.open(1)
   study.line_up(try landmarks_at(@on_recording))
-  study.add_zone("new", @shape())
+  _ = study.add_zone("new", @shape())
   study
 }
 

@@ -76,7 +76,6 @@ test "a slip is refused with the reason, and the design stays as it was" {
   before = desk.app.study.design
   (keys, reason) = each(
     ("b\r{right}\r", "no area"),
-    ("c\r{right}\rtoy\r", "That name is taken."),
     ("c\r{right}\ra>b\r", "A name can't"),
     ("j1 2 3\r", "Type two numbers"),
     ("j1 2e9\r", "Type two numbers"),
@@ -85,7 +84,7 @@ test "a slip is refused with the reason, and the design stays as it was" {
     ("]l", "First press m"),
     ("]m", "Line this recording up"),
     ("[A", "can't be read"),
-    ("\tntoy\r", "That name is taken."),
+    ("\tn \r", "A name can't"),
     ("s0\r", "Type a whole number"),
     ("g0.0001\r", "Type a number of seconds"),
     ("zabc\r", "Type one number"),
