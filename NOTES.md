@@ -118,6 +118,7 @@ None.
 
 ### The screen and the table
 - As in a video, y grows downward.
+- Each part of a zone has the zone's name on its top, moved aside if a landmark is in the way.
 - Setting the stand-in, or undoing that, resets the view and the cursor, as opening a recording
   does.
 - Unknown time is highlighted as a straight line from where the mouse was lost to where it was

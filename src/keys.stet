@@ -37,11 +37,11 @@ pub const reference: [(Str, Str); 22] = [
   ("Tab", "go to the scores, the order and the map"),
   (", .", "go through a number's pieces of track"),
   ("n x", "rename or remove the zone selected in the scores"),
+  ("", "to join two zones, give one the other's name"),
   ("[ ]", "previous or next recording"),
   ("t e", "show the table for the batch, or export it"),
-  ("u", "undo"),
   ("Esc", "cancel, go back or clear the highlight"),
-  ("q", "quit (each change is saved as you make it)"),
+  ("u q", "undo, or quit (each change is saved as you make it)"),
 ]
 
 // The keys that matter most at the moment.

@@ -45,15 +45,18 @@ fn Camera.recording(self) -> Recording {
   Recording.parse("{@name}.csv", text)
 }
 
-// A zone is a circle in the arena, given by its center and a point on its rim.
+// A zone's part is a circle in the arena, given by its center and a point on its rim.
 fn circle_at(place: Place) -> [(Int, Int); 2] { [(3 * place, 0), (3 * place + 2, 0)] }
 
 fn landmarks_at(place: Place) -> [(Int, Int); 2] { [(place, -1), (20, 5 * place)] }
 
+// A zone's name is z and a number.
+data Circles { name: Place, places: List<Place> }
+
 data Drawing {
   // For each recording, the camera that it's lined up as, which may be the wrong one.
   cameras: List<Camera?> = [Camera.above, none, none, none],
-  zones: List<Place> = [1],
+  zones: List<Circles> = [Circles { name: 1, places: [1] }],
   landmarks: Place = 0,
   rules: Rules = Rules { min_samples: 1 },
 }
@@ -67,7 +70,8 @@ type Job =
   | accept
   | accept_all
   | mark(Place)
-  | draw(Place)
+  | draw(Place, name: Place)
+  | rename(row: Place, name: Place)
   | remove
   | stay(Place)
   | gap(Place)
@@ -99,10 +103,14 @@ fn Model.perform(edit self, job: Job) -> Text {
       drawing.landmarks = place
       "m{(own else return "").keys_for(landmarks_at(place))}"
     }
-    :draw(place) => {
-      if drawing.zones.has(place) { return "" }
-      drawing.zones.push(place)
-      "c{(own else return "").keys_for(circle_at(place))}z{place}\r"
+    :draw(place, name) => {
+      drawing.zones.push(Circles { name, places: [place] })
+      "c{(own else return "").keys_for(circle_at(place))}z{name}\r"
+    }
+    :rename(row, name) => {
+      if row >= drawing.zones.size { return "" }
+      drawing.zones[row].name = name
+      "\t{up.repeat(3)}{down.repeat(row)}nz{name}\r{escape}{escape}"
     }
     :remove => {
       if drawing.zones.size < 2 { return "" }
@@ -123,8 +131,16 @@ fn Model.perform(edit self, job: Job) -> Text {
     }
   }
 
+  drawing.zones = by_name(drawing.zones)
   @drawing = drawing
   keys
+}
+
+// Zones that share a name are one, in the place of the first.
+fn by_name(zones: [Circles]) -> List<Circles> {
+  var places = Map<Place, List<Place>>()
+  for zone in zones { places.get_or_insert(zone.name, []).extend(zone.places) }
+  places.map((name, own) => Circles { name, places: own })
 }
 
 fn Camera.circle(self, place: Place) -> Shape {
@@ -136,7 +152,8 @@ fn Camera.circle(self, place: Place) -> Shape {
 fn Drawing.score(self, recording: Size) -> Score? {
   camera = try @cameras[recording]
   :readable(file) = Camera.all[recording].recording().contents else panic("it can be read")
-  Score(file.track(none).value, @zones.map(place => [camera.circle(place)]), @rules)
+  shapes = @zones.map(zone => zone.places.map(place => camera.circle(place)))
+  Score(file.track(none).value, shapes, @rules)
 }
 
 fn cells(score: Score?, zone: Size) -> Text {
@@ -166,8 +183,8 @@ fn check_jobs(jobs: [Job]) {
 
     expected = model.drawing.score(model.open)
     expect desk.app.study.score() == expected
-    for zone, place in model.drawing.zones {
-      expect has_row(screen, "z{place} {cells(expected, zone)}")
+    for zone, circles in model.drawing.zones {
+      expect has_row(screen, "z{circles.name} {cells(expected, zone)}")
     }
   }
 
@@ -179,7 +196,7 @@ fn check_jobs(jobs: [Job]) {
   }
 }
 
-test "the numbers follow lining up, drawing and undo, in any order" (jobs: Jobs) {
+test "the numbers follow lining up, drawing, joining and undo, in any order" (jobs: Jobs) {
   set_time_limit(120s)
   check_jobs(jobs)
 }
@@ -193,11 +210,13 @@ test "the numbers follow any two jobs and their undoing, on a recording that's a
     :accept,
     :accept_all,
     :mark(2),
-    :draw(3),
+    :draw(3, 3),
+    :draw(0, 1),
+    :rename(0, 2),
     :remove,
     :stay(1),
     :gap(1),
     :undo,
   ]
-  check_jobs([:previous, :line_up(:angled), :draw(2), each(jobs), each(jobs), :undo, :undo])
+  check_jobs([:previous, :line_up(:angled), :draw(2, 2), each(jobs), each(jobs), :undo, :undo])
 }

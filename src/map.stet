@@ -1,6 +1,7 @@
 // The picture of the open recording: its track, the zones over it and the cursor.
 import extra/tui { Color, Frame, Style }
 import ./app { App }
+import ./fit { Landmarks }
 import ./geometry { Point, Shape }
 import ./plot { Plot }
 import ./schedule { Period }
@@ -38,19 +39,28 @@ pub fn draw(edit frame: Frame, app: App) {
   }
 
   plot.paint(edit frame)
+  marks = landmark_cells(plot, design.landmarks_on(fit))
   for zone, own in shapes {
     for shape in own {
-      draw_name(edit frame, plot, shape, design.zones[zone].name, zone_style(zone))
+      draw_name(edit frame, plot, shape, design.zones[zone].name, zone_style(zone), marks)
     }
   }
 
   if app.is_on_map { draw_cursor(edit frame, app) }
-  if design.landmarks_on(fit) is some(shown) {
-    for (number, point) in [("1", shown.first), ("2", shown.second)] {
-      (column, row) = plot.cell_of(point) else continue
-      frame.put(column, row, number, landmark_style)
-    }
+  for mark in marks {
+    frame.put(mark.column, mark.row, "{mark.number}", landmark_style)
   }
+}
+
+data LandmarkCell { number: Int, column: Int, row: Int }
+
+// Returns those that are on the screen.
+fn landmark_cells(plot: Plot, landmarks: Landmarks?) -> List<LandmarkCell> {
+  shown = landmarks else return []
+  [(1, shown.first), (2, shown.second)].filter_map(((number, point)) => {
+    (column, row) = try plot.cell_of(point)
+    LandmarkCell { number, column, row }
+  })
 }
 
 fn draw_cursor(edit frame: Frame, app: App) {
@@ -80,10 +90,25 @@ fn draw_sketch(edit plot: Plot, sketch: Sketch, cursor: Point) {
   for i, point in sketch.points { plot.line(point, sketch.points.get(i + 1) else cursor) }
 }
 
-// Writes the name on the top of the shape, where it hides the least.
-fn draw_name(edit frame: Frame, plot: Plot, shape: Shape, name: Str, style: Style) {
+// Writes the name on the top of the shape, where it hides the least, and beside any landmark there.
+fn draw_name(
+  edit frame: Frame,
+  plot: Plot,
+  shape: Shape,
+  name: Str,
+  style: Style,
+  marks: [LandmarkCell],
+) {
   extremes = shape.extremes()
   top = extremes.map(point => point.y).min() else panic("a shape has points")
   (column, row) = plot.cell_of(Point { ..Viewport.fitting(extremes).center(), y: top }) else return
-  frame.put(max(column - tui.display_width(name) / 2, 0), row, name, style)
+  width = tui.display_width(name)
+  var start = max(column - width / 2, 0)
+  if marks.first_where(mark => mark.row == row and start <= mark.column < start + width)
+      is some(mark) {
+    fits_before = mark.column >= width
+    start = if mark.column > column and fits_before { mark.column - width } else { mark.column + 1 }
+  }
+
+  frame.put(start, row, name, style)
 }

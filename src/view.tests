@@ -440,7 +440,7 @@ test "? lists the keys" {
   var desk = Desk.with_zones()
   screen = desk.press("?")
   expect keys.reference.all(((key, action)) => screen.contains("{key.pad_end(9)}{action}"))
-  expect screen.contains("Keys (Esc closes this)")
+  expect screen.contains("Keys (Esc closes this)") and screen.contains("to join two zones")
   expect not desk.press(escape).contains("rename")
 }
 
@@ -473,6 +473,7 @@ test "whatever is pressed, the scores are those of the design and the recording"
     "i2\r",
     "i1\r>>",
     "name\r",
+    "toy\r",
     line_up_second(),
     "c\r{shift_right}\r{choices.size}\r",
   ]

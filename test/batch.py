@@ -39,6 +39,9 @@ ZONES = {
 ANGLED = 3 + 2j
 SPOT = [(60, -50), (85, -50)]
 
+# The last zone is all of these joined. Some of them overlap, and some were drawn on other cameras.
+JOINED = ["spot", "toy", "center"]
+
 
 def filmed(camera, x, y):
     a, b = int(camera.real), int(camera.imag)
@@ -97,6 +100,7 @@ def find_visits(rows, camera):
 
     zones = {}
     tests = {name: holds for name, (_, holds) in ZONES.items()} | {"spot": spot_holds(camera)}
+    tests["joined"] = lambda x, y: any(tests[name](x, y) for name in JOINED)
     for name, holds in tests.items():
         zones[name] = []
         for stretch in stretches:
@@ -165,6 +169,8 @@ def check_table(batch, found_visits, stand_in=None, starts=(0, 0, 0, 0), duratio
         zones = [{"name": name, "shape": shape} for name, (shape, _) in ZONES.items()]
         spot = {"kind": "circle", "center": point(*SPOT[0]), "rim": point(*SPOT[1])}
         zones.append({"name": "spot", "shape": spot, "drawn_on": fit(ANGLED)})
+        parts = [{key: zone[key] for key in zone if key != "name"} for zone in zones if zone["name"] in JOINED]
+        zones.append({"stet_version": 2, "name": "joined", "parts": parts})
         rules = {"min_samples": STAY, "max_gap": MAX_GAP_MS / 1000}
         settings = {
             "stand_in": stand_in,
