@@ -137,6 +137,24 @@ pub fn outcome(design: Design, recording: Recording) -> Outcome {
   }
 }
 
+// The harm: no change to the other zones, such as joining two of them, moves a zone's numbers on
+// any recording.
+pub proof fn a_zone_is_scored_by_itself(
+  a: Design,
+  b: Design,
+  recording: Recording,
+  i: Size,
+  j: Size,
+) {
+  require a.rules == b.rules and a.stand_in == b.stand_in and a.recordings == b.recordings
+  require a.starts == b.starts and a.duration == b.duration and a.bin_length == b.bin_length
+  require i < a.zones.size and j < b.zones.size and a.zones[i] == b.zones[j]
+  claim if outcome(a, recording) is :scored(before, planned)
+      and outcome(b, recording) is :scored(after, replanned) {
+    before.zones[i] == after.zones[j] and planned == replanned
+  }
+}
+
 pub fn Outcome.is_short(self) -> Bool { self is :scored(_, planned) and planned.shortfall() > 0 }
 
 pub fn Outcome.status(self) -> Text {

@@ -170,6 +170,7 @@ pub fn Study.add_zone(edit self, typed_name: Str, shape: Shape) -> Size? {
   }
 
   claim if succeeds { is_drawn_on(old self, @design) }
+  claim @design == Design { ..old @design, zones: @design.zones, recordings: @design.recordings }
   claim if succeeds {
     (before, name) = (old @design.zones, typed_name.trim())
     @fit() is some(drawn_on)
@@ -205,6 +206,24 @@ pub fn Study.add_zone(edit self, typed_name: Str, shape: Shape) -> Size? {
 // If another zone has the name, the two are joined, and the position of the result is returned.
 pub fn Study.rename_zone(edit self, zone: Size, typed_name: Str) -> Size? {
   require zone < @design.zones.size
+  claim succeeds == (ZoneName.of(typed_name.trim()) is not none)
+  claim @design == Design { ..old @design, zones: @design.zones }
+  claim if succeeds {
+    before = old @design.zones
+    (result is none)
+      == every other in 0..before.size { other == zone or before[other].name != typed_name.trim() }
+  }
+
+  claim if succeeds and result is some(joined) {
+    before = old @design.zones
+    every other in 0..before.size {
+      if other != zone and before[other].name == typed_name.trim() {
+        joined == min(zone, other)
+          and are_joined(before, @design.zones, joined, max(zone, other), typed_name.trim())
+      }
+    }
+  }
+
   claim if succeeds and result is none {
     @design.zones.get(zone) is some(renamed)
       and renamed.name == typed_name.trim()

@@ -1,5 +1,15 @@
-// The terms of the claims about lining a study's recordings up.
+// The terms of the claims about joining a study's zones, and lining its recordings up.
 part of study
+
+// The two zones are now one of this name, with the parts of both, in the place of the earlier. The
+// rest are as they were.
+spec fn are_joined(before: [Zone], after: [Zone], earlier: Size, later: Size, name: Str) -> Bool {
+  earlier < later < before.size
+    and after.get(earlier) is some(joined)
+    and after == before.without(later).with_item_at(earlier, joined)
+    and joined.name == name
+    and joined.parts == before[earlier].parts + before[later].parts
+}
 
 spec fn has_fingerprint(recording: Recording, fingerprint: Str) -> Bool {
   recording.contents is :readable(file) and file.fingerprint == fingerprint
