@@ -18,7 +18,12 @@ pub type ZoneScore { pub readonly pieces: List<Piece>, pub readonly length: Elap
 pub fn ZoneScore.new(track: Track, shapes: [Shape], rules: Rules) -> ZoneScore {
   claim is_zone_score(result, track, shapes, rules)
 
-  is_inside = track.samples.map(sample => shapes.any(shape => shape.contains(sample.position)))
+  is_inside = if shapes is [only] {
+    track.samples.map(sample => only.contains(sample.position))  // This is faster than the loop.
+  } else {
+    track.samples.map(sample => shapes.any(shape => shape.contains(sample.position)))
+  }
+
   pieces = timeline.cut(track, is_inside, rules)
   proof timeline_is_in_sequence(pieces, track, is_inside, rules)
   ZoneScore { pieces, length: track.length }
