@@ -228,6 +228,21 @@ test "a test's settings are saved, and a recording that's short doesn't fail the
     and Stdout.out.lines().count(row => row.contains("s short")) == 4
 }
 
+test "a join is saved over an older design, and is in the printed table" {
+  run_as_written()
+  Fs.files["design.json"] = copy fixtures.demo_design
+  Fs.files["one/1.csv"] = fixtures.demo_mouse(1).into_bytes()
+  Env.arguments = ["design.json", "one"]
+  Stdin.after(1s, "\tnSE\r")
+  Stdin.after(2s, "q")
+  expect main() == 0 and Stdout.out.contains("joined")
+  expect saved_zones() == ["SE", "toy", "NW", "NE", "SW"]
+
+  Stdout.out.clear()
+  Env.arguments.push("--table")
+  expect main() == 0 and Stdout.out.contains(",90.000,6,23.500,63.000,3.500,14.500,")
+}
+
 test "an earlier table or a hidden file in the folder isn't taken for a recording" {
   Env.arguments.push("--table")
   Fs.files["mice/b.CSV"] = results.to_csv(nest_and_toy(), [], []).into_bytes()
