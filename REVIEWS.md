@@ -40,3 +40,47 @@ README.md or NOTES.md allows each of these. The first three change a number with
 Two limits that the owner has settled still behave as described: `"1,002"` in a file with no points
 is scored as 1.002, and a stand-in is a position until `z` is set. Likewise, a German `1.002` in a
 file with no commas is scored as just over 1.
+
+## 2027-01-08, at 302aad6 (where the last review didn't look)
+**One small bug, on the map. No wrong number was found.**
+
+### The bug: one zone's name hides another's
+- **Input:** In the demo, rename NW, NE, SW and SE to `corner`. Then draw a strip along each wall,
+  as boxes from 0 0 to 50 5, 0 45 to 50 50, 0 0 to 5 50 and 45 0 to 50 50, and name each `wall`.
+- **Right answer:** All four corners can still be read as `corner`. NOTES.md lets zones overlap, and
+  says that each part has the zone's name on its top. The ticket asks for that too.
+- **What it did:** At 80 by 24, the top row's labels read `waller`, `wall` and `corwall`. A larger
+  terminal doesn't help: at 120 by 40, they're `wallrner`, `wall` and `cornewall`.
+- A name can vanish altogether, with no join. In the demo, draw a circle with its center at 35 15
+  and its edge at 42 15, and name it `near`. `toy` is then nowhere on the map, even at 200 by 50.
+
+### What was tried
+All of it was on the built program, in a terminal or with `--table`.
+- Bins, latencies and the order, against a separate model: 3,200 short random recordings, with tied
+  times, events on a bin's edge, negative and epoch times, a stand-in, joined zones and a quarter
+  turn. All 8,732 rows matched.
+- Designs drawn in builds of dee9eb2, d2201cf and e128940 give the same numbers today, and can be
+  joined. Those builds refuse today's designs. Another program's JSON, or a misspelled setting, is
+  refused too.
+- `w` in each kind of dialog while the alarm is up, pasted text, function and keypad keys, floods of
+  arrows, Ctrl-Z, Ctrl-C, a hangup, and SIGTERM with an unsaved design. Nothing was lost.
+- A dozen wrong command lines, files in the styles of R and NumPy, and odd ways to write a number.
+- 3,000 one-minute recordings opened in 0.3 s, and were exported with bins of 1 s in 0.7 s. With
+  sixty of two hours, a key took about 20 ms before a 78 MB export and 40 ms after it.
+
+### For the owner to decide
+These are besides the five above. No rule forbids them, but each can give a misleading number.
+
+1. **Should `u` say what it took back?** In the demo, type `f20.8` and Enter, then `]` and `u`. The
+   screen doesn't change at all, so it invites another `u`. But mouse1.csv's start is back at 0 and
+   saved, its center has 3 visits instead of 2, and there's no redo.
+2. **Should an export notice that the folder has changed?** Open a folder while the tracker has
+   written 29.8 s of a recording, let it finish and add another, and press `A` and `e`. The screen
+   says `scored: 4 of 4`, with the 29.8 s as a whole recording and without the new file.
+3. **Should a track that's nowhere near the drawing get a warning?** In the demo, `A` also lines up
+   mouse3.csv, which is in pixels. It's exported as `scored`, with 0 visits to every zone. `A` asks
+   nothing, and an Up arrow whose bytes arrive 80 ms apart, as they might over a bad connection, is
+   read as Esc, `[` and `A`. The screen does then say that a recording was lined up.
+4. **Does a file ever hold two mice?** Merge mouse1.csv and mouse2.csv by time, with an `id` column.
+   Every time then comes twice, and the file is `scored` as one mouse with 1 center visit of
+   3.000 s. Apart, they have 3 visits of 18.300 s and 2 of 4.800 s.
