@@ -40,6 +40,11 @@ pub fn Desk.with_demo(recordings: List<Recording> = fixtures.demo_batch()) -> De
   Desk(Design.from_saved(fixtures.demo_design), recordings)
 }
 
+// Quits, and opens the saved design over these recordings.
+pub fn Desk.reopen(edit self, recordings: List<Recording>) {
+  self = Desk(Design.from_saved(@app.study.design.to_saved()), recordings)
+}
+
 // Types the keys, and returns what's then on the screen.
 pub fn Desk.frame_after(edit self, keys: Str) -> Frame {
   @session.send_keys(keys, uses_alt: false)
@@ -70,6 +75,12 @@ pub fn Desk.rows_after(edit self, keys: Str, name: Str, headings: [Str]) -> List
   }
 
   rows
+}
+
+// Types the keys, and returns the status and the center's numbers in the recording's first row.
+pub fn Desk.center_row_after(edit self, keys: Str, name: Str) -> Text {
+  headings = ["status", "center visits", "center inside_s", "center outside_s", "center unknown_s"]
+  @rows_after(keys, name, headings)[0].trim()
 }
 
 // Types the keys, and returns the map alone, with its styles.
