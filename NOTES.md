@@ -29,6 +29,8 @@ None.
 14. Joining two zones changes no other zone's numbers.
 15. A design in which nothing is joined, such as an older one, gives the table that it gave before
     zones could be joined.
+16. A start that I set never turns into another without my being told. Undo counts as my own change,
+    and README.md has the edits that can't be noticed.
 
 ## Other rules
 ### Recordings
@@ -78,7 +80,12 @@ None.
 - The duration is over 0, and a bin is at least 1 s. Both cover the whole batch. Without a duration,
   a test runs to its recording's end. Bins run from the test's start, and the last may be shorter.
 - The three settings are read as the gap is: with a point or a decimal comma, and rounded to a
-  millisecond. A blank answer clears one, and a start of 0 is the same as none.
+  millisecond. A blank answer clears one, and a start of 0 is the same as none, except as below.
+- A file with no start of its own is asked for one if a start was set under its name for other
+  contents. Until then it has no test and no bins, and the map has its whole track. A start counts
+  as set under the name of each identical file in the batch.
+- Under such a name, 0 or a blank answer is a start like any other, so the next edit asks again,
+  with `was 0.000 s`. Elsewhere it clears the start, and an edit asks nothing.
 - A recording that ends too soon is scored as far as it goes, and its status says how short it is.
   It counts as scored. One that a hand-edited design starts too late isn't scored, and says so.
 - Visits and gaps are found on the whole recording. Their time is then divided exactly at the edges,
@@ -125,7 +132,7 @@ None.
   found. Otherwise no line is drawn there.
 - The scores, the order and the map's track are those of the period that's shown, and a visit's
   times in the order are cut to it. The view and the bar below the map cover the whole recording.
-- `>` and `<` go round the whole test and as many bins as any readable recording has. A recording
+- `>` and `<` go round the whole test and as many bins as any recording's test has. A recording
   that lacks the bin has no numbers and no track there. If a change leaves no recording with that
   bin, the whole test is shown.
 - Over the batch's table, the period's times and the start are those of the selected recording. A

@@ -116,10 +116,10 @@ pub fn App.step_bin(edit self, steps: Int) {
   @settle()
 }
 
-// The period of the open recording that's shown, which is none if it lacks the bin.
+// The period of the open recording that's shown, which is none if it lacks the bin or a start.
 pub fn App.period(self) -> Period? {
   claim if @study.recording().contents is :readable(file)
-      and @study.design.schedule_of(file) is some(planned) {
+      and @study.design.schedule_of(@study.recording().name, file) is some(planned) {
     result == planned.period(@bin)
   } else {
     result is none

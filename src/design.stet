@@ -79,6 +79,9 @@ pub fn Zone.shapes_on(self, fit: Fit) -> List<Shape>? {
 // `file` is only a note for whoever reads the design.
 pub data LinedUp { file: Text, fit: Fit }
 
+// A start that was set while a file had these contents.
+pub data PastStart { fingerprint: Text, start: Elapsed }
+
 pub data Design {
   zones: List<Zone> = [],
   rules: Rules = Rules {},
@@ -91,9 +94,12 @@ pub data Design {
   // A recording is known by a hash of its contents. Trackers reuse names such as trial1.csv, and
   // one day's camera position must never be applied to another day's file.
   recordings: Map<Text, LinedUp> = Map(),
-  // When each test starts, by the same hash, if that isn't 0. It's kept apart from the lining up,
-  // since either can be set without the other.
+  // When each test starts, by the same hash, if that's been set. It's kept apart from the lining
+  // up, since either can be set without the other.
   starts: Map<Text, Elapsed> = Map(),
+  // The starts that were set under each file's name, oldest first. No test is run from these. They
+  // only show that a file may have lost its start by being edited.
+  starts_by_name: Map<Text, List<PastStart>> = Map(),
   duration: TestDuration? = none,
   bin_length: BinLength? = none,
 } where has_distinct_names(zones), "two zones have the same name"
@@ -118,10 +124,41 @@ pub fn Design.fit_of(self, fingerprint: Str) -> Fit? {
   @recordings.get(fingerprint)?.fit
 }
 
-// Returns none if the test would start too late, as it can in a design that was edited by hand.
-pub fn Design.schedule_of(self, file: Readable) -> Schedule? {
+fn Design.starts_for_other_contents(self, name: Str, fingerprint: Str) -> List<PastStart> {
+  past = @starts_by_name.get(name) else return []
+  past.filter(each => each.fingerprint != fingerprint)
+}
+
+// For a file with no start of its own, returns the last that was set under its name for other
+// contents. Only the technician can tell whether that still fits.
+pub fn Design.start_in_doubt(self, name: Str, fingerprint: Str) -> Elapsed? {
+  if @starts.has(fingerprint) { return none }
+  @starts_for_other_contents(name, fingerprint).last()?.start
+}
+
+// `names` are the files that have these contents.
+pub fn Design.set_start(edit self, names: [Text], fingerprint: Str, start: Elapsed) {
+  // A start of 0 is the same as none, unless having none would put it in doubt.
+  if start == 0 and names.all(name => @starts_for_other_contents(name, fingerprint).is_empty()) {
+    _ = @starts.swap_remove(fingerprint)
+    for name in names { _ = @starts_by_name.swap_remove(name) }
+    return
+  }
+
+  @starts[fingerprint] = start
+  for name in names {
+    @starts_by_name[name] =
+      @starts_for_other_contents(name, fingerprint) + [PastStart { fingerprint, start }]
+  }
+}
+
+// Returns none if the start is in doubt, or too late, as it can be in a design that was edited by
+// hand.
+pub fn Design.schedule_of(self, name: Str, file: Readable) -> Schedule? {
   spec own_start = @starts.get(file.fingerprint) else 0
-  claim (result is none) == (own_start > 0 and own_start >= file.length())
+  claim (result is none)
+    == (@start_in_doubt(name, file.fingerprint) is not none
+      or (own_start > 0 and own_start >= file.length()))
   claim if result is some(planned) {
     planned.length == file.length()
       and planned.start == own_start
@@ -129,6 +166,7 @@ pub fn Design.schedule_of(self, file: Readable) -> Schedule? {
       and planned.bin_length == @bin_length
   }
 
+  if @start_in_doubt(name, file.fingerprint) is not none { return none }
   start = @starts.get(file.fingerprint) else 0
   if not can_start(start, file.length()) { return none }
   Schedule { length: file.length(), start, duration: @duration, bin_length: @bin_length }

@@ -4,7 +4,7 @@ import ./app { App }
 import ./fit { Landmarks }
 import ./geometry { Point, Shape }
 import ./plot { Plot }
-import ./schedule { Period }
+import ./schedule { Period, Schedule }
 import ./sketch { Sketch }
 import ./timeline { Rules }
 import ./track { Sample }
@@ -26,7 +26,15 @@ pub fn draw(edit frame: Frame, app: App) {
 
   var plot = Plot(frame.columns, frame.rows, app.viewport)
   plot.pick_pen(track_style)
-  if app.period() is some(period) { draw_track(edit plot, track.samples, period, design.rules) }
+
+  // A recording whose start is in doubt has no period, but its track is needed to line it up.
+  shown = if app.study.is_start_in_doubt() {
+    Schedule { length: track.length }.whole()
+  } else {
+    app.period()
+  }
+
+  if shown is some(period) { draw_track(edit plot, track.samples, period, design.rules) }
   for zone, own in shapes {
     plot.pick_pen(zone_style(zone))
     for shape in own { plot.outline(shape) }

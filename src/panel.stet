@@ -78,6 +78,10 @@ pub fn measure_columns(time_width: Size) -> List<Column> {
 
 fn advice(design: Design, outcome: Outcome) -> Text {
   if outcome is :unreadable(_) { return "This recording gets no numbers." }
+  if outcome is :start_in_doubt(_) {
+    return "Press f to set this test's start again. The file has changed since it was set."
+  }
+
   if design.zones.is_empty() {
     return "Draw a zone: press b for a box, c for a circle, r for a ring or p for a polygon."
   }

@@ -110,6 +110,7 @@ pub type Outcome =
   | scored(Score, Schedule)
   | not_lined_up
   | out_of_range
+  | start_in_doubt(was: Elapsed)
   | starts_too_late
   | unreadable(Text)
 
@@ -121,11 +122,13 @@ pub fn outcome(design: Design, recording: Recording) -> Outcome {
       none => result is :not_lined_up
       some(own) => if any zone in design.zones { zone.shapes_on(own.fit) is none } {
         result is :out_of_range
-      } else if design.schedule_of(file) is none {
+      } else if design.start_in_doubt(recording.name, file.fingerprint) is some(was) {
+        result is :start_in_doubt(given) and given == was
+      } else if design.schedule_of(recording.name, file) is none {
         result is :starts_too_late
       } else {
         result is :scored(score, planned)
-          and planned == design.schedule_of(file)
+          and planned == design.schedule_of(recording.name, file)
           and is_score(score, file.track(design.stand_in).value, design, own.fit)
       }
     }
@@ -136,7 +139,11 @@ pub fn outcome(design: Design, recording: Recording) -> Outcome {
     :readable(file) => {
       fit = design.fit_of(file.fingerprint) else return :not_lined_up
       shapes = design.shapes(fit) else return :out_of_range
-      planned = design.schedule_of(file) else return :starts_too_late
+      if design.start_in_doubt(recording.name, file.fingerprint) is some(was) {
+        return :start_in_doubt(was)
+      }
+
+      planned = design.schedule_of(recording.name, file) else return :starts_too_late
       :scored(Score(file.track(design.stand_in).value, shapes, design.rules), planned)
     }
   }
@@ -168,6 +175,7 @@ pub fn Outcome.status(self) -> Text {
     :scored(_, _) => "scored"
     :not_lined_up => "not lined up"
     :out_of_range => "its landmarks put a zone beyond ±1,000,000"
+    :start_in_doubt(was) => "start to be set again (was {was} s)"
     :starts_too_late => "it ends before its test starts"
     :unreadable(reason) => "unreadable: {reason}"
   }

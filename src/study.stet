@@ -56,7 +56,9 @@ pub type Study {
   }
 
   // Nothing else changes when a test starts.
-  claim every pub method except [set_start, undo] { @design.starts == old @design.starts }
+  claim every pub method except [set_start, undo] {
+    @design.starts == old @design.starts and @design.starts_by_name == old @design.starts_by_name
+  }
 
 // Why a change can't be made, in words for the technician.
 pub data Refusal { reason: Text }
@@ -75,7 +77,11 @@ fn track_of(design: Design, recording: Recording) -> Frozen<Track>? {
 }
 
 fn schedule_of(design: Design, recording: Recording) -> Schedule? {
-  if recording.contents is :readable(file) { design.schedule_of(file) } else { none }
+  if recording.contents is :readable(file) {
+    design.schedule_of(recording.name, file)
+  } else {
+    none
+  }
 }
 
 pub fn Study.open(edit self, position: Size) {
@@ -95,6 +101,11 @@ pub fn Study.score(self) -> read Score? {
 
 // A recording has one whether or not it's lined up.
 pub fn Study.schedule(self) -> Schedule? { schedule_of(@design, @recording()) }
+
+pub fn Study.is_start_in_doubt(self) -> Bool {
+  @recording().contents is :readable(file)
+    and @design.start_in_doubt(@recording().name, file.fingerprint) is not none
+}
 
 // The most bins that any recording has.
 pub fn Study.bin_count(self) -> Size {
@@ -280,21 +291,22 @@ pub fn Study.set_start(edit self, start: Elapsed) {
     fails
   }
 
-  claim @design == Design { ..old @design, starts: @design.starts }
+  claim @design
+    == Design { ..old @design, starts: @design.starts, starts_by_name: @design.starts_by_name }
 
   file = @file()
   if not can_start(start, file.length()) {
     fail Refusal { reason: "It has to be before the recording ends, at {file.length()} s." }
   }
 
-  var starts = @design.starts
-  if start == 0 {
-    _ = starts.swap_remove(file.fingerprint)
-  } else {
-    starts[file.fingerprint] = start
-  }
+  // Identical files share the start, so an edit to any of them would lose it.
+  holders = @batch.value.filter(other => {
+    other.contents is :readable(same) and same.fingerprint == file.fingerprint
+  })
 
-  @change(Design { ..@design, starts })
+  var design = @design
+  design.set_start(holders.map(holder => holder.name), file.fingerprint, start)
+  @change(design)
 }
 
 pub fn Study.set_duration(edit self, duration: TestDuration?) {

@@ -35,6 +35,7 @@ spec fn has_same_drawing(a: Design, b: Design) -> Bool {
     and a.landmarks == b.landmarks
     and a.marked_on == b.marked_on
     and a.starts == b.starts
+    and a.starts_by_name == b.starts_by_name
     and a.duration == b.duration
     and a.bin_length == b.bin_length
 }

@@ -155,14 +155,15 @@ fn title(app: App) {
   })
 }
 
-// Says which period the numbers are for, and whether the recording ends too soon.
+// Says which period the numbers are for, and what's amiss with the recording's test.
 fn period_line(app: App) {
+  outcome = app.study.outcome.value
   ui.row(gap: 2, () => {
     ui.label(period_text(app))
     if app.study.design.bin_length is not none { ui.label("< > bins", style: ui.theme().muted) }
     ui.spacer()
-    if app.study.outcome.value.is_short() {
-      ui.label(app.study.outcome.value.status(), style: notice_style)
+    if outcome.is_short() or outcome is :start_in_doubt(_) {
+      ui.label(outcome.status(), style: notice_style)
     }
   })
 }
