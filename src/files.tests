@@ -1,19 +1,12 @@
 // What an export does to the file that's in its way, in whole copies of the program.
-import server/scenarios { HostProcess, read_file, remove_file, run_command, wait, write_file }
+import server/scenarios { HostProcess, read_file, remove_file, wait, write_file }
 import ./design { Design }
 import ./fixtures { lined_up, nest_and_toy, walk }
-import ./lab { screen_of, start }
+import ./lab { export_demo, exported, press, printed_table, screen_of, start, wrote }
 import ./main
 
 const question = "Replace the earlier table?"
-const wrote = "Wrote the results to results.csv."
 const declined = "Nothing was exported."
-
-fn press(program: HostProcess, keys: Str) -> Text {
-  program.type_text(keys)
-  wait(1s)
-  screen_of(program)
-}
 
 fn asks(screen: Str) -> Bool { screen.contains(question) and screen.contains("results.csv") }
 
@@ -22,10 +15,6 @@ fn quit(program: HostProcess) {
   expect program.wait_for_exit(5s) == 0
 }
 
-fn exported() -> Text { read_file("results.csv") else panic("there's no table") }
-
-fn printed_table() -> Text { run_command("design.json mice --table").stdout }
-
 fn with_genotype(table_text: Str) -> Text {
   var edited = ""
   for i, line in table_text.lines() {
@@ -33,15 +22,6 @@ fn with_genotype(table_text: Str) -> Text {
   }
 
   edited
-}
-
-// Returns the run that has just exported the demo.
-fn export_demo() -> HostProcess {
-  write_file("design.json", fixtures.demo_design)
-  for (name, bytes) in fixtures.demo_mice { write_file("mice/{name}", bytes) }
-  program = start()
-  expect press(program, "e").contains(wrote)
-  program
 }
 
 test "an export asks before it wipes out a column that was added to the table" with scenarios {
