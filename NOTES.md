@@ -31,6 +31,8 @@ None.
     zones could be joined.
 16. A start that I set never turns into another without my being told. Undo counts as my own change,
     and README.md has the edits that can't be noticed.
+17. An export that's written is the table that `--table` would print from my design and the folder
+    at that moment.
 
 ## Other rules
 ### Recordings
@@ -147,6 +149,8 @@ None.
 - An export asks before it replaces an earlier table, unless the file already holds exactly the new
   one or exactly what this run last exported. It doesn't ask about a missing or empty file. A yes is
   for the file as it was when the question was put, so if it has changed, it's looked at afresh.
+- An export looks at the folder first, so it asks nothing if a recording has changed. Unreadable
+  files count as recordings there, and a folder that can't be listed stops it too.
 - A file that isn't a table is never replaced. A table is known by its first three headings, so one
   with a column added among those is left alone too.
 - The table is written for spreadsheets: it begins with a byte-order mark, and a name that could run

@@ -2,7 +2,7 @@
 import cores
 import io
 import ./design { Design }
-import ./recording { Recording }
+import ./recording { Recording, Source, fingerprint_of }
 import ./results
 
 // In words for the technician.
@@ -112,12 +112,11 @@ fn check_replaceable(path: Path, contents: [u8]?, new_table: [u8], replaceable: 
 
 // Reads the folder's .csv and .tsv files, in order of name, apart from tables of results.
 pub fn load_batch(folder: Path) -> List<Recording> {
-  names = io.list_names(folder) catch e {
+  names = recording_names(folder) catch e {
     fail Problem { message: "can't list the recordings: {e}" }
   }
 
-  loaded =
-    cores.map(names.filter(name => is_recording_name(name)), name => load_recording(folder, name))
+  loaded = cores.map(names, name => load_recording(folder, name))
   batch = loaded.filter_map(recording => recording)
   if batch.is_empty() {
     fail Problem { message: "{folder.display()} has no .csv or .tsv recordings" }
@@ -126,19 +125,69 @@ pub fn load_batch(folder: Path) -> List<Recording> {
   batch
 }
 
+// Fails unless loading the folder again would give this batch. A file's size and time could miss a
+// change, so each is read, but parsing it isn't needed.
+pub fn check_unchanged(folder: Path, batch: [Recording]) {
+  names = recording_names(folder) catch e {
+    fail out_of_date("the recordings can't be listed ({e.unquoted()})")
+  }
+
+  var found = Map<Text, Source>()
+  for name in names {
+    if read_source(folder, name) is some(source) { found[name] = source }
+  }
+
+  if first_change(batch, found) is some(change) { fail out_of_date(change) }
+}
+
+fn out_of_date(change: Str) -> NotExported { :failed("{change}. Open the program again") }
+
+// `found` has the recordings that the folder holds now, by name.
+fn first_change(batch: [Recording], found: Map<Text, Source>) -> Text? {
+  claim (result is none)
+    == ((every recording in batch { found.get(recording.name) == recording.source })
+      and every name, _ in found {
+        any recording in batch { recording.name == name }
+      })
+
+  known = Set.of(batch.map(recording => recording.name))
+  for name, _ in found {
+    if not known.has(name) { return "{name} has been added" }
+  }
+
+  for recording in batch {
+    source = found.get(recording.name) else return "{recording.name} is gone"
+    if source != recording.source { return "{recording.name} has changed" }
+  }
+
+  none
+}
+
+fn recording_names(folder: Path) -> List<Text> {
+  io.list_names(folder).filter(name => is_recording_name(name))
+}
+
 fn is_recording_name(name: Str) -> Bool {
   lower = name.lower_ascii()
   not name.starts_with(".") and (lower.ends_with(".csv") or lower.ends_with(".tsv"))
 }
 
 fn load_recording(folder: Path, name: Str) -> Recording? {
-  path: Path = "{folder}/{name}"
-  bytes = io.read(path) catch e {
-    return Recording { name, contents: :unreadable("{e.unquoted()}") }
-  }
+  bytes = read_recording(folder, name) catch e { return Recording.not_opened(name, e.unquoted()) }
+  Recording.parse(name, try bytes)
+}
 
+fn read_source(folder: Path, name: Str) -> Source? {
+  bytes = read_recording(folder, name) catch e { return :not_opened(e.unquoted()) }
+  :fingerprint(fingerprint_of(try bytes))
+}
+
+// Returns none if the file is a table of results.
+fn read_recording(folder: Path, name: Str) -> List<u8>? {
+  path: Path = "{folder}/{name}"
+  bytes = io.read(path)
   is_table = if bytes.is_empty() { is_our_output(path) } else { results.is_table(bytes) }
-  if is_table { none } else { Recording.parse(name, bytes) }
+  if is_table { none } else { bytes }
 }
 
 // After `--table > FILE`, the shell has made the table's file before there's anything in it. If

@@ -1,6 +1,8 @@
 // Helpers for the tests that run whole copies of the program on a simulated machine.
 import extra/tui
-import server/scenarios { HostProcess, becomes_true, read_file, run_command, start_command, wait, write_file }
+import server/scenarios {
+  HostProcess, becomes_true, read_file, run_command, start_command, wait, write_file,
+}
 import ./fixtures
 
 pub const wrote = "Wrote the results to results.csv."

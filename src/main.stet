@@ -42,7 +42,8 @@ fn write_files(edit state: State, options: Options) {
   claim state.app.alarm.is_empty() == (state.autosave.failure is none)
 
   if state.app.export is :wanted | :agreed(_) {
-    export(edit state, if options.out is some(file) { file.path() } else { "results.csv" })
+    out: Path = if options.out is some(file) { file.path() } else { "results.csv" }
+    export(edit state, options.folder.path(), out)
   }
 
   state.autosave.keep(options.design.path(), state.app.study.design)
@@ -58,7 +59,14 @@ fn write_files(edit state: State, options: Options) {
   }
 }
 
-fn export(edit state: State, path: Path) {
+fn export(edit state: State, folder: Path, path: Path) {
+  // No table is written until the folder has been found to hold just the batch that was scored.
+  claim before files.save_table(_, _, _) {
+    any files.check_unchanged(checked, batch) returned _ {
+      checked == folder and identical(batch, (old state).app.study.batch.value)
+    }
+  }
+
   // Only this run's own table, or one that has just had a yes, is given up. A yes is used once.
   claim before files.save_table(_, _, replaceable) {
     replaceable.own == old state.exported
@@ -74,7 +82,10 @@ fn export(edit state: State, path: Path) {
   outcomes = app.batch_table else panic("the table is opened before it's exported")
   new_table = results.to_csv(app.study.design, app.study.batch.value, outcomes.value).into_bytes()
   agreed = if replace(edit app.export, :idle) is :agreed(earlier) { earlier.contents } else { none }
-  files.save_table(path, new_table, Replaceable { own: state.exported, agreed }) catch problem {
+  {
+    files.check_unchanged(folder, app.study.batch.value)
+    files.save_table(path, new_table, Replaceable { own: state.exported, agreed })
+  } catch problem {
     match problem {
       :needs_yes(contents) => app.export = :asking(EarlierTable {
         file: "{path.display()}",

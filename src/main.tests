@@ -111,6 +111,18 @@ test "a recording that can't be opened still has its row" {
   expect main() == 1 and Stdout.out.lines()[2].starts_with("b.CSV,unreadable: ")
 }
 
+test "a recording that can't be opened stops an export only if it could be before" {
+  run_as_written()
+  Fs.denied.push("mice/b.CSV")
+  Stdin.after(1s, "e")
+  Stdin.after(2s, "q")
+  expect main() == 0 and Fs.files["results.csv"].utf8_lossy().contains("b.CSV,unreadable: ")
+
+  batch = files.load_batch("mice")
+  Fs.denied.push(each("mice/a.csv", "mice"))
+  expect files.check_unchanged("mice", batch) fails files.NotExported.failed(_)
+}
+
 test "an export that the disk refuses is reported" {
   run_as_written()
   Fs.free_bytes = 0

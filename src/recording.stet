@@ -5,7 +5,12 @@ import sha256
 import ./geometry { Coordinate }
 import ./track { Elapsed, Track }
 
-pub data Recording { name: Text, contents: Contents }
+pub data Recording { name: Text, contents: Contents, source: Source }
+
+// What was found in the file, even if that's no track, so that any change to it can be noticed.
+pub type Source = fingerprint(Text) | not_opened(reason: Text)
+
+pub fn fingerprint_of(bytes: [u8]) -> Text { codec.hex(sha256.sha256(bytes)) }
 
 pub type Contents = readable(Readable) | unreadable(Text)
 
@@ -26,11 +31,18 @@ pub fn Readable.track(self, stand_in: Coordinate?) -> Frozen<Track> {
 }
 
 pub fn Recording.parse(name: Str, bytes: [u8]) -> Recording {
+  fingerprint = fingerprint_of(bytes)
+  source = Source.fingerprint(fingerprint)
+
   // The columns that matter are ASCII, so the others may be in any encoding that extends it.
   parsed = track.parse(bytes.utf8_lossy()) catch problem {
-    return Recording { name, contents: :unreadable(problem.reason) }
+    return Recording { name, contents: :unreadable(problem.reason), source }
   }
 
-  fingerprint = codec.hex(sha256.sha256(bytes))
-  Recording { name, contents: :readable(Readable { fingerprint, as_read: Frozen.of(parsed) }) }
+  file = Readable { fingerprint, as_read: Frozen.of(parsed) }
+  Recording { name, contents: :readable(file), source }
+}
+
+pub fn Recording.not_opened(name: Str, reason: Str) -> Recording {
+  Recording { name, contents: :unreadable(reason), source: :not_opened(reason) }
 }

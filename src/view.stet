@@ -44,7 +44,7 @@ fn help_dialog(edit app: App) {
 
 fn status_line(app: App) {
   if app.question is none and not app.notice.is_empty() {
-    return ui.label(app.notice, style: notice_style)
+    return ui.text(app.notice, style: notice_style)
   }
 
   ui.label(if app.sketch is some(sketch) { sketch.instruction() } else { caption(app) })
