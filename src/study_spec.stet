@@ -15,15 +15,31 @@ spec fn has_fingerprint(recording: Recording, fingerprint: Str) -> Bool {
   recording.contents is :readable(file) and file.fingerprint == fingerprint
 }
 
-// The open recording now has this fit, and so, if `for_the_rest`, does each one in the batch that
-// had none. Every other recording is as it was, whether or not it's in the batch.
+// There are zones and the mouse was seen, but with this fit it's never in one.
+spec fn is_astray(recording: Recording, design: Design, fit: Fit) -> Bool {
+  :readable(file) = recording.contents else return false
+  samples = file.track(design.stand_in).samples
+  not design.zones.is_empty() and not samples.is_empty() and every zone in design.zones {
+    zone.shapes_on(fit) is some(shapes) and every shape in shapes {
+      every sample in samples { not geometry.holds(shape, sample.position) }
+    }
+  }
+}
+
+// The open recording now has this fit. If it's `for_the_rest`, then instead each one in the batch
+// does that had none and isn't astray. Every other recording is as it was, whether or not it's in
+// the batch.
 spec fn is_given_fit(before: Study, after: Study, fit: Fit, for_the_rest: Bool) -> Bool {
   every fingerprint: Text {
     had = before.design.fit_of(fingerprint)
-    is_given = has_fingerprint(before.batch.value[before.current], fingerprint)
-      or (for_the_rest
-        and had is none
-        and any other in before.batch.value { has_fingerprint(other, fingerprint) })
+    is_given = if for_the_rest {
+      had is none and any other in before.batch.value {
+        has_fingerprint(other, fingerprint) and not is_astray(other, before.design, fit)
+      }
+    } else {
+      has_fingerprint(before.batch.value[before.current], fingerprint)
+    }
+
     after.design.fit_of(fingerprint) == if is_given { fit } else { had }
   }
 }
