@@ -106,6 +106,8 @@ None.
 - The recording that a blank drawing is begun on is lined up already. Any other has to be lined up
   before it can be drawn on. If a drawing with no zones or landmarks is begun again on a recording
   that isn't lined up, the others have to be lined up afresh.
+- `A` judges a track by all of its positions, even outside the test, but not by stand-ins. One in a
+  zone is enough, though it makes no visit. A recording with no positions is lined up.
 - Two recordings are lined up identically if the drawing gets exactly the same shift, turn and scale
   on both, even by different landmarks.
 - A zone that's saved with no `drawn_on` is in the drawing's own coordinates, whichever recording it

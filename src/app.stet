@@ -277,8 +277,13 @@ pub fn App.accept(edit self, for_the_rest: Bool) {
   before = @study.design.recordings.size
   @study.accept(for_the_rest)
   @settle()
-  added = @study.design.recordings.size - before
-  @notice = "Lined up {added.with_noun("more recording", "more recordings")} with the drawing as it's shown."
+  added = (@study.design.recordings.size - before).with_noun("more recording", "more recordings")
+  skipped = if for_the_rest { @study.not_lined_up() } else { [] }
+  @notice = match skipped[..] {
+    [] => "Lined up {added} with the drawing as it's shown."
+    [only] => "Lined up {added}. Skipped 1 that's in no zone: {only}."
+    [first, ..] => "Lined up {added}. Skipped {skipped.size} that are in no zone, first {first}."
+  }
 }
 
 pub fn App.take_back_point(edit self) {

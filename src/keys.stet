@@ -28,7 +28,7 @@ pub const reference: [(Str, Str); 22] = [
   ("m", "mark two landmarks on the drawing"),
   ("l", "line up: find those landmarks in this recording"),
   ("a", "accept the drawing where it's shown"),
-  ("A", "the same, for all that aren't lined up yet"),
+  ("A", "the same, for the rest whose tracks enter a zone"),
   ("s g", "set the samples in a stay, or the longest gap"),
   ("z", "set the x and y that stand in for a lost mouse"),
   ("f", "set when this recording's test starts"),

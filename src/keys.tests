@@ -34,10 +34,12 @@ fn Camera.keys_for(self, spots: [(Int, Int)]) -> Text {
   spots.map(spot => place(["{@sees(spot).0} {@sees(spot).1}"])).join("")
 }
 
+const walked_xs = [0, 2, 4, 5, 6, 8, 9, 12, 12, 8, 7, 4, 3, 3, 0, -1]
+
 // Every camera films the same walk, which lands on the zones' borders, and has one long gap.
 fn Camera.recording(self) -> Recording {
   var text = "time,x,y\n"
-  for i, x in [0, 2, 4, 5, 6, 8, 9, 12, 12, 8, 7, 4, 3, 3, 0, -1] {
+  for i, x in walked_xs {
     (seen_x, seen_y) = @sees((x, 0))
     text.add("{if i < 9 { i } else { i + 1 }},{seen_x},{seen_y}\n")
   }
@@ -59,6 +61,13 @@ data Drawing {
   zones: List<Circles> = [Circles { name: 1, places: [1] }],
   landmarks: Place = 0,
   rules: Rules = Rules { min_samples: 1 },
+}
+
+// Whether the walk, as one camera filmed it, is ever in a zone as the other would see that.
+fn Drawing.meets(self, filmed_by: Camera, taken_for: Camera) -> Bool {
+  @zones.flat_map(zone => zone.places).any(place => {
+    walked_xs.any(x => taken_for.circle(place).contains(filmed_by.point((x, 0))))
+  })
 }
 
 data Model { drawing: Drawing = Drawing {}, open: Size = 0, past: List<Drawing> = [] }
@@ -93,8 +102,10 @@ fn Model.perform(edit self, job: Job) -> Text {
       "l{camera.keys_for(landmarks_at(drawing.landmarks))}"
     }
     :accept | :accept_all => {
+      shown = own else :above
       for i, edit camera in drawing.cameras {
-        if camera is none and (i == @open or job is :accept_all) { camera = own else :above }
+        is_meant = if job is :accept { i == @open } else { @drawing.meets(Camera.all[i], shown) }
+        if camera is none and is_meant { camera = shown }
       }
 
       if job is :accept { "a" } else { "A" }

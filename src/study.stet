@@ -362,7 +362,7 @@ pub fn Study.line_up(edit self, landmarks: Landmarks) {
 }
 
 // Accepts the drawing where it's shown. If the camera never moved, that can go for all the
-// recordings that aren't lined up yet.
+// recordings that aren't lined up yet, apart from any whose track misses every zone.
 pub fn Study.accept(edit self, for_the_rest: Bool) {
   spec shown = (old @fit()) else Fit.as_drawn()
   claim if can_take(old self, shown) {
@@ -381,25 +381,53 @@ fn Study.use_fit(edit self, fit: Fit, for_the_rest: Bool) {
     fail Refusal { reason: "That would put a zone beyond ±1,000,000." }
   }
 
+  open = @fingerprint()
   var design = @design
-  design.recordings[@fingerprint()] = LinedUp { file: @recording().name, fit }
   if for_the_rest {
     for i, other in @batch.value {
       invariant has_same_drawing(design, @design)
       invariant every fingerprint: Text {
         had = @design.fit_of(fingerprint)
-        is_given = has_fingerprint(@batch.value[@current], fingerprint)
-          or (had is none and any j in 0..i { has_fingerprint(@batch.value[j], fingerprint) })
+        is_given = had is none and any j in 0..i {
+          has_fingerprint(@batch.value[j], fingerprint)
+            and not is_astray(@batch.value[j], @design, fit)
+        }
+
         design.fit_of(fingerprint) == if is_given { fit } else { had }
       }
 
-      if other.contents is :readable(file) and not design.recordings.has(file.fingerprint) {
+      if other.contents is :readable(file)
+          and not design.recordings.has(file.fingerprint)
+          and not misses_every_zone(other, @design, fit) {
         design.recordings[file.fingerprint] = LinedUp { file: other.name, fit }
       }
     }
+  } else {
+    design.recordings[open] = LinedUp { file: @recording().name, fit }
   }
 
   @change(design)
+}
+
+// Such a track was probably filmed from elsewhere, or is in other units.
+fn misses_every_zone(recording: Recording, design: Design, fit: Fit) -> Bool {
+  claim result == is_astray(recording, design, fit)
+
+  track = track_of(design, recording) else return false
+  zones = design.shapes(fit) else return false
+  if zones.is_empty() or track.samples.is_empty() { return false }
+  not track.samples.any(
+    sample => zones.any(own => own.any(shape => shape.contains(sample.position)))
+  )
+}
+
+// The names of the recordings that can be read, but aren't lined up.
+pub fn Study.not_lined_up(self) -> List<Text> {
+  waiting = @batch.value.filter(recording => {
+    recording.contents is :readable(file) and not @design.recordings.has(file.fingerprint)
+  })
+
+  waiting.map(recording => recording.name)
 }
 
 fn parse_name(typed: Str) -> ZoneName {

@@ -178,7 +178,7 @@ test "a recording that a later zone is out of range on says so, and has no numbe
 }
 
 test "a accepts one recording as shown, and A the rest, but none that's already lined up" {
-  var desk = Desk(nest_and_toy())
+  var desk = Desk(nest_and_toy(), batch() + [Recording.parse("d.csv", "{walk}\n")])
   expect desk.press("a").contains("Lined up 1 more recording with")
   expect desk.press("uA").contains("Lined up 2 more recordings")
   _ = desk.press("{line_up_second()}[A]")
