@@ -134,6 +134,9 @@ pub fn outcome(design: Design, recording: Recording) -> Outcome {
     }
   }
 
+  // The harm: whatever times a file has, it can't swamp the table, which has a row for each period.
+  claim if result is :scored(_, planned) { planned.period(100_001) is none }
+
   match recording.contents {
     :unreadable(reason) => :unreadable(reason)
     :readable(file) => {
