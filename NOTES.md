@@ -90,6 +90,8 @@ None.
   with `was 0.000 s`. Elsewhere it clears the start, and an edit asks nothing.
 - A recording that ends too soon is scored as far as it goes, and its status says how short it is.
   It counts as scored. One that a hand-edited design starts too late isn't scored, and says so.
+- The limit of 100,000 bins counts those that a recording reaches, and not the rest of a duration.
+  `not lined up` and a start to be set again come before `too many bins` as its status.
 - Visits and gaps are found on the whole recording. Their time is then divided exactly at the edges,
   even between samples.
 - A visit counts once, in the bin where it begins. On an edge, that's the later bin.
@@ -136,9 +138,9 @@ None.
   found. Otherwise no line is drawn there.
 - The scores, the order and the map's track are those of the period that's shown, and a visit's
   times in the order are cut to it. The view and the bar below the map cover the whole recording.
-- `>` and `<` go round the whole test and as many bins as any recording's test has. A recording
-  that lacks the bin has no numbers and no track there. If a change leaves no recording with that
-  bin, the whole test is shown.
+- `>` and `<` go round the whole test and as many bins as any recording's test has, apart from those
+  with too many. A recording that lacks the bin has no numbers and no track there. If a change
+  leaves no recording with that bin, the whole test is shown.
 - Over the batch's table, the period's times and the start are those of the selected recording. A
   row says how short its recording is before its order.
 - No highlight goes beyond its period, except to the nearest samples around an edge or a gap. A

@@ -5,6 +5,7 @@ import ./app { App }
 import ./design { Design }
 import ./grid { Column }
 import ./map
+import ./schedule { max_bins }
 import ./score { Outcome }
 import ./tally { Measure, is_number_for }
 import ./track { Elapsed }
@@ -92,6 +93,10 @@ fn advice(design: Design, outcome: Outcome) -> Text {
 
   if outcome is :starts_too_late {
     return "It ends before its test starts. Press f to set the start."
+  }
+
+  if outcome is :too_many_bins {
+    return "Its test would have over {max_bins.with_commas()} bins. Check its times, or press d for a duration or i for longer bins."
   }
 
   if outcome is :scored(_, _) { return "This recording ends before this bin." }

@@ -7,6 +7,8 @@ pub type BinLength = Elapsed where it >= 1, "must be 1 or more"
 // Bins are numbered from 1, and this stands for all of them.
 pub const whole_test = 0
 
+pub const max_bins = 100_000
+
 // The whole test, or one of its bins. Its times count from the recording's first row.
 pub data Period { bin: Size, from: Elapsed, to: Elapsed, ends_recording: Bool } where from <= to
 
@@ -57,6 +59,9 @@ pub fn Schedule.bin_count(self) -> Size {
   bin_length = @bin_length else return 0
   max(@whole().length().units.ceil_div(bin_length.units), 1)
 }
+
+// One bad time in a file can make its test last for years.
+pub fn Schedule.has_too_many_bins(self) -> Bool { @bin_count() > max_bins }
 
 // Returns none if the recording lacks that bin.
 pub fn Schedule.period(self, bin: Size) -> Period? {

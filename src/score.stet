@@ -112,6 +112,7 @@ pub type Outcome =
   | out_of_range
   | start_in_doubt(was: Elapsed)
   | starts_too_late
+  | too_many_bins
   | unreadable(Text)
 
 pub fn outcome(design: Design, recording: Recording) -> Outcome {
@@ -126,6 +127,9 @@ pub fn outcome(design: Design, recording: Recording) -> Outcome {
         result is :start_in_doubt(given) and given == was
       } else if design.schedule_of(recording.name, file) is none {
         result is :starts_too_late
+      } else if design.schedule_of(recording.name, file) is some(long)
+          and long.bin_count() > 100_000 {
+        result is :too_many_bins
       } else {
         result is :scored(score, planned)
           and planned == design.schedule_of(recording.name, file)
@@ -147,6 +151,7 @@ pub fn outcome(design: Design, recording: Recording) -> Outcome {
       }
 
       planned = design.schedule_of(recording.name, file) else return :starts_too_late
+      if planned.has_too_many_bins() { return :too_many_bins }
       :scored(Score(file.track(design.stand_in).value, shapes, design.rules), planned)
     }
   }
@@ -180,6 +185,7 @@ pub fn Outcome.status(self) -> Text {
     :out_of_range => "its landmarks put a zone beyond ±1,000,000"
     :start_in_doubt(was) => "start to be set again (was {was} s)"
     :starts_too_late => "it ends before its test starts"
+    :too_many_bins => "too many bins"
     :unreadable(reason) => "unreadable: {reason}"
   }
 }

@@ -107,10 +107,11 @@ pub fn Study.is_start_in_doubt(self) -> Bool {
     and @design.start_in_doubt(@recording().name, file.fingerprint) is not none
 }
 
-// The most bins that any recording has.
+// The most bins that any recording has, of those that don't have too many.
 pub fn Study.bin_count(self) -> Size {
   schedules = @batch.value.filter_map(recording => schedule_of(@design, recording))
-  schedules.map(planned => planned.bin_count()).max() else 0
+  allowed = schedules.filter(planned => not planned.has_too_many_bins())
+  allowed.map(planned => planned.bin_count()).max() else 0
 }
 
 // Returns none if the open recording isn't lined up.

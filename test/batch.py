@@ -205,3 +205,9 @@ check_table(batch, found_visits, stand_in=7)
 starts = (0, 20_600, 1_234_567, 3_300_001)
 check_table(batch, found_visits, starts=starts, duration=600_000, bin_length=59_999)
 check_table(batch, found_visits, starts=starts, bin_length=1000)
+
+# The most bins that a test may have.
+longest = [(name, camera, rows[:900] + [(100_000_000, (5, 5))]) for name, camera, rows in batch[:1]]
+for name, _, _ in batch[1:]:
+    os.remove(f"mice/{name}")
+check_table(longest, [find_visits(rows, camera) for _, camera, rows in longest], bin_length=1000)
