@@ -131,7 +131,11 @@ None.
 
 ### The screen and the table
 - As in a video, y grows downward.
-- Each part of a zone has the zone's name on its top, moved aside if a landmark is in the way.
+- Each part whose top is in view has its zone's name there, if that place is free. Of two that want
+  one place, the earlier gets it. The other goes to the nearest free place on its part, or else to
+  one that touches it. Names in a row have a cell between them, but may be next to a landmark.
+- The map's edge never cuts a name, so one that's wider than the map is left out. The cursor and a
+  sketch are drawn over the names.
 - Setting the stand-in, or undoing that, resets the view and the cursor, as opening a recording
   does.
 - Unknown time is highlighted as a straight line from where the mouse was lost to where it was

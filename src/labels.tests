@@ -5,7 +5,7 @@ import ./design { Design, Zone }
 import ./desk { Desk, down, escape }
 import ./fit { Landmarks }
 import ./fixtures { at, place }
-import ./geometry { Point, Shape }
+import ./geometry { Point, Polygon, Shape }
 import ./map
 import ./viewport { Viewport }
 
@@ -47,6 +47,20 @@ test "a circle on the toy's rim doesn't hide its name" {
   expect desk.words_after("c{place(["35 15", "42 15"])}near\r") == "1 2 NE NW SE SW center near toy"
 }
 
+test "a name that's moved keeps to its own shape, and not just to the box around that" {
+  corners: List<Point> = [at(0, 0), at(30, 12), at(28, 12)]
+  slope = Shape.polygon(Polygon { corners })
+  zones: List<Zone> = [Zone("aaaaaaaaaaaaaaa", slope), Zone("b", slope)]
+  lines = draw_zones(Design { zones })
+  column = lines[1].find('b') else panic("it's in the nearest row")
+  expect 4 <= column <= 9
+}
+
+test "a name in wide letters is kept whole at the map's edge" {
+  var desk = Desk.with_demo()
+  expect desk.press("\t{down.repeat(3)}n北東の隅の巣箱\r").lines()[4].contains("北東の隅の巣箱")
+}
+
 // A small map, so that names are often in each other's way. A cell is 2 units wide and 4 high.
 const columns = 16
 const rows = 4
@@ -78,6 +92,10 @@ fn draw_boxes(boxes: [NamedBox], marks: [Spot; 2]) -> List<List<Char>> {
     design.zones.push(Zone(name, Shape.box(box.one.point(), box.other.point())))
   }
 
+  draw_zones(design)
+}
+
+fn draw_zones(design: Design) -> List<List<Char>> {
   viewport = Viewport { x: 15.5, y: 7.5, half_width: 16.0, half_height: 8.0 }
   var frame = Frame.new((columns, rows))
   map.draw(edit frame, App { ..Desk(design).app, viewport, is_on_map: false })

@@ -1,8 +1,10 @@
 // The picture of the open recording: its track, the zones over it and the cursor.
 import extra/tui { Color, Frame, Style }
 import ./app { App }
+import ./design { Zone }
 import ./fit { Landmarks }
 import ./geometry { Point, Shape }
+import ./labels { Label, Layout, Span }
 import ./plot { Plot }
 import ./schedule { Period, Schedule }
 import ./sketch { Sketch }
@@ -48,10 +50,15 @@ pub fn draw(edit frame: Frame, app: App) {
 
   plot.paint(edit frame)
   marks = landmark_cells(plot, design.landmarks_on(fit))
-  for zone, own in shapes {
-    for shape in own {
-      draw_name(edit frame, plot, shape, design.zones[zone].name, zone_style(zone), marks)
-    }
+  var layout = Layout(frame.columns, frame.rows, marks.map(mark => (mark.column, mark.row)))
+  place_names(edit layout, plot, design.zones, shapes)
+  for label in layout.labels {
+    frame.put(
+      label.span.column,
+      label.span.row,
+      design.zones[label.zone].name,
+      zone_style(label.zone),
+    )
   }
 
   if app.is_on_map { draw_cursor(edit frame, app) }
@@ -98,25 +105,24 @@ fn draw_sketch(edit plot: Plot, sketch: Sketch, cursor: Point) {
   for i, point in sketch.points { plot.line(point, sketch.points.get(i + 1) else cursor) }
 }
 
-// Writes the name on the top of the shape, where it hides the least, and beside any landmark there.
-fn draw_name(
-  edit frame: Frame,
-  plot: Plot,
-  shape: Shape,
-  name: Str,
-  style: Style,
-  marks: [LandmarkCell],
-) {
-  extremes = shape.extremes()
-  top = extremes.map(point => point.y).min() else panic("a shape has points")
-  (column, row) = plot.cell_of(Point { ..Viewport.fitting(extremes).center(), y: top }) else return
-  width = tui.display_width(name)
-  var start = max(column - width / 2, 0)
-  if marks.first_where(mark => mark.row == row and start <= mark.column < start + width)
-      is some(mark) {
-    fits_before = mark.column >= width
-    start = if mark.column > column and fits_before { mark.column - width } else { mark.column + 1 }
+// A name goes on the top of its part, where it hides the least. Those that can't are moved only
+// afterward, so that they don't take the places of those that can.
+fn place_names(edit layout: Layout, plot: Plot, zones: [Zone], shapes: [List<Shape>]) {
+  var crowded = List<(Label, Shape)>()
+  for zone, own in shapes {
+    width = tui.display_width(zones[zone].name)
+    for shape in own {
+      (middle, row) = plot.cell_of(top_of(shape)) else continue
+      label = Label { zone, span: Span { column: max(middle - width / 2, 0), row, width } }
+      if not layout.add(label) { crowded.push((label, shape)) }
+    }
   }
 
-  frame.put(start, row, name, style)
+  for (label, shape) in crowded { layout.add_nearby(label, plot.cells_under(shape)) }
+}
+
+fn top_of(shape: Shape) -> Point {
+  extremes = shape.extremes()
+  top = extremes.map(point => point.y).min() else panic("a shape has points")
+  Point { ..Viewport.fitting(extremes).center(), y: top }
 }

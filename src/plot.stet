@@ -3,6 +3,7 @@
 import math { tau }
 import extra/tui { Frame, Style }
 import ./geometry { Point, Shape }
+import ./labels { Span }
 import ./viewport { Viewport }
 
 // A cell has only one style, so a new pen replaces the dots that an earlier one left there.
@@ -67,6 +68,32 @@ pub fn Plot.crosshair(edit self, point: Point) {
 pub fn Plot.cell_of(self, point: Point) -> (Int, Int)? {
   (x, y) = try @dot_at(@spot(point))
   (x / 2, y / 4)
+}
+
+// Returns the cells on the screen that the shape's outline crosses, or whose middles it holds.
+pub fn Plot.cells_under(self, shape: Shape) -> List<Span> {
+  var traced = Plot(@columns, @rows, @viewport), runs = List<Span>()
+  traced.outline(shape)
+  for i, cell in traced.cells {
+    (column, row) = (i % @columns, i / @columns)
+    is_under = cell.dots != 0 or (@middle_of(column, row) is some(point) and shape.contains(point))
+    if not is_under { continue }
+    if edit runs.last() is some(run) and run.row == row and run.column + run.width == column {
+      run.width += 1
+    } else {
+      runs.push(Span { column, row, width: 1 })
+    }
+  }
+
+  runs
+}
+
+// Returns none if it's beyond the range of coordinates.
+fn Plot.middle_of(self, column: Int, row: Int) -> Point? {
+  Point {
+    x: try geometry.coordinate(@viewport.x + F64(2 * column + 1 - @columns) / @dots_per_unit),
+    y: try geometry.coordinate(@viewport.y + F64(4 * row + 2 - 2 * @rows) / @dots_per_unit),
+  }
 }
 
 pub fn Plot.paint(self, edit frame: Frame) {
