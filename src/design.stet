@@ -132,12 +132,32 @@ fn Design.starts_for_other_contents(self, name: Str, fingerprint: Str) -> List<P
 // For a file with no start of its own, returns the last that was set under its name for other
 // contents. Only the technician can tell whether that still fits.
 pub fn Design.start_in_doubt(self, name: Str, fingerprint: Str) -> Elapsed? {
+  claim if not @starts.has(fingerprint) and @starts_by_name.get(name) is some(past) {
+    result == past.last_where(each => each.fingerprint != fingerprint)?.start
+  } else {
+    result is none
+  }
+
   if @starts.has(fingerprint) { return none }
   @starts_for_other_contents(name, fingerprint).last()?.start
 }
 
 // `names` are the files that have these contents.
 pub fn Design.set_start(edit self, names: [Text], fingerprint: Str, start: Elapsed) {
+  claim self == Design { ..old self, starts: @starts, starts_by_name: @starts_by_name }
+  claim every other: Text {
+    (@starts.get(other) else 0)
+      == if other == fingerprint { start } else { (old @starts).get(other) else 0 }
+  }
+
+  claim every name in names {
+    if @starts.has(fingerprint) {
+      @starts_by_name.get(name)?.last() == PastStart { fingerprint, start }
+    } else {
+      start == 0 and not @starts_by_name.has(name)
+    }
+  }
+
   // A start of 0 is the same as none, unless having none would put it in doubt.
   if start == 0 and names.all(name => @starts_for_other_contents(name, fingerprint).is_empty()) {
     _ = @starts.swap_remove(fingerprint)

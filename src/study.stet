@@ -292,6 +292,19 @@ pub fn Study.set_start(edit self, start: Elapsed) {
     fails
   }
 
+  claim if succeeds { not @is_start_in_doubt() }
+
+  // The harm: no edit to a file that has this start can quietly turn it into another.
+  claim if succeeds and start > 0 and @recording().contents is :readable(file) {
+    every holder in @batch.value {
+      every edited: Text {
+        if has_fingerprint(holder, file.fingerprint) and not @design.starts.has(edited) {
+          @design.start_in_doubt(holder.name, edited) == start
+        }
+      }
+    }
+  }
+
   claim @design
     == Design { ..old @design, starts: @design.starts, starts_by_name: @design.starts_by_name }
 
