@@ -74,9 +74,13 @@ pub fn Plot.cell_of(self, point: Point) -> (Int, Int)? {
 pub fn Plot.cells_under(self, shape: Shape) -> List<Span> {
   var traced = Plot(@columns, @rows, @viewport), runs = List<Span>()
   traced.outline(shape)
+
+  // Asking the shape about every cell on the screen would slow the keys down.
+  bounds = Viewport.fitting(shape.extremes())
   for i, cell in traced.cells {
     (column, row) = (i % @columns, i / @columns)
-    is_under = cell.dots != 0 or (@middle_of(column, row) is some(point) and shape.contains(point))
+    (x, y) = @middle_of(column, row)
+    is_under = cell.dots != 0 or (bounds.has(x, y) and holds(shape, x, y))
     if not is_under { continue }
     if edit runs.last() is some(run) and run.row == row and run.column + run.width == column {
       run.width += 1
@@ -88,12 +92,18 @@ pub fn Plot.cells_under(self, shape: Shape) -> List<Span> {
   runs
 }
 
-// Returns none if it's beyond the range of coordinates.
-fn Plot.middle_of(self, column: Int, row: Int) -> Point? {
-  Point {
-    x: try geometry.coordinate(@viewport.x + F64(2 * column + 1 - @columns) / @dots_per_unit),
-    y: try geometry.coordinate(@viewport.y + F64(4 * row + 2 - 2 * @rows) / @dots_per_unit),
-  }
+// In the arena's coordinates, though it may be beyond their range.
+fn Plot.middle_of(self, column: Int, row: Int) -> (F64, F64) {
+  x = @viewport.x + F64(2 * column + 1 - @columns) / @dots_per_unit
+  y = @viewport.y + F64(4 * row + 2 - 2 * @rows) / @dots_per_unit
+  (x, y)
+}
+
+fn holds(shape: Shape, x: F64, y: F64) -> Bool {
+  shape.contains(Point {
+    x: geometry.coordinate(x) else return false,
+    y: geometry.coordinate(y) else return false,
+  })
 }
 
 pub fn Plot.paint(self, edit frame: Frame) {
