@@ -31,7 +31,7 @@ fn desk_for(batch: [Rows], blanked: Place?) -> Desk {
   }
 
   var desk = Desk(design, recordings)
-  _ = desk.press("A")
+  _ = desk.press("a]".repeat(batch.size))
   desk
 }
 
