@@ -61,6 +61,15 @@ test "a name in wide letters is kept whole at the map's edge" {
   expect desk.press("\t{down.repeat(3)}n北東の隅の巣箱\r").lines()[4].contains("北東の隅の巣箱")
 }
 
+test "names stay whole when more large parts want one than the map has room for" {
+  set_time_limit(120s)
+  var desk = Desk.with_demo()
+  for _ in 0..80 { _ = desk.press("c{place(["25 25", "50 25"])}wide\r") }
+  expect desk.words_after("j0 50\r")
+    .words()
+    .all(word => " 1 2 NE NW SE SW center toy wide ".contains(" {word} "))
+}
+
 // A small map, so that names are often in each other's way. A cell is 2 units wide and 4 high.
 const columns = 16
 const rows = 4

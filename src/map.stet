@@ -118,7 +118,14 @@ fn place_names(edit layout: Layout, plot: Plot, zones: [Zone], shapes: [List<Sha
     }
   }
 
-  for (label, shape) in crowded { layout.add_nearby(label, plot.cells_under(shape)) }
+  for (label, shape) in crowded {
+    traced = plot.with_only(shape)
+    layout.add_nearby(
+      label,
+      plot.area_of(shape),
+      (column, row) => traced.is_covered(column, row, shape),
+    )
+  }
 }
 
 fn top_of(shape: Shape) -> Point {

@@ -3,7 +3,7 @@
 import math { tau }
 import extra/tui { Frame, Style }
 import ./geometry { Point, Shape }
-import ./labels { Span }
+import ./labels { Area }
 import ./viewport { Viewport }
 
 // A cell has only one style, so a new pen replaces the dots that an earlier one left there.
@@ -70,40 +70,39 @@ pub fn Plot.cell_of(self, point: Point) -> (Int, Int)? {
   (x / 2, y / 4)
 }
 
-// Returns the cells on the screen that the shape's outline crosses, or whose middles it holds.
-pub fn Plot.cells_under(self, shape: Shape) -> List<Span> {
-  var traced = Plot(@columns, @rows, @viewport), runs = List<Span>()
-  traced.outline(shape)
-
-  // Asking the shape about every cell on the screen would slow the keys down.
-  bounds = Viewport.fitting(shape.extremes())
-  for i, cell in traced.cells {
-    (column, row) = (i % @columns, i / @columns)
-    (x, y) = @middle_of(column, row)
-    is_under = cell.dots != 0 or (bounds.has(x, y) and holds(shape, x, y))
-    if not is_under { continue }
-    if edit runs.last() is some(run) and run.row == row and run.column + run.width == column {
-      run.width += 1
-    } else {
-      runs.push(Span { column, row, width: 1 })
-    }
+// Returns as much of the box around the shape as is on the screen, which has to have a cell.
+pub fn Plot.area_of(self, shape: Shape) -> Area {
+  spots = shape.extremes().map(point => @spot(point))
+  columns = spots.map(spot => (spot.x / 2.0).to_int_clamped(0, @columns - 1)).sorted()
+  rows = spots.map(spot => (spot.y / 4.0).to_int_clamped(0, @rows - 1)).sorted()
+  Area {
+    left: columns[0],
+    top: rows[0],
+    right: columns[spots.size - 1],
+    bottom: rows[spots.size - 1],
   }
-
-  runs
 }
 
-// In the arena's coordinates, though it may be beyond their range.
-fn Plot.middle_of(self, column: Int, row: Int) -> (F64, F64) {
-  x = @viewport.x + F64(2 * column + 1 - @columns) / @dots_per_unit
-  y = @viewport.y + F64(4 * row + 2 - 2 * @rows) / @dots_per_unit
-  (x, y)
+// Whether the cell is on the screen, and has been drawn in or has its middle in the shape.
+pub fn Plot.is_covered(self, column: Int, row: Int, shape: Shape) -> Bool {
+  if not (0 <= column < @columns and 0 <= row < @rows) { return false }
+  @cells[row * @columns + column].dots != 0
+    or (@middle_of(column, row) is some(point) and shape.contains(point))
 }
 
-fn holds(shape: Shape, x: F64, y: F64) -> Bool {
-  shape.contains(Point {
-    x: geometry.coordinate(x) else return false,
-    y: geometry.coordinate(y) else return false,
-  })
+// Returns none if it's beyond the range of coordinates.
+fn Plot.middle_of(self, column: Int, row: Int) -> Point? {
+  Point {
+    x: try geometry.coordinate(@viewport.x + F64(2 * column + 1 - @columns) / @dots_per_unit),
+    y: try geometry.coordinate(@viewport.y + F64(4 * row + 2 - 2 * @rows) / @dots_per_unit),
+  }
+}
+
+// Returns a plot of the same view, with nothing on it but the shape's outline.
+pub fn Plot.with_only(self, shape: Shape) -> Plot {
+  var traced = Plot(@columns, @rows, @viewport)
+  traced.outline(shape)
+  traced
 }
 
 pub fn Plot.paint(self, edit frame: Frame) {

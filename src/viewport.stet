@@ -33,10 +33,6 @@ pub fn Viewport.fitting(points: [Point]) -> Viewport {
   }
 }
 
-pub fn Viewport.has(self, x: F64, y: F64) -> Bool {
-  (x - @x).abs() <= @half_width and (y - @y).abs() <= @half_height
-}
-
 // A factor below 1 zooms in.
 pub fn Viewport.zoom(edit self, center: Point, factor: F64) {
   if not min_half_size <= max(@half_width, @half_height) * factor <= max_half_size { return }
