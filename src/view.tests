@@ -450,8 +450,11 @@ test "each screen can be drawn at any size" (columns: u8, rows: u8, screen: u8) 
   _ = desk.press(["", "\t", "t", "?", "r\r", "s", "[", "f1\rd20\ri2\r>t"][screen % 8])
 }
 
+// Each step can add a part, and every part is drawn at every step.
+type Choices = List<u8> where it.size <= 400
+
 test "whatever is pressed, the scores are those of the design and the recording" (
-  choices: List<u8>,
+  choices: Choices,
 ) {
   set_time_limit(120s)
 
