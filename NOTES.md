@@ -1,7 +1,9 @@
 # Notes
 
 ## Open questions
-None.
+1. Should a start follow a file through a new name and then an edit? As the ticket words it, only
+   the name that the start was set under is asked about, so that file starts at 0 with no warning,
+   against rule 16. Noticing would mean saving the design just because a folder was opened.
 
 ## Rules that must always hold
 1. A visit counts only after the mouse has stayed inside for the chosen number of samples, and
@@ -27,8 +29,8 @@ None.
 13. Choosing a start, a duration or bins never changes whether a moment is inside, outside or
     unknown. With none of them set, the test is the whole recording.
 14. Joining two zones changes no other zone's numbers.
-15. A design in which nothing is joined, such as an older one, gives the table that it gave before
-    zones could be joined.
+15. A design in which nothing is joined, such as an older one, gives each recording that's still
+    scored the numbers that it had before zones could be joined.
 16. A start that I set never turns into another without my being told. Undo counts as my own change,
     and README.md has the edits that can't be noticed.
 17. An export that's written is the table that `--table` would print from my design and the folder
