@@ -62,9 +62,11 @@ test "a name in wide letters is kept whole at the map's edge" {
 }
 
 test "names stay whole when more large parts want one than the map has room for" {
-  set_time_limit(120s)
   var desk = Desk.with_demo()
-  for _ in 0..80 { _ = desk.press("c{place(["25 25", "50 25"])}wide\r") }
+  _ = desk.press("c{place(["25 25", "50 25"])}wide\r")
+  var design = desk.app.study.design
+  design.zones[6].parts = List.filled(200, design.zones[6].parts[0])
+  desk = Desk(design, fixtures.demo_batch())
   expect desk.words_after("j0 50\r")
     .words()
     .all(word => " 1 2 NE NW SE SW center toy wide ".contains(" {word} "))
