@@ -1,23 +1,18 @@
 // These run whole copies of the program on one simulated machine.
 import server/scenarios { becomes_true, read_file, remove_file, wait, write_file }
-import ./fixtures { lined_up, nest_and_toy, walk }
+import ./fixtures { draw_dot, lined_up, names_in, nest_and_toy, walk }
 import ./lab { shows, start }
 import ./main
 import ./recording { Recording }
 
-fn draw(name: Str) -> Text { "c\rj20 20\r\r{name}\r" }
-
-fn saved_names() -> List<Text> {
-  saved = read_file("design.json") else return []
-  Design.from_saved(saved).zones.map(zone => Text(zone.name))
-}
+fn saved_names() -> List<Text> { names_in(read_file("design.json") else return []) }
 
 test "of two technicians who draw at once, one is saved and the other is told" with scenarios {
   scenarios.run(main.main, autostart: false, () => {
     write_file("mice/a.csv", walk)
     (ann, bo) = (start(), start())
-    ann.type_text(draw("ann"))
-    bo.type_text(draw("bo"))
+    ann.type_text(draw_dot("ann"))
+    bo.type_text(draw_dot("bo"))
     expect becomes_true(5s, () => not saved_names().is_empty())
 
     (loser, name) = if saved_names() == ["ann"] { (bo, "bo") } else { (ann, "ann") }
@@ -32,9 +27,9 @@ test "a technician whose design was overwritten after it was saved is told at th
   scenarios.run(main.main, autostart: false, () => {
     write_file("mice/a.csv", walk)
     (ann, bo) = (start(), start())
-    ann.type_text(draw("ann"))
+    ann.type_text(draw_dot("ann"))
     expect becomes_true(5s, () => saved_names() == ["ann"])
-    bo.type_text("{draw("bo")}wq")
+    bo.type_text("{draw_dot("bo")}wq")
     expect bo.wait_for_exit(5s) == 0
 
     ann.type_text("q")
@@ -51,7 +46,7 @@ test "however the program ends, a changed design is in its file or else printed"
     program = start()
     is_changed = each(true, false)
     if is_changed {
-      program.type_text(draw("dot"))
+      program.type_text(draw_dot())
       expect becomes_true(5s, () => saved_names().has("dot"))
     }
 
@@ -86,7 +81,7 @@ test "a file that's put in the design's place outlasts more changes, even a name
     program = start()
     other = each(Text(walk), nest_and_toy().to_saved())
     write_file("design.json", other)
-    program.type_text(draw("dot"))
+    program.type_text(draw_dot())
     expect shows(program, "Press w to overwrite it.")
 
     program.type_text("c\rj5 5\r\rwall\rs2\ruq")
@@ -102,7 +97,7 @@ test "a crash or a bad disk during a save leaves the old design or the new one" 
     write_file("design.json", design.to_saved())
     program = start()
     simulate(() => {
-      program.type_text("{draw("dot")}q")
+      program.type_text("{draw_dot()}q")
       wait(10s)
     })
 

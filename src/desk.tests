@@ -7,7 +7,6 @@ import ./design { Design }
 import ./fixtures { lined_up, nest_and_toy, turned_walk, walk }
 import ./map
 import ./recording { Recording }
-import ./results
 import ./study { Study }
 import ./view
 
@@ -60,11 +59,12 @@ pub fn Desk.numbers_after(edit self, keys: Str, name: Str = "new") -> Text {
   fixtures.counts(@app.tally(zone) else panic("it wasn't scored"))
 }
 
+pub fn Desk.exported(self) -> Text { fixtures.table_of(@app.study.design, @app.study.batch.value) }
+
 // Types the keys, and returns these columns of the recording's rows in the table.
 pub fn Desk.rows_after(edit self, keys: Str, name: Str, headings: [Str]) -> List<Text> {
   _ = @press(keys)
-  (design, batch) = (@app.study.design, @app.study.batch.value)
-  text = results.to_csv(design, batch, results.outcomes(design, batch))
+  text = @exported()
   var reader = csv.reader(text, ','), rows = List<Text>()
   expect reader.next()
   columns = headings.map(heading => reader.row.find(heading) else panic("there's no {heading}"))
@@ -89,6 +89,15 @@ pub fn Desk.map_after(edit self, keys: Str) -> List<List<tui.Run>> {
   _ = @press(keys)
   map.draw(edit frame, @app)
   frame.runs()
+}
+
+// Types the keys, and returns the lines of the map as it's laid out on the screen. It has two rows
+// above it, three below, and 47 columns of scores beside it.
+pub fn Desk.map_lines_after(edit self, keys: Str) -> List<Text> {
+  frame = @frame_after(keys)
+  frame.text().lines()[2..frame.rows - 3].map(line => {
+    line.char_list().first_items(frame.columns - 47).map(char => "{char}").join("")
+  })
 }
 
 pub fn has_row(screen: Str, cells: Str) -> Bool {

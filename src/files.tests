@@ -1,7 +1,7 @@
 // What an export does to the file that's in its way, in whole copies of the program.
 import server/scenarios { HostProcess, read_file, remove_file, wait, write_file }
 import ./design { Design }
-import ./fixtures { lined_up, nest_and_toy, walk }
+import ./fixtures { lined_up, nest_and_toy, table_of, walk }
 import ./lab { export_demo, exported, press, printed_table, screen_of, start, wrote }
 import ./main
 
@@ -97,8 +97,7 @@ fn design_with(stay: Stay) -> Design {
 }
 
 fn table_for(stay: Stay) -> Text {
-  (design, batch) = (design_with(stay), [Recording.parse("a.csv", walk)])
-  results.to_csv(design, batch, results.outcomes(design, batch))
+  table_of(design_with(stay), [Recording.parse("a.csv", walk)])
 }
 
 // Returns what's then in the file.

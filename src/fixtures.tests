@@ -3,6 +3,7 @@ import ./design { Design, LinedUp, Zone }
 import ./fit { Fit }
 import ./geometry { Circle, Point, Shape }
 import ./recording { Recording }
+import ./results
 import ./schedule { Period, Schedule }
 import ./score { ZoneScore }
 import ./tally { Measure, Tally }
@@ -75,6 +76,16 @@ pub fn counts(tally: Tally) -> Text {
 // The same, over the whole recording.
 pub fn numbers(zone: ZoneScore) -> Text { counts(Tally(zone, all_of(zone.length))) }
 
+// The table that an export would write.
+pub fn table_of(design: Design, batch: [Recording]) -> Text {
+  results.to_csv(design, batch, results.outcomes(design, batch))
+}
+
+// The zones' names in a design's file.
+pub fn names_in(saved: [u8]) -> List<Text> {
+  Design.from_saved(saved).zones.map(zone => Text(zone.name))
+}
+
 // This file is as the first version saved it, so it also shows that such designs still open.
 pub const demo_design: [u8] = embed "../demo/design.json"
 pub const demo_mice = embed "../demo/mice/"
@@ -103,6 +114,9 @@ pub fn edge_walk(first_second: Int = 0) -> Text {
 
 // The keys that place a point at each of these positions, such as "0 0".
 pub fn place(positions: [Str]) -> Text { positions.map(position => "j{position}\r\r").join("") }
+
+// The keys that draw a small circle, where it doesn't matter what's drawn.
+pub fn draw_dot(name: Str = "dot") -> Text { "c\r{place(["20 20"])}{name}\r" }
 
 // The keys that line a recording up as README.md does the demo's third mouse.
 pub fn line_up_at_an_angle() -> Text { "l{place(["150 40", "470 500"])}" }

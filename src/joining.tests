@@ -74,12 +74,8 @@ test "each of the joined corners is labeled, and their visits are lit together" 
 test "a landmark hides no letter of a corner's name, even on the smallest screen" {
   var desk = Desk.with_corners_joined()
   (landmark, label) = each(("0 0", "1corner"), ("9 0", "corner1"), ("46 0", "corner1"))
-  screen = desk.press("{escape}m{place([landmark, "50 50"])}")
-  expect screen.contains(label)
-
-  // The map is the first 33 columns.
-  rows = screen.lines().map(line => line.char_list().first_items(33).map(c => "{c}").join(""))
-  expect rows.sum(row => row.count("corner")) == 4
+  lines = desk.map_lines_after("{escape}m{place([landmark, "50 50"])}")
+  expect lines.any(line => line.contains(label)) and lines.sum(line => line.count("corner")) == 4
 }
 
 test "a joined zone is scored over a test and its bins" {

@@ -11,12 +11,9 @@ import ./viewport { Viewport }
 
 // Types the keys, and returns the words on the map in alphabetical order. A landmark is a word too.
 fn Desk.words_after(edit self, keys: Str) -> Text {
-  frame = @frame_after(keys)
   var text = ""
-
-  // The map has two rows above it, three below, and 47 columns of scores beside it.
-  for line in frame.text().lines()[2..frame.rows - 3] {
-    for char in line.char_list().first_items(frame.columns - 47) {
+  for line in @map_lines_after(keys) {
+    for char in line.chars {
       text.add(match char {
         '\u{2800}'..='⣿' => " "
         '1' | '2' => " {char} "

@@ -3,7 +3,8 @@ import sockets { FakeSignals }
 import system { FakeDisk, FakeEnv, FakeLog, FakeStdin, FakeStdout }
 import unix { FakeTerminal }
 import ./fixtures {
-  edge_walk, line_up_at_an_angle, lined_up, nest_and_toy, place, turned_walk, walk,
+  draw_dot, edge_walk, line_up_at_an_angle, lined_up, names_in, nest_and_toy, place, turned_walk,
+  walk,
 }
 import ./recording { Recording }
 
@@ -53,41 +54,35 @@ test "it says so if there's no terminal" {
   expect main() == 1 and Log.lines.any(line => line.contains("can't use the terminal"))
 }
 
-const draw_dot = "c\rj20 20\r\rdot\r"
-
-fn saved_zones() -> List<Text> {
-  Design.from_saved(Fs.files["design.json"]).zones.map(zone => Text(zone.name))
-}
-
 test "a change is saved at once, so a signal loses nothing" {
   run_as_written()
-  Stdin.after(1s, draw_dot)
+  Stdin.after(1s, draw_dot())
   Signals.after(2s, :term)
   _ = main()
-  expect saved_zones() == ["nest", "toy", "dot"]
+  expect names_in(Fs.files["design.json"]) == ["nest", "toy", "dot"]
 }
 
 test "a new design's file is made by its first change" {
   run_as_written()
   _ = Fs.files.swap_remove("design.json")
   is_drawn = each(false, true)
-  Stdin.after(1s, if is_drawn { "{draw_dot}q" } else { "q" })
+  Stdin.after(1s, if is_drawn { "{draw_dot()}q" } else { "q" })
   expect main() == 0 and Fs.files.has("design.json") == is_drawn
 }
 
 test "a design that can't be saved is reported, and printed at the end" {
   run_as_written()
   Fs.free_bytes = 0
-  Stdin.after(1s, draw_dot)
+  Stdin.after(1s, draw_dot())
   Stdin.after(2s, "wq")
-  expect main() == 1 and saved_zones() == ["nest", "toy"]
+  expect main() == 1 and names_in(Fs.files["design.json"]) == ["nest", "toy"]
   expect Stdout.out.contains("Not saved") and Stdout.out.contains(`"name": "dot"`)
 }
 
 test "an unsaved design is printed however the program ends" {
   run_as_written()
   Fs.free_bytes = 0
-  Stdin.after(1s, draw_dot)
+  Stdin.after(1s, draw_dot())
   match each("Ctrl-C", "SIGTERM", "end of input") {
     "Ctrl-C" => Stdin.after(2s, "\x03")
     "SIGTERM" => Signals.after(2s, :term)
@@ -100,9 +95,9 @@ test "an unsaved design is printed however the program ends" {
 test "a design that can't be read isn't taken for a new one" {
   run_as_written()
   Fs.denied.push("design.json")
-  Stdin.after(1s, "{draw_dot}q")
+  Stdin.after(1s, "{draw_dot()}q")
   expect main() == 1 and Log.lines.any(line => line.contains("can't read the design"))
-  expect saved_zones() == ["nest", "toy"]
+  expect names_in(Fs.files["design.json"]) == ["nest", "toy"]
 }
 
 test "a recording that can't be opened still has its row" {
@@ -248,7 +243,7 @@ test "a join is saved over an older design, and is in the printed table" {
   Stdin.after(1s, "\tnSE\r")
   Stdin.after(2s, "q")
   expect main() == 0 and Stdout.out.contains("joined")
-  expect saved_zones() == ["SE", "toy", "NW", "NE", "SW"]
+  expect names_in(Fs.files["design.json"]) == ["SE", "toy", "NW", "NE", "SW"]
 
   Stdout.out.clear()
   Env.arguments.push("--table")

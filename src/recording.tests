@@ -3,7 +3,6 @@ import ./design { Design, Zone }
 import ./desk { Desk, right }
 import ./fixtures { at }
 import ./geometry { Shape }
-import ./results
 import ./timeline { Rules }
 
 // There are so few places that many rows have the stand-in, for x, for y or for both.
@@ -35,14 +34,9 @@ fn desk_for(batch: [Rows], blanked: Place?) -> Desk {
   desk
 }
 
-fn table_of(desk: Desk) -> Text {
-  (design, batch) = (desk.app.study.design, desk.app.study.batch.value)
-  results.to_csv(design, batch, results.outcomes(design, batch))
-}
-
 fn check_alike(take desk: Desk, take blank: Desk) {
   expect desk.app.study.outcome.value == blank.app.study.outcome.value
-  expect table_of(desk) == table_of(blank)
+  expect desk.exported() == blank.exported()
 
   // These show the plain map, each number's highlight and then a visit's.
   for keys in ["", "\t", right, right, right, ".", right, "\t"] {

@@ -40,8 +40,8 @@ fn Trial.schedule(self, length: Elapsed) -> Schedule {
   planned
 }
 
-// A plain version, from the ticket's words. It gives a visit the time at which it counts as
-// beginning, and finds its bin by dividing.
+// A plain version of the rules for a test and its bins, which README.md and NOTES.md give. It gives
+// a visit the time at which it counts as beginning, and finds its bin by dividing.
 fn model_begins(visit: Piece, planned: Schedule) -> Elapsed? {
   end = planned.start + (planned.duration else planned.length)
   begins = if visit.from < planned.start < visit.to { planned.start } else { visit.from }
