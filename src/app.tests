@@ -6,21 +6,9 @@ import ./desk { Desk, down, has_row, left, right }
 import ./fixtures { demo_mouse, line_up_at_an_angle, place }
 import ./recording { Recording }
 
-fn Desk.center_after(edit self, keys: Str, name: Str = "mouse1.csv") -> List<Text> {
-  @rows_after(keys, name, [
-    "bin",
-    "from_s",
-    "to_s",
-    "center visits",
-    "center inside_s",
-    "center outside_s",
-    "center unknown_s",
-  ])
-}
-
 test "with nothing set, each recording has one row, for all of it" {
   var desk = Desk.with_demo()
-  expect desk.center_after("") == ["all 0.000 90.000 3 18.300 68.200 3.500"]
+  expect desk.center_after("") == ["scored all 0.000 90.000 3 18.300 68.200 3.500"]
   expect desk.rows_after("", "mouse3.csv", ["status", "bin", "to_s"]) == ["not lined up  "]
   screen = desk.press("")
   expect screen.contains("Whole test, from 0.000 to 90.000 s") and not screen.contains("Test:")
@@ -29,13 +17,13 @@ test "with nothing set, each recording has one row, for all of it" {
 test "bins follow the test's row, and divide its visits and its time" {
   var desk = Desk.with_demo()
   expect desk.center_after("i16\r") == [
-    "all 0.000 90.000 3 18.300 68.200 3.500",
-    "1 0.000 16.000 1 1.500 14.500 0.000",
-    "2 16.000 32.000 0 4.800 10.200 1.000",
-    "3 32.000 48.000 1 5.900 7.600 2.500",
-    "4 48.000 64.000 1 6.100 9.900 0.000",
-    "5 64.000 80.000 0 0.000 16.000 0.000",
-    "6 80.000 90.000 0 0.000 10.000 0.000",
+    "scored all 0.000 90.000 3 18.300 68.200 3.500",
+    "scored 1 0.000 16.000 1 1.500 14.500 0.000",
+    "scored 2 16.000 32.000 0 4.800 10.200 1.000",
+    "scored 3 32.000 48.000 1 5.900 7.600 2.500",
+    "scored 4 48.000 64.000 1 6.100 9.900 0.000",
+    "scored 5 64.000 80.000 0 0.000 16.000 0.000",
+    "scored 6 80.000 90.000 0 0.000 10.000 0.000",
   ]
   expect desk.rows_after("", "mouse1.csv", ["order"])[1..3]
     == ["NW > toy > NE > toy > center", "SE > NE > NW"]
@@ -44,28 +32,28 @@ test "bins follow the test's row, and divide its visits and its time" {
 test "a visit counts if it ends after the start, however few samples are left of it" {
   var desk = Desk.with_demo()
   (start, row) = each(
-    ("20.6", "all 20.600 80.600 3 12.200 44.300 3.500"),
-    ("20.8", "all 20.800 80.800 2 12.000 44.500 3.500"),
+    ("20.6", "scored all 20.600 80.600 3 12.200 44.300 3.500"),
+    ("20.8", "scored all 20.800 80.800 2 12.000 44.500 3.500"),
   )
   expect desk.center_after("f{start}\rd60\r") == [row]
-  expect desk.center_after("", "mouse2.csv") == ["all 0.000 60.000 2 4.800 55.200 0.000"]
+  expect desk.center_after("", "mouse2.csv") == ["scored all 0.000 60.000 2 4.800 55.200 0.000"]
   expect desk.press("").contains("Test: start {start} s, duration 60 s")
   expect desk.press("]").contains("Test: duration 60 s")
 }
 
 test "a visit that begins on an edge is after it" {
   var desk = Desk.with_demo()
-  expect desk.center_after("d14.5\r") == ["all 0.000 14.500 0 0.000 14.500 0.000"]
-  expect desk.center_after("d14.55\r") == ["all 0.000 14.550 1 0.050 14.500 0.000"]
+  expect desk.center_after("d14.5\r") == ["scored all 0.000 14.500 0 0.000 14.500 0.000"]
+  expect desk.center_after("d14.55\r") == ["scored all 0.000 14.550 1 0.050 14.500 0.000"]
   expect desk.center_after("d29\ri14.5\r")[1..]
-    == ["1 0.000 14.500 0 0.000 14.500 0.000", "2 14.500 29.000 1 6.300 8.200 0.000"]
+    == ["scored 1 0.000 14.500 0 0.000 14.500 0.000", "scored 2 14.500 29.000 1 6.300 8.200 0.000"]
 }
 
 test "a recording that ends too soon is scored as far as it goes, and says so" {
   var desk = Desk.with_demo()
   rows = desk.center_after("f40\rd60\ri20\r")
-  expect rows[0] == "all 40.000 90.000 2 12.000 38.000 0.000"
-  expect rows[3].starts_with("3 80.000 90.000 ")
+  expect rows[0] == "scored, 10.000 s short all 40.000 90.000 2 12.000 38.000 0.000"
+  expect rows[3].starts_with("scored, 10.000 s short 3 80.000 90.000 ")
   expect desk.rows_after("", "mouse1.csv", ["status"]) == List.filled(4, "scored, 10.000 s short")
   expect desk.press("").contains("scored, 10.000 s short")
   expect not desk.press("]").contains("short")
@@ -80,9 +68,9 @@ test "a visit that begins as the recording ends is in the last bin" {
   five_rows = "time,x,y\n0,25,25\n1,25,5\n2,25,5\n3,25,5\n4,25,25"
   var desk = Desk.with_demo([Recording.parse("five.csv", five_rows)])
   expect desk.center_after("as1\ri2\r{each("", "d4\r")}", "five.csv") == [
-    "all 0.000 4.000 2 1.000 3.000 0.000",
-    "1 0.000 2.000 1 1.000 1.000 0.000",
-    "2 2.000 4.000 1 0.000 2.000 0.000",
+    "scored all 0.000 4.000 2 1.000 3.000 0.000",
+    "scored 1 0.000 2.000 1 1.000 1.000 0.000",
+    "scored 2 2.000 4.000 1 0.000 2.000 0.000",
   ]
 }
 
@@ -126,16 +114,6 @@ test "a start that's too late in the design's file can be set again" {
   expect desk.numbers_after("f\r", "nest") == "2 4.000 6.000 5.000"
 }
 
-// When each highlighted piece's track begins and ends.
-fn Desk.lit_after(edit self, keys: Str) -> List<Text> {
-  _ = @press(keys)
-  samples = (@app.study.track else panic("it can be read")).samples
-  @app.highlighted().map(part => {
-    path = part.path(samples)
-    "{path[0].time} to {path[path.size - 1].time}"
-  })
-}
-
 test "a latency runs from the test's start, and is blank with no visit and in a bin" {
   var desk = Desk.with_demo()
   (keys, latencies) = each(
@@ -159,8 +137,8 @@ test "a zone that the mouse starts in has a latency of 0" {
 
 test "back on the whole test, a latency lights the track from its start to the visit" {
   var desk = Desk.with_demo()
-  expect desk.lit_after("i16\r>>t<<{right.repeat(4)}\r") == ["0.000 to 14.500"]
-  expect desk.lit_after("f2.05\r") == ["2.000 to 14.500"]
+  expect desk.lit_after("i16\r>>t<<{right.repeat(4)}\r") == ["0 to 14.5"]
+  expect desk.lit_after("f2.05\r") == ["2 to 14.5"]
 }
 
 test "a bin has its own numbers, order and highlights, on the map and in the batch's table" {
@@ -169,8 +147,8 @@ test "a bin has its own numbers, order and highlights, on the map and in the bat
   expect screen.contains("Bin 2 of 6, from 16.000 to 32.000 s") and screen.contains("bins of 16 s")
   expect has_row(screen, "center 0 4.800 10.200 1.000")
   expect desk.lit_after("\t").is_empty()
-  expect desk.lit_after(right) == ["16.000 to 20.800"]
-  expect desk.lit_after("{right}{right}") == ["31.000 to 34.500"]
+  expect desk.lit_after(right) == ["16 to 20.8"]
+  expect desk.lit_after("{right}{right}") == ["31 to 34.5"]
   expect desk.press("\t{down}").contains("Visit 2 of 3, to NE")
 
   screen = desk.press("t")
@@ -188,7 +166,7 @@ test "a bin has its own numbers, order and highlights, on the map and in the bat
   desk.session.resize((100, 24))
   screen = desk.press("<")
   expect has_row(screen, "mouse1.csv 1 1.500 14.500 0.000 16.000 NW > toy > NE > toy > center")
-  expect desk.lit_after("{left}{left}\r") == ["14.500 to 16.000"]
+  expect desk.lit_after("{left}{left}\r") == ["14.5 to 16"]
 }
 
 test "the bins go round, by way of the whole test" {

@@ -77,10 +77,33 @@ pub fn Desk.rows_after(edit self, keys: Str, name: Str, headings: [Str]) -> List
   rows
 }
 
-// Types the keys, and returns the status and the center's numbers in the recording's first row.
-pub fn Desk.center_row_after(edit self, keys: Str, name: Str) -> Text {
-  headings = ["status", "center visits", "center inside_s", "center outside_s", "center unknown_s"]
-  @rows_after(keys, name, headings)[0].trim()
+// Types the keys, and returns each of the recording's rows in the table as its status, its period
+// and the center's visits and time inside, outside and unknown.
+pub fn Desk.center_after(edit self, keys: Str, name: Str = "mouse1.csv") -> List<Text> {
+  rows = @rows_after(keys, name, [
+    "status",
+    "bin",
+    "from_s",
+    "to_s",
+    "center visits",
+    "center inside_s",
+    "center outside_s",
+    "center unknown_s",
+  ])
+  rows.map(row => Text(row.trim()))
+}
+
+// Types the keys, and returns the times at which each highlighted piece's track begins and ends. It
+// checks that the track has every sample between those.
+pub fn Desk.lit_after(edit self, keys: Str) -> List<Text> {
+  _ = @press(keys)
+  samples = (@app.study.track else panic("it can be read")).samples
+  @app.highlighted().map(part => {
+    path = part.path(samples)
+    (from, to) = (path[0].time, path[path.size - 1].time)
+    expect path == samples.filter(sample => from <= sample.time <= to)
+    "{from.text().without_trailing_zeros()} to {to.text().without_trailing_zeros()}"
+  })
 }
 
 // Types the keys, and returns the map alone, with its styles.

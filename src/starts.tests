@@ -18,15 +18,15 @@ fn Desk.with_edited_mouse() -> Desk {
 
 test "an edited recording gets no numbers until its start is set again" {
   var desk = Desk.with_edited_mouse()
-  expect desk.center_row_after("", "mouse1.csv") == "not lined up"
-  expect desk.center_row_after("a", "mouse1.csv") == asked
-  expect desk.center_row_after("", "mouse2.csv") == "scored 2 4.800 55.200 0.000"
-  expect desk.center_row_after("f20.8\r", "mouse1.csv") == "scored 2 12.000 44.500 3.500"
-  expect desk.center_row_after("u", "mouse1.csv") == asked
-  expect desk.center_row_after("f\r", "mouse1.csv") == "scored 3 18.300 38.200 3.500"
+  expect desk.center_after("") == ["not lined up"]
+  expect desk.center_after("a") == [asked]
+  expect desk.center_after("", "mouse2.csv") == ["scored all 0.000 60.000 2 4.800 55.200 0.000"]
+  expect desk.center_after("f20.8\r") == ["scored all 20.800 80.800 2 12.000 44.500 3.500"]
+  expect desk.center_after("u") == [asked]
+  expect desk.center_after("f\r") == ["scored all 0.000 60.000 3 18.300 38.200 3.500"]
 
   desk.reopen(desk.app.study.batch.value)
-  expect desk.center_row_after("", "mouse1.csv") == "scored 3 18.300 38.200 3.500"
+  expect desk.center_after("") == ["scored all 0.000 60.000 3 18.300 38.200 3.500"]
 }
 
 test "the screen asks for the start, and meanwhile has the whole track and no period" {
@@ -45,8 +45,8 @@ test "no start is asked for after a new name, or an edit to a recording that had
     Recording.parse("first.csv", demo_mouse(1)),
     Recording.parse("mouse2.csv", "{demo_mouse(2)}\n"),
   ])
-  expect desk.center_row_after("]a", "first.csv") == "scored 2 12.000 44.500 3.500"
-  expect desk.center_row_after("", "mouse2.csv") == "scored 2 4.800 55.200 0.000"
+  expect desk.center_after("]a", "first.csv") == ["scored all 20.800 80.800 2 12.000 44.500 3.500"]
+  expect desk.center_after("", "mouse2.csv") == ["scored all 0.000 60.000 2 4.800 55.200 0.000"]
 }
 
 // The folder has a.csv and b.csv, and each holds one of a few versions of a walk.

@@ -13,9 +13,10 @@ test "A skips a track that's in no zone, even the open one, and a still lines it
   (there, on) = each(("", "]]"), ("]]", ""))
   expect desk.press("{there}A")
     .contains("Lined up 1 more recording. Skipped 1 that's in no zone: mouse3.csv.")
-  expect desk.center_row_after("", "mouse3.csv") == "not lined up"
-  expect desk.center_row_after("", "mouse4.csv") == "scored 3 18.300 68.200 3.500"
-  expect desk.center_row_after("{on}a", "mouse3.csv") == "scored 0 0.000 86.000 4.000"
+  expect desk.center_after("", "mouse3.csv") == ["not lined up"]
+  expect desk.center_after("", "mouse4.csv") == ["scored all 0.000 90.000 3 18.300 68.200 3.500"]
+  expect desk.center_after("{on}a", "mouse3.csv")
+    == ["scored all 0.000 90.000 0 0.000 86.000 4.000"]
 }
 
 test "A counts all that it skipped, and skipping changes nothing" {

@@ -332,40 +332,36 @@ test "Tab goes to the scores, the order and the map, and the selection stays in 
   expect desk.app.highlight is :nothing and desk.app.is_on_map
 }
 
-// The times of the samples along each highlighted piece.
-fn Desk.lit(self) -> List<List<Int>> {
-  track = @app.study.track else return []
-  @app.highlighted().map(part => part.path(track.samples).map(sample => sample.time.to_int(:down)))
-}
-
 test "each number highlights the track that it came from" {
   var desk = Desk.with_zones()
   expect desk.press("\t").contains("nest, visits: 2 pieces, 4.000 s in all")
-  expect desk.lit() == [[0, 1, 2], [13, 14, 15]]
+  expect desk.lit_after("") == ["0 to 2", "13 to 15"]
   expect desk.press("{right}{right}").contains("nest, outside: 2 pieces, 6.000 s in all")
-  expect desk.lit() == [[2, 3, 4, 5, 6, 7], [12, 13]]
+  expect desk.lit_after("") == ["2 to 7", "12 to 13"]
   expect desk.press(right).contains("nest, unknown: 1 piece, 5.000 s in all")
-  expect desk.lit() == [[7, 12]]
+  expect desk.lit_after("") == ["7 to 12"]
   expect desk.press("\t{down}").contains("Visit 2 of 3, to toy: 2.000 s, from 5.000 to 7.000")
-  expect desk.lit() == [[5, 6, 7]]
+  expect desk.lit_after("") == ["5 to 7"]
 }
 
 test "a latency highlights the track up to the first visit, with any gap on the way" {
   var desk = Desk.with_zones()
   expect desk.press("s3\r\t{right.repeat(4)}").contains("nest, latency: 3 pieces, 13.000 s in all")
-  expect desk.lit() == [[0, 1, 2, 3, 4, 5, 6, 7], [7, 12], [12, 13]]
+  expect desk.lit_after("") == ["0 to 7", "7 to 12", "12 to 13"]
   expect desk.press("f5.5\r").contains("3 pieces, 7.500 s in all")
-  expect desk.lit() == [[5, 6, 7], [7, 12], [12, 13]]
-  expect desk.press("i9\r>").contains("nest, latency: a bin has none") and desk.lit().is_empty()
-  expect desk.press("<d7.5\r").contains("latency: there's no visit") and desk.lit().is_empty()
+  expect desk.lit_after("") == ["5 to 7", "7 to 12", "12 to 13"]
+  expect desk.press("i9\r>").contains("nest, latency: a bin has none")
+    and desk.lit_after("").is_empty()
+  expect desk.press("<d7.5\r").contains("latency: there's no visit")
+    and desk.lit_after("").is_empty()
 }
 
 test "the pieces can be gone through one at a time" {
   var desk = Desk.with_zones()
   expect desk.press("\t..").contains("piece 2 of 2, 2.000 s, from 13.000 to 15.000")
-  expect desk.lit() == [[13, 14, 15]] and desk.app.cursor == at(8, 4)
+  expect desk.lit_after("") == ["13 to 15"] and desk.app.cursor == at(8, 4)
   _ = desk.press(each(".", ",,"))
-  expect desk.lit().size == 2
+  expect desk.lit_after("").size == 2
 }
 
 // Returns whether the map has highlighted dots in its top half, by the nest, and in its bottom
@@ -391,9 +387,9 @@ test "the scores, the order, the highlight and the batch's table are those of th
   screen = desk.press("\t{right}{right}")
   expect has_row(screen, "nest 1 0.500 3.500 0.000 0.000")
     and has_row(screen, "toy 2 5.000 5.500 0.500")
-  expect desk.lit() == [[2, 3, 4, 5, 6]]
+  expect desk.lit_after("") == ["2 to 6"]
   expect desk.press("\t").contains("Visit 1 of 2, to nest: 0.500 s, from 1.500 to 2.000")
-  expect desk.lit() == [[1, 2]]
+  expect desk.lit_after("") == ["1 to 2"]
   expect has_row(desk.press("t"), "a.csv 1 0.500 3.500 0.000 0.000 4.000 nest > toy")
 }
 
@@ -433,7 +429,7 @@ test "there's no table to show or export until there's a zone" {
 test "a number in the table leads to its track" {
   var desk = Desk.with_zones()
   screen = desk.press("{line_up_second()}[t{down}\t{right}\r")
-  expect screen.contains("b.csv (2 of 3)") and desk.lit() == [[5, 6, 7]]
+  expect screen.contains("b.csv (2 of 3)") and desk.lit_after("") == ["5 to 7"]
 }
 
 test "? lists the keys" {
