@@ -217,40 +217,6 @@ test "the demo's design gives the numbers that it did when it was saved" {
   expect desk.numbers_after("]", "center") == "2 4.800 83.200 2.000"
 }
 
-fn Desk.with_mouse(text: Str) -> Desk { Desk.with_demo([Recording.parse("mouse.csv", text)]) }
-
-test "with a stand-in of 0, a lost mouse isn't credited to the corner" {
-  var desk = Desk.with_mouse(fixtures.demo_mouse_with(1, "0"))
-  expect desk.numbers_after("a", "NW") == "3 13.700 76.300 0.000"
-  expect desk.numbers_after("z0\r", "NW") == "3 10.100 76.400 3.500"
-  expect desk.numbers_after("", "center") == "3 18.300 68.200 3.500"
-  expect desk.press("").contains("Stand-in for lost: 0")
-  expect desk.numbers_after(each("u", "z\r", "z \r"), "NW") == "3 13.700 76.300 0.000"
-  expect not desk.press("").contains("Stand-in")
-}
-
-test "a stand-in is in the recording's own coordinates, and changes no lining up" {
-  var desk = Desk.with_mouse(fixtures.demo_mouse_with(3, "-1"))
-  expect desk.numbers_after(line_up_at_an_angle(), "center") == "4 12.000 78.000 0.000"
-  expect desk.numbers_after("z-1\r", "center") == "4 12.000 74.000 4.000"
-
-  var blank = Desk.with_mouse(fixtures.demo_mouse(3))
-  expect desk.map_after("") == blank.map_after("{line_up_at_an_angle()}]")
-  expect desk.map_after("\t{right.repeat(3)}") == blank.map_after("\t{right.repeat(3)}")
-}
-
-test "a row is lost only if both its x and its y are the stand-in" {
-  (positions, before, after) = each(
-    (["0,0", "0,5", "5,0", "0.0,0.0"], "1 3.900 0.000 0.000", "1 1.900 0.000 2.000"),
-    (["0,0", "0,0", "0,0", "0,0"], "1 3.900 0.000 0.000", "0 0.000 0.000 3.900"),
-  )
-  var text = "time,x,y\n"
-  for i in 0..40 { text.add("{i / 10}.{i % 10},{positions[i / 10]}\n") }
-  var desk = Desk.with_mouse(text)
-  expect desk.numbers_after("a", "NW") == before
-  expect desk.numbers_after("z0\r", "NW") == after
-}
-
 test "a box on the third mouse holds its border, and is on the other mice too" {
   var desk = Desk.with_demo()
   _ = desk.press("]]{line_up_at_an_angle()}")
@@ -378,19 +344,6 @@ test "the highlight is painted where the mouse was" {
   expect lit_halves("") == (false, false)
   expect lit_halves("\t") == (true, false)
   expect lit_halves("\t{down}") == (false, true)
-}
-
-test "the scores, the order, the highlight and the batch's table are those of the test" {
-  var design = Design { ..lined_up(nest_and_toy(), batch()[0]), duration: 4 }
-  design.starts[design.recordings.keys()[0]] = 1.5
-  var desk = Desk(design)
-  screen = desk.press("\t{right}{right}")
-  expect has_row(screen, "nest 1 0.500 3.500 0.000 0.000")
-    and has_row(screen, "toy 2 5.000 5.500 0.500")
-  expect desk.lit_after("") == ["2 to 6"]
-  expect desk.press("\t").contains("Visit 1 of 2, to nest: 0.500 s, from 1.500 to 2.000")
-  expect desk.lit_after("") == ["1 to 2"]
-  expect has_row(desk.press("t"), "a.csv 1 0.500 3.500 0.000 0.000 4.000 nest > toy")
 }
 
 test "a new stay or gap changes the scores at once" {

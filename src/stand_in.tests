@@ -1,10 +1,46 @@
-// A batch with a stand-in is compared with the same batch with those positions left blank.
+// The stand-in that some trackers write for a lost mouse, from the keys to the map and the table.
 import ./design { Design, Zone }
 import ./desk { Desk, right }
-import ./fixtures { at }
+import ./fixtures { at, line_up_at_an_angle }
 import ./geometry { Shape }
+import ./recording { Recording }
 import ./timeline { Rules }
 
+fn Desk.with_mouse(text: Str) -> Desk { Desk.with_demo([Recording.parse("mouse.csv", text)]) }
+
+test "with a stand-in of 0, a lost mouse isn't credited to the corner" {
+  var desk = Desk.with_mouse(fixtures.demo_mouse_with(1, "0"))
+  expect desk.numbers_after("a", "NW") == "3 13.700 76.300 0.000"
+  expect desk.numbers_after("z0\r", "NW") == "3 10.100 76.400 3.500"
+  expect desk.numbers_after("", "center") == "3 18.300 68.200 3.500"
+  expect desk.press("").contains("Stand-in for lost: 0")
+  expect desk.numbers_after(each("u", "z\r", "z \r"), "NW") == "3 13.700 76.300 0.000"
+  expect not desk.press("").contains("Stand-in")
+}
+
+test "a stand-in is in the recording's own coordinates, and changes no lining up" {
+  var desk = Desk.with_mouse(fixtures.demo_mouse_with(3, "-1"))
+  expect desk.numbers_after(line_up_at_an_angle(), "center") == "4 12.000 78.000 0.000"
+  expect desk.numbers_after("z-1\r", "center") == "4 12.000 74.000 4.000"
+
+  var blank = Desk.with_mouse(fixtures.demo_mouse(3))
+  expect desk.map_after("") == blank.map_after("{line_up_at_an_angle()}]")
+  expect desk.map_after("\t{right.repeat(3)}") == blank.map_after("\t{right.repeat(3)}")
+}
+
+test "a row is lost only if both its x and its y are the stand-in" {
+  (positions, before, after) = each(
+    (["0,0", "0,5", "5,0", "0.0,0.0"], "1 3.900 0.000 0.000", "1 1.900 0.000 2.000"),
+    (["0,0", "0,0", "0,0", "0,0"], "1 3.900 0.000 0.000", "0 0.000 0.000 3.900"),
+  )
+  var text = "time,x,y\n"
+  for i in 0..40 { text.add("{i / 10}.{i % 10},{positions[i / 10]}\n") }
+  var desk = Desk.with_mouse(text)
+  expect desk.numbers_after("a", "NW") == before
+  expect desk.numbers_after("z0\r", "NW") == after
+}
+
+// The last test compares a batch that has a stand-in with one that has those positions left blank.
 // There are so few places that many rows have the stand-in, for x, for y or for both.
 type Place = Int where -1 <= it <= 1
 type Rows = List<(Place, Place)> where it.size <= 12

@@ -2,8 +2,8 @@
 // mouse is in the center from 14.5 to 20.8, 40.5 to 46.4 and 50.2 to 56.3 s, and is lost from 31.0
 // to 34.5 s.
 import ./design { Design }
-import ./desk { Desk, down, has_row, left, right }
-import ./fixtures { demo_mouse, line_up_at_an_angle, place }
+import ./desk { Desk, batch, down, has_row, left, right }
+import ./fixtures { demo_mouse, line_up_at_an_angle, lined_up, nest_and_toy, place }
 import ./recording { Recording }
 
 test "with nothing set, each recording has one row, for all of it" {
@@ -190,4 +190,17 @@ test "a recording that lacks the bin has no numbers there" {
 test "the whole test is shown once no recording has the bin" {
   var desk = Desk.with_demo()
   expect desk.press("i16\r<{each("u", "i\r", "i45\r", "d20\r")}").contains("Whole test")
+}
+
+test "the scores, the order, the highlight and the batch's table are those of the test" {
+  var design = Design { ..lined_up(nest_and_toy(), batch()[0]), duration: 4 }
+  design.starts[design.recordings.keys()[0]] = 1.5
+  var desk = Desk(design)
+  screen = desk.press("\t{right}{right}")
+  expect has_row(screen, "nest 1 0.500 3.500 0.000 0.000")
+    and has_row(screen, "toy 2 5.000 5.500 0.500")
+  expect desk.lit_after("") == ["2 to 6"]
+  expect desk.press("\t").contains("Visit 1 of 2, to nest: 0.500 s, from 1.500 to 2.000")
+  expect desk.lit_after("") == ["1 to 2"]
+  expect has_row(desk.press("t"), "a.csv 1 0.500 3.500 0.000 0.000 4.000 nest > toy")
 }
