@@ -115,8 +115,14 @@ pub fn edge_walk(first_second: Int = 0) -> Text {
 // The keys that place a point at each of these positions, such as "0 0".
 pub fn place(positions: [Str]) -> Text { positions.map(position => "j{position}\r\r").join("") }
 
+// The keys that draw a zone named new, with a tool's key such as b.
+pub fn draw(tool: Str, positions: [Str]) -> Text { "{tool}{place(positions)}new\r" }
+
 // The keys that draw a small circle, where it doesn't matter what's drawn.
 pub fn draw_dot(name: Str = "dot") -> Text { "c\r{place(["20 20"])}{name}\r" }
 
 // The keys that line a recording up as README.md does the demo's third mouse.
 pub fn line_up_at_an_angle() -> Text { "l{place(["150 40", "470 500"])}" }
+
+// The keys that mark two landmarks on `walk`, and find them in `turned_walk`, which comes next.
+pub fn line_up_second() -> Text { "m{place(["0 0", "40 0"])}]l{place(["100 0", "100 80"])}" }

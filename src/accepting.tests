@@ -1,8 +1,19 @@
-// What A does with a track that's nowhere near the drawing. The demo's third mouse is in pixels.
+// Accepting the drawing where it's shown, for the open recording with a, or for the rest with A.
+// The demo's third mouse is in pixels, so its track is in no zone.
 import ./design { Design }
-import ./desk { Desk }
-import ./fixtures { demo_batch, demo_mouse, line_up_at_an_angle, place }
+import ./desk { Desk, batch }
+import ./fixtures {
+  at, demo_batch, demo_mouse, line_up_at_an_angle, line_up_second, nest_and_toy, place, walk,
+}
 import ./recording { Recording }
+
+test "a accepts one recording as shown, and A the rest, but none that's already lined up" {
+  var desk = Desk(nest_and_toy(), batch() + [Recording.parse("d.csv", "{walk}\n")])
+  expect desk.press("a").contains("Lined up 1 more recording with")
+  expect desk.press("uA").contains("Lined up 2 more recordings")
+  _ = desk.press("{line_up_second()}[A]")
+  expect desk.app.study.fit()?.recording.first == at(100, 0)
+}
 
 fn Desk.with_fourth(text: Str) -> Desk {
   Desk.with_demo(demo_batch() + [Recording.parse("mouse4.csv", text)])
