@@ -4,11 +4,18 @@ import ./fixtures { line_up_second }
 import ./results
 import ./score
 
-// Each step can add a part, and every part is drawn at every step.
-type Choices = List<u8> where it.size <= 400
+// Every part is drawn at every step, so a crowded map would make a long run slow. labels.tests has
+// one.
+const max_parts = 12
+
+// Once the map has enough parts, a step that would begin a shape presses u instead.
+fn Desk.keys_for(self, step: Str) -> Text {
+  is_crowded = @app.study.design.zones.sum(zone => zone.parts.size) >= max_parts
+  if is_crowded and "bcrp".has(step[0]) { "u" } else { step }
+}
 
 test "whatever is pressed, the scores are those of the design and the recording" (
-  choices: Choices,
+  choices: List<u8>,
 ) {
   set_time_limit(120s)
 
@@ -37,7 +44,7 @@ test "whatever is pressed, the scores are those of the design and the recording"
   steps = jobs + "bcrpmlaAjsgzfdinxute[]<>,.+-0?".char_list().map(key => "{key}")
   var desk = Desk.with_zones()
   for choice in choices {
-    _ = desk.press(steps[choice % steps.size])
+    _ = desk.press(desk.keys_for(steps[choice % steps.size]))
     study = desk.app.study
     expect study.outcome.value == score.outcome(study.design, batch()[study.current])
     if desk.app.batch_table is some(outcomes) {
