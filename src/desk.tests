@@ -14,6 +14,8 @@ pub const up = "\x1b[A"
 pub const down = "\x1b[B"
 pub const right = "\x1b[C"
 pub const left = "\x1b[D"
+pub const page_up = "\x1b[5~"
+pub const page_down = "\x1b[6~"
 pub const escape = "\x1b"
 pub const backspace = "\x7f"
 pub const shift_right = "\x1b[1;2C"
@@ -114,13 +116,25 @@ pub fn Desk.map_after(edit self, keys: Str) -> List<List<tui.Run>> {
   frame.runs()
 }
 
-// Types the keys, and returns the lines of the map as it's laid out on the screen. It has two rows
-// above it, three below, and 47 columns of scores beside it.
-pub fn Desk.map_lines_after(edit self, keys: Str) -> List<Text> {
-  frame = @frame_after(keys)
+// The map has two rows above it, three below, and 47 columns of scores beside it. This returns each
+// of its lines, and the line that's beside that.
+fn split_at_map(frame: Frame) -> List<(Text, Text)> {
   frame.text().lines()[2..frame.rows - 3].map(line => {
-    line.char_list().first_items(frame.columns - 47).map(char => "{char}").join("")
+    cells = line.char_list().map(char => "{char}")
+    on_map = cells.first_items(frame.columns - 47)
+    (on_map.join(""), cells[on_map.size..].join(""))
   })
+}
+
+// Types the keys, and returns the lines of the map as it's laid out on the screen.
+pub fn Desk.map_lines_after(edit self, keys: Str) -> List<Text> {
+  split_at_map(@frame_after(keys)).map(((on_map, _)) => on_map)
+}
+
+// Types the keys, and returns what's beside the map as one line, however it was wrapped.
+pub fn Desk.panel_after(edit self, keys: Str) -> Text {
+  lines = split_at_map(@frame_after(keys)).map(((_, beside)) => beside)
+  lines.join(" ").words().list().join(" ")
 }
 
 pub fn has_row(screen: Str, cells: Str) -> Bool {

@@ -24,6 +24,11 @@ test "a ring takes three points, and a polygon ends on its last or first corner"
   ]
 }
 
+test "the space bar places a point too" {
+  var desk = Desk.with_demo()
+  expect desk.numbers_after("bj15 15\r j35 35\r new\r") == "3 18.300 68.200 3.500"
+}
+
 test "Esc drops a sketch, and u takes a zone back" {
   var desk = Desk(Design {})
   _ = desk.press("c\r{right}\rdot{escape}{escape}")
@@ -55,6 +60,8 @@ test "a slip is refused with the reason, and the design stays as it was" {
     ("[A", "can't be read"),
     ("\tn \r", "A name can't"),
     ("s0\r", "Type a whole number"),
+    ("s\r", "Type a whole number, 1 or more."),
+    ("g\r", "Type a number of seconds, 0.001 or more."),
     ("g0.0001\r", "Type a number of seconds"),
     ("zabc\r", "Type one number"),
     ("z0 0\r", "Type one number"),

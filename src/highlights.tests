@@ -1,6 +1,6 @@
 // Selecting a number or a visit, and which pieces of track that picks. map.tests checks the dots.
 import extra/tui
-import ./desk { Desk, down, escape, left, right }
+import ./desk { Desk, down, escape, left, page_down, page_up, right }
 import ./fixtures { at }
 import ./map
 
@@ -12,6 +12,12 @@ test "Tab goes to the scores, the order and the map, and the selection stays in 
   expect desk.app.highlight is :visit and desk.app.visit == 2
   _ = desk.press(each("\t", "]", escape.repeat(2)))
   expect desk.app.highlight is :nothing and desk.app.is_on_map
+}
+
+test "Page Down and Page Up go ten visits at a time" {
+  var desk = Desk.with_demo()
+  expect desk.press("\t\t{page_down}").contains("Visit 11 of 19, to center")
+  expect desk.press(page_up).contains("Visit 1 of 19, to NW")
 }
 
 test "each number highlights the track that it came from" {

@@ -257,6 +257,35 @@ test "an earlier table or a hidden file in the folder isn't taken for a recordin
   expect main() == 0 and Stdout.out.lines().size == 2
 }
 
+test "A lines up recordings with other headings for time, and none in a subfolder" {
+  run_as_written()
+  Fs.files["design.json"] = copy fixtures.demo_design
+  for (name, bytes) in fixtures.demo_mice { Fs.files["demo/{name}"] = copy bytes }
+  for (name, heading) in [("a.csv", "time_s"), ("b.csv", "Seconds"), ("old/c.csv", "time")] {
+    Fs.files["demo/{name}"] = fixtures.demo_mouse(1).replace("time", heading).into_bytes()
+  }
+
+  Env.arguments = ["design.json", "demo"]
+  Stdin.after(1s, "A")
+  Stdin.after(2s, "q")
+  expect main() == 0
+  expect Stdout.out.contains("Lined up 2 more recordings. Skipped 1 that's in no zone: mouse3.csv.")
+
+  Stdout.out.clear()
+  Env.arguments.push("--table")
+  expect main() == 1 and Stdout.out.lines()[1..].size == 5
+  for i, name in ["a.csv", "b.csv"] {
+    expect Stdout.out.lines()[i + 1]
+      .starts_with("{name},scored,5,1.000,all,0.000,90.000,90.000,3,18.300,68.200,3.500,")
+  }
+}
+
+test "--table takes no --out" {
+  Env.arguments.extend(["--table", "--out", "x.csv"])
+  expect main() == 2 and Stdout.out.is_empty() and not Fs.files.has("x.csv")
+  expect Log.lines.any(line => line.contains("--table prints the results, so it takes no --out"))
+}
+
 test "--table needs a valid design and a folder of recordings" {
   Fs.files["empty/notes.txt"] = []
   (design, folder, complaint) = each(

@@ -3,10 +3,15 @@ import ./desk { Desk, has_row }
 import ./fixtures { demo_batch }
 import ./recording { Recording }
 
-// The demo, and a recording that's open and lined up, whose last row is at this time.
+// A recording whose last row is at this time, and then the demo's.
+fn late_batch(time: Str, blank_lines: Size = 0) -> List<Recording> {
+  text = "time,x,y\n0,5,5\n0.1,5,5\n{time},5,5\n{"\n".repeat(blank_lines)}"
+  [Recording.parse("late.csv", text)] + demo_batch()
+}
+
+// The late recording is open and lined up.
 fn Desk.with_last_row_at(time: Str) -> Desk {
-  late = Recording.parse("late.csv", "time,x,y\n0,5,5\n0.1,5,5\n{time},5,5\n")
-  var desk = Desk.with_demo([late] + demo_batch())
+  var desk = Desk.with_demo(late_batch(time))
   _ = desk.press("a")
   desk
 }
@@ -45,4 +50,21 @@ test "a test may have 100,000 bins, and no more" {
   )
   var desk = Desk.with_last_row_at(time)
   expect desk.status_after(keys) == status
+}
+
+test "lining up is asked for first, then the start, and only then are there too many bins" {
+  var desk = Desk.with_demo(late_batch("1799000000"))
+  _ = desk.press("f2\ri60\r")
+  desk.reopen(late_batch("1799000000", blank_lines: 1))
+  expect desk.status_after("") == "not lined up" and desk.panel_after("").contains("isn't lined up")
+  expect not desk.press("").contains("start")
+
+  expect desk.status_after("a") == "start to be set again (was 2.000 s)"
+  expect desk.panel_after("").contains("Press f to set this test's start again.")
+
+  expect desk.status_after("f\r") == "too many bins"
+  expect desk.panel_after("").contains("Its test would have over 100,000 bins.")
+
+  desk.reopen(late_batch("1799000000", blank_lines: 2))
+  expect desk.status_after("a") == "start to be set again (was 0.000 s)"
 }

@@ -85,6 +85,13 @@ test "each setting changes no lining up, and is undone or cleared by a blank ans
   expect desk.app.study.design == before
 }
 
+test "seconds may have a decimal comma, and are rounded to a millisecond" {
+  var desk = Desk.with_demo()
+  rows = desk.center_after("f20,8\rd60,0004\ri20,0\rg1,0\r")
+  expect rows.size == 4 and rows[0] == "scored all 20.800 80.800 2 12.000 44.500 3.500"
+  expect desk.app.question is none
+}
+
 test "a start survives lining up afresh, saving and a new name" {
   var desk = Desk.with_demo()
   _ = desk.press("f20.8\rl{place(["0 0", "50 50"])}")
@@ -179,6 +186,7 @@ test "a recording that lacks the bin has no numbers there" {
   var desk = Desk.with_demo()
   var screen = desk.press("f60\ri20\r\t>>>")
   expect screen.contains("Bin 3, but this recording has only 2")
+  expect desk.panel_after("").contains("This recording ends before this bin.")
   expect has_row(screen, "center - - - - -") and desk.lit_after("{right}{right}.").is_empty()
   expect desk.press("]").contains("Bin 3 of 5, from 40.000 to 60.000 s")
 

@@ -6,8 +6,9 @@ import ./main
 import ./recording { Recording }
 import ./results
 
-fn refuses(screen: Str, name: Str) -> Bool {
-  screen.contains("Not exported: {name} ") and screen.contains("Open the program again.")
+// `why` is the file's name, and may go on to say what became of it.
+fn refuses(screen: Str, why: Str) -> Bool {
+  screen.contains("Not exported: {why} ") and screen.contains("Open the program again.")
 }
 
 fn with_row(text: Str) -> Text { "{text}90.1,5,5\n" }
@@ -39,6 +40,20 @@ test "an export writes nothing while a recording isn't as it was read" with scen
     write_file("mice/notes.txt", "Cage 3 was noisy.")
     expect press(program, "e").contains(wrote)
     expect exported() != first_table and exported() == printed_table()
+  })
+}
+
+test "an export says whether a recording has changed, is gone or has been added" with scenarios {
+  scenarios.run(main.main, autostart: false, () => {
+    program = export_demo()
+    remove_file("results.csv")
+    write_file("mice/mouse2.csv", "{demo_mouse(2)}\n")
+    expect refuses(press(program, "e"), "mouse2.csv has changed.")
+    remove_file("mice/mouse2.csv")
+    expect refuses(press(program, "e"), "mouse2.csv is gone.")
+    write_file("mice/new.csv", "")
+    expect refuses(press(program, "e"), "new.csv has been added.")
+    expect read_file("results.csv") is none
   })
 }
 

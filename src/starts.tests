@@ -49,6 +49,14 @@ test "no start is asked for after a new name, or an edit to a recording that had
   expect desk.center_after("", "mouse2.csv") == ["scored all 0.000 60.000 2 4.800 55.200 0.000"]
 }
 
+test "a file that's renamed and then edited starts at 0, with no question" {
+  var desk = Desk.with_demo()
+  _ = desk.press("f20.8\rd60\r")
+  desk.reopen([Recording.parse("first.csv", demo_mouse(1))])
+  desk.reopen([Recording.parse("first.csv", "{demo_mouse(1)}\n")])
+  expect desk.center_after("a", "first.csv") == ["scored all 0.000 60.000 3 18.300 38.200 3.500"]
+}
+
 // The folder has a.csv and b.csv, and each holds one of a few versions of a walk.
 type Slot = Int where 0 <= it <= 1
 type Version = Int where 0 <= it <= 2
