@@ -119,13 +119,24 @@ pub fn App.step_bin(edit self, steps: Int) {
 // The period of the open recording that's shown, which is none if it lacks the bin or a start.
 pub fn App.period(self) -> Period? {
   claim if @study.recording().contents is :readable(file)
-      and @study.design.schedule_of(@study.recording().name, file) is some(planned) {
+      and @study.design.timing_of(@study.recording().name, file) is :scheduled(planned)
+        | :too_many_bins(planned) {
     result == planned.period(@bin)
   } else {
     result is none
   }
 
   (try @study.schedule()).period(@bin)
+}
+
+// The times between which the map has the track, or none if it has none of it.
+pub fn App.shown_times(self) -> (Elapsed, Elapsed)? {
+  match try @study.timing() {
+    :scheduled(_) | :too_many_bins(_) => @period().map(period => (period.from, period.to))
+    // There's no period yet, but the track is needed to line the recording up.
+    :start_in_doubt(_) => (0, try @study.track?.length)
+    :starts_too_late => none
+  }
 }
 
 // Returns none if there are no numbers to show.

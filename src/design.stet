@@ -3,7 +3,7 @@ import json { Json }
 import ./fit { Fit, Landmarks, are_identical, points_of }
 import ./geometry { Coordinate, Shape }
 import ./recording { Readable }
-import ./schedule { BinLength, Schedule, TestDuration, can_start }
+import ./schedule { BinLength, Schedule, TestDuration, Timing, can_start }
 import ./timeline { Rules }
 import ./track { Elapsed }
 
@@ -172,24 +172,26 @@ pub fn Design.set_start(edit self, names: [Text], fingerprint: Str, start: Elaps
   }
 }
 
-// Returns none if the start is in doubt, or too late, as it can be in a design that was edited by
-// hand.
-pub fn Design.schedule_of(self, name: Str, file: Readable) -> Schedule? {
+pub fn Design.timing_of(self, name: Str, file: Readable) -> Timing {
   spec own_start = @starts.get(file.fingerprint) else 0
-  claim (result is none)
-    == (@start_in_doubt(name, file.fingerprint) is not none
-      or (own_start > 0 and own_start >= file.length()))
-  claim if result is some(planned) {
-    planned.length == file.length()
+  claim if @start_in_doubt(name, file.fingerprint) is some(was) {
+    result == :start_in_doubt(was)
+  } else if own_start > 0 and own_start >= file.length() {
+    result is :starts_too_late
+  } else {
+    result is :scheduled(planned) | :too_many_bins(planned)
+      and planned.length == file.length()
       and planned.start == own_start
       and planned.duration == @duration
       and planned.bin_length == @bin_length
+      and (result is :too_many_bins(_)) == (planned.bin_count() > 100_000)
   }
 
-  if @start_in_doubt(name, file.fingerprint) is not none { return none }
+  if @start_in_doubt(name, file.fingerprint) is some(was) { return :start_in_doubt(was) }
   start = @starts.get(file.fingerprint) else 0
-  if not can_start(start, file.length()) { return none }
-  Schedule { length: file.length(), start, duration: @duration, bin_length: @bin_length }
+  if not can_start(start, file.length()) { return :starts_too_late }
+  planned = Schedule { length: file.length(), start, duration: @duration, bin_length: @bin_length }
+  if planned.has_too_many_bins() { :too_many_bins(planned) } else { :scheduled(planned) }
 }
 
 // Returns the landmarks in a recording's coordinates, or none if they have no place there.

@@ -6,10 +6,9 @@ import ./fit { Landmarks }
 import ./geometry { Point, Shape }
 import ./labels { Label, Layout, Span }
 import ./plot { Plot }
-import ./schedule { Period, Schedule }
 import ./sketch { Sketch }
 import ./timeline { Rules }
-import ./track { Sample }
+import ./track { Elapsed, Sample }
 import ./viewport { Viewport }
 
 const zone_colors: List<Color> = [:cyan, :green, :magenta, :red, :numbered(75), :numbered(208)]
@@ -28,15 +27,10 @@ pub fn draw(edit frame: Frame, app: App) {
 
   var plot = Plot(frame.columns, frame.rows, app.viewport)
   plot.pick_pen(track_style)
-
-  // A recording whose start is in doubt has no period, but its track is needed to line it up.
-  shown = if app.study.is_start_in_doubt() {
-    Schedule { length: track.length }.whole()
-  } else {
-    app.period()
+  if app.shown_times() is some((from, to)) {
+    draw_track(edit plot, track.samples, from, to, design.rules)
   }
 
-  if shown is some(period) { draw_track(edit plot, track.samples, period, design.rules) }
   for zone, own in shapes {
     plot.pick_pen(zone_style(zone))
     for shape in own { plot.outline(shape) }
@@ -87,12 +81,12 @@ fn draw_cursor(edit frame: Frame, app: App) {
 }
 
 // No line is drawn across a long gap, since nobody knows where the mouse went.
-fn draw_track(edit plot: Plot, all_samples: [Sample], period: Period, rules: Rules) {
-  samples = track.spanning(all_samples, period.from, period.to)
+fn draw_track(edit plot: Plot, all_samples: [Sample], from: Elapsed, to: Elapsed, rules: Rules) {
+  samples = track.spanning(all_samples, from, to)
   for i, sample in samples {
     if i > 0 and sample.time - samples[i - 1].time <= rules.max_gap {
       plot.line(samples[i - 1].position, sample.position)
-    } else if period.from <= sample.time <= period.to {
+    } else if from <= sample.time <= to {
       plot.line(sample.position, sample.position)
     }
   }

@@ -183,6 +183,13 @@ test "the map has only the period's track, and nothing from across a long gap" {
     == List.filled_by(last - first + 1, i => (first + i, 0))
 }
 
+test "the map has no track if a design that was edited by hand starts the test too late" {
+  (_, recording) = walk([Leg { heading: :east, seconds: 5, is_seen: true }])
+  var design = lined_up(Design {}, recording)
+  design.starts[design.recordings.keys()[0]] = 5
+  expect lit_dots(App { ..Desk(design, [recording]).app, is_on_map: false }, track_style).is_empty()
+}
+
 test "no line is drawn across a long gap unless it's highlighted" {
   (_, recording) = walk([Leg { heading: :east, seconds: 5, is_seen: false }])
   var frame = Frame.new((4, 1))

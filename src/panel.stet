@@ -77,31 +77,20 @@ pub fn measure_columns(time_width: Size) -> List<Column> {
   })
 }
 
+// Says why there are no numbers, and what to do about it.
 fn advice(design: Design, outcome: Outcome) -> Text {
-  if outcome is :unreadable(_) { return "This recording gets no numbers." }
-  if outcome is :start_in_doubt(_) {
-    return "Press f to set this test's start again. The file has changed since it was set."
+  match outcome {
+    :unreadable(_) => "This recording gets no numbers."
+    :start_in_doubt(_) =>
+      "Press f to set this test's start again. The file has changed since it was set."
+    _ if design.zones.is_empty() =>
+      "Draw a zone: press b for a box, c for a circle, r for a ring or p for a polygon."
+    :not_lined_up => "This recording isn't lined up. Press l to find the two landmarks in it, or a to accept the drawing where it is."
+    :out_of_range => "Its landmarks put a zone out of range. Press l to line it up again."
+    :starts_too_late => "It ends before its test starts. Press f to set the start."
+    :too_many_bins => "Its test would have over {max_bins.with_commas()} bins. Check its times, or press d for a duration or i for longer bins."
+    :scored(_, _) => "This recording ends before this bin."
   }
-
-  if design.zones.is_empty() {
-    return "Draw a zone: press b for a box, c for a circle, r for a ring or p for a polygon."
-  }
-
-  if outcome is :out_of_range {
-    return "Its landmarks put a zone out of range. Press l to line it up again."
-  }
-
-  if outcome is :starts_too_late {
-    return "It ends before its test starts. Press f to set the start."
-  }
-
-  if outcome is :too_many_bins {
-    return "Its test would have over {max_bins.with_commas()} bins. Check its times, or press d for a duration or i for longer bins."
-  }
-
-  if outcome is :scored(_, _) { return "This recording ends before this bin." }
-
-  "This recording isn't lined up. Press l to find the two landmarks in it, or a to accept the drawing where it is."
 }
 
 fn zone_name(design: Design, zone: Size) -> Run {

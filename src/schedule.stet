@@ -29,6 +29,21 @@ pub data Schedule {
 
 pub fn can_start(start: Elapsed, length: Elapsed) -> Bool { start == 0 or start < length }
 
+// A recording's schedule, or what keeps its test from being scored. Lining up has no say in it.
+pub type Timing =
+  | scheduled(Schedule)
+  | too_many_bins(Schedule)
+  | start_in_doubt(was: Elapsed)
+  | starts_too_late  // as it can in a design that was edited by hand
+
+// A test that has too many bins still has its times.
+pub fn Timing.schedule(self) -> Schedule? {
+  match self {
+    :scheduled(planned) | :too_many_bins(planned) => planned
+    :start_in_doubt(_) | :starts_too_late => none
+  }
+}
+
 // The test, as far as the recording goes.
 pub fn Schedule.whole(self) -> Period {
   claim result.bin == whole_test and result.from == @start

@@ -123,17 +123,15 @@ pub fn outcome(design: Design, recording: Recording) -> Outcome {
       none => result is :not_lined_up
       some(own) => if any zone in design.zones { zone.shapes_on(own.fit) is none } {
         result is :out_of_range
-      } else if design.start_in_doubt(recording.name, file.fingerprint) is some(was) {
-        result is :start_in_doubt(given) and given == was
-      } else if design.schedule_of(recording.name, file) is none {
-        result is :starts_too_late
-      } else if design.schedule_of(recording.name, file) is some(long)
-          and long.bin_count() > 100_000 {
-        result is :too_many_bins
       } else {
-        result is :scored(score, planned)
-          and planned == design.schedule_of(recording.name, file)
-          and is_score(score, file.track(design.stand_in).value, design, own.fit)
+        match design.timing_of(recording.name, file) {
+          :start_in_doubt(was) => result is :start_in_doubt(given) and given == was
+          :starts_too_late => result is :starts_too_late
+          :too_many_bins(_) => result is :too_many_bins
+          :scheduled(own_schedule) => result is :scored(score, planned)
+            and planned == own_schedule
+            and is_score(score, file.track(design.stand_in).value, design, own.fit)
+        }
       }
     }
   }
@@ -146,13 +144,13 @@ pub fn outcome(design: Design, recording: Recording) -> Outcome {
     :readable(file) => {
       fit = design.fit_of(file.fingerprint) else return :not_lined_up
       shapes = design.shapes(fit) else return :out_of_range
-      if design.start_in_doubt(recording.name, file.fingerprint) is some(was) {
-        return :start_in_doubt(was)
+      match design.timing_of(recording.name, file) {
+        :start_in_doubt(was) => :start_in_doubt(was)
+        :starts_too_late => :starts_too_late
+        :too_many_bins(_) => :too_many_bins
+        :scheduled(planned) =>
+          :scored(Score(file.track(design.stand_in).value, shapes, design.rules), planned)
       }
-
-      planned = design.schedule_of(recording.name, file) else return :starts_too_late
-      if planned.has_too_many_bins() { return :too_many_bins }
-      :scored(Score(file.track(design.stand_in).value, shapes, design.rules), planned)
     }
   }
 }
@@ -176,6 +174,15 @@ pub proof fn a_zone_is_scored_by_itself(
 }
 
 pub fn Outcome.is_short(self) -> Bool { self is :scored(_, planned) and planned.shortfall() > 0 }
+
+// Whether the status belongs beside the period's times, as a warning about them.
+pub fn Outcome.warns_of_period(self) -> Bool {
+  match self {
+    :scored(_, _) => @is_short()
+    :start_in_doubt(_) | :too_many_bins => true
+    :not_lined_up | :out_of_range | :starts_too_late | :unreadable(_) => false
+  }
+}
 
 pub fn Outcome.status(self) -> Text {
   match self {

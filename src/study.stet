@@ -6,7 +6,7 @@ import ./design { Design, LinedUp, Zone, ZoneName, ZonePart }
 import ./fit { Fit, Landmarks }
 import ./geometry { Coordinate, Shape }
 import ./recording { Readable, Recording }
-import ./schedule { BinLength, Schedule, TestDuration, can_start }
+import ./schedule { BinLength, Schedule, TestDuration, Timing, can_start }
 import ./score { Outcome, Score }
 import ./timeline { Rules }
 import ./track { Elapsed, Track }
@@ -76,14 +76,6 @@ fn track_of(design: Design, recording: Recording) -> Frozen<Track>? {
   if recording.contents is :readable(file) { file.track(design.stand_in) } else { none }
 }
 
-fn schedule_of(design: Design, recording: Recording) -> Schedule? {
-  if recording.contents is :readable(file) {
-    design.schedule_of(recording.name, file)
-  } else {
-    none
-  }
-}
-
 pub fn Study.open(edit self, position: Size) {
   require position < @batch.size
   claim @current == position and identical(@design, old @design)
@@ -99,19 +91,25 @@ pub fn Study.score(self) -> read Score? {
   if @outcome.value is :scored(score, _) { score } else { none }
 }
 
-// A recording has one whether or not it's lined up.
-pub fn Study.schedule(self) -> Schedule? { schedule_of(@design, @recording()) }
-
-pub fn Study.is_start_in_doubt(self) -> Bool {
-  @recording().contents is :readable(file)
-    and @design.start_in_doubt(@recording().name, file.fingerprint) is not none
+// Returns none if the open recording can't be read.
+pub fn Study.timing(self) -> Timing? {
+  :readable(file) = @recording().contents else return none
+  @design.timing_of(@recording().name, file)
 }
+
+pub fn Study.schedule(self) -> Schedule? { (try @timing()).schedule() }
 
 // The most bins that any recording has, of those that don't have too many.
 pub fn Study.bin_count(self) -> Size {
-  schedules = @batch.value.filter_map(recording => schedule_of(@design, recording))
-  allowed = schedules.filter(planned => not planned.has_too_many_bins())
-  allowed.map(planned => planned.bin_count()).max() else 0
+  var most: Size = 0
+  for recording in @batch.value {
+    if recording.contents is :readable(file)
+        and @design.timing_of(recording.name, file) is :scheduled(planned) {
+      most = max(most, planned.bin_count())
+    }
+  }
+
+  most
 }
 
 // Returns none if the open recording isn't lined up.
@@ -292,7 +290,7 @@ pub fn Study.set_start(edit self, start: Elapsed) {
     fails
   }
 
-  claim if succeeds { not @is_start_in_doubt() }
+  claim if succeeds { @timing() is not some(:start_in_doubt(_)) }
 
   // The harm: no edit to a file that has this start can quietly turn it into another.
   claim if succeeds and start > 0 and @recording().contents is :readable(file) {

@@ -162,9 +162,7 @@ fn period_line(app: App) {
     ui.label(period_text(app))
     if app.study.design.bin_length is not none { ui.label("< > bins", style: ui.theme().muted) }
     ui.spacer()
-    if outcome.is_short() or outcome is :start_in_doubt(_) | :too_many_bins {
-      ui.label(outcome.status(), style: notice_style)
-    }
+    if outcome.warns_of_period() { ui.label(outcome.status(), style: notice_style) }
   })
 }
 
