@@ -37,6 +37,19 @@ test "A counts all that it skipped, and skipping changes nothing" {
   expect desk.press("u").contains("nothing to undo")
 }
 
+test "identical files count once when they're lined up, and each counts when they're skipped" {
+  copies = [
+    ("a.csv", "{demo_mouse(1)}\n"),
+    ("b.csv", "{demo_mouse(1)}\n"),
+    ("c.csv", demo_mouse(3)),
+  ]
+  var desk =
+    Desk.with_demo(demo_batch() + copies.map(((name, text)) => Recording.parse(name, text)))
+  expect desk.press("A")
+    .contains("Lined up 1 more recording. Skipped 2 that are in no zone, first mouse3.csv.")
+  expect desk.press("a").contains("Lined up 0 more recordings with the drawing as it's shown.")
+}
+
 test "a track that's in no zone stays lined up, once a or l has done that" {
   var desk = Desk.with_demo()
   _ = desk.press("[{each("a", "l{place(["0 0", "1 1"])}")}")

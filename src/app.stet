@@ -284,13 +284,21 @@ pub fn App.shown_fit(self) -> Fit {
   @study.shown_fit()
 }
 
-pub fn App.accept(edit self, for_the_rest: Bool) {
-  before = @study.design.recordings.size
-  @study.accept(for_the_rest)
+pub fn App.accept(edit self) {
+  is_new = @study.accept()
   @settle()
-  added = (@study.design.recordings.size - before).with_noun("more recording", "more recordings")
-  skipped = if for_the_rest { @study.not_lined_up() } else { [] }
-  @notice = match skipped[..] {
+  @note_lined_up(if is_new { 1 } else { 0 }, skipped: [])
+}
+
+pub fn App.accept_for_the_rest(edit self) {
+  accepted = @study.accept_for_the_rest()
+  @settle()
+  @note_lined_up(accepted.lined_up, accepted.skipped)
+}
+
+fn App.note_lined_up(edit self, count: Size, skipped: [Text]) {
+  added = count.with_noun("more recording", "more recordings")
+  @notice = match skipped {
     [] => "Lined up {added} with the drawing as it's shown."
     [only] => "Lined up {added}. Skipped 1 that's in no zone: {only}."
     [first, ..] => "Lined up {added}. Skipped {skipped.size} that are in no zone, first {first}."

@@ -90,8 +90,8 @@ fn dispatch(edit app: App) {
   if ui.is_pressed(:escape) { app.back() }
   if is_typed(',') { app.step_piece(-1) }
   if is_typed('.') { app.step_piece(1) }
-  if is_typed('a') { app.accept(for_the_rest: false) }
-  if is_typed('A') { app.accept(for_the_rest: true) }
+  if is_typed('a') { app.accept() }
+  if is_typed('A') { app.accept_for_the_rest() }
   if app.highlight is :number {
     if is_typed('n') { app.ask(:other_name) }
     if is_typed('x') { app.remove_zone() }

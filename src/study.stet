@@ -51,7 +51,7 @@ pub type Study {
   claim every pub method except [open] { @current == old @current }
 
   // Nothing else lines a recording up, or changes how one is.
-  claim every pub method except [line_up, accept, add_zone, mark, undo] {
+  claim every pub method except [line_up, accept, accept_for_the_rest, add_zone, mark, undo] {
     @design.recordings == old @design.recordings
   }
 
@@ -360,70 +360,98 @@ pub fn Study.ready_to_line_up(self) {
 // `landmarks` says where the drawing's landmarks are in the open recording.
 pub fn Study.line_up(edit self, landmarks: Landmarks) {
   claim if (old @design).fit_to(landmarks) is some(fit) and can_take(old self, fit) {
-    succeeds and is_given_fit(old self, self, fit, false)
+    succeeds and is_open_given_fit(old self, @design, fit)
   } else {
     fails
   }
 
-  claim has_same_drawing(@design, old @design)
+  claim @design == Design { ..old @design, recordings: @design.recordings }
 
   @ready_to_line_up()
   fit = @design.fit_to(landmarks)
     else fail Refusal { reason: "The marked landmarks can't be put on the drawing." }
-  @use_fit(fit, for_the_rest: false)
+  @use_fit(fit)
 }
 
-// Accepts the drawing where it's shown. If the camera never moved, that can go for all the
-// recordings that aren't lined up yet, apart from any whose track misses every zone.
-pub fn Study.accept(edit self, for_the_rest: Bool) {
+// Accepts the drawing where it's shown, for the open recording. Returns false if that was lined up
+// already.
+pub fn Study.accept(edit self) -> Bool {
   spec shown = (old @fit()) else Fit.as_drawn()
   claim if can_take(old self, shown) {
-    succeeds and is_given_fit(old self, self, shown, for_the_rest)
+    succeeds and is_open_given_fit(old self, @design, shown)
   } else {
     fails
   }
 
-  claim has_same_drawing(@design, old @design)
+  claim @design == Design { ..old @design, recordings: @design.recordings }
 
-  @use_fit(@shown_fit(), for_the_rest)
+  is_new = @fit() is none
+  @use_fit(@shown_fit())
+  is_new
 }
 
-fn Study.use_fit(edit self, fit: Fit, for_the_rest: Bool) {
-  if @design.shapes(fit) is none {
-    fail Refusal { reason: "That would put a zone beyond ±1,000,000." }
-  }
-
-  open = @fingerprint()
+fn Study.use_fit(edit self, fit: Fit) {
+  @check_in_range(fit)
   var design = @design
-  if for_the_rest {
-    for i, other in @batch.value {
-      invariant has_same_drawing(design, @design)
-      invariant every fingerprint: Text {
-        had = @design.fit_of(fingerprint)
-        is_given = had is none and any j in 0..i {
-          has_fingerprint(@batch.value[j], fingerprint)
-            and not is_astray(@batch.value[j], @design, fit)
-        }
-
-        design.fit_of(fingerprint) == if is_given { fit } else { had }
-      }
-
-      if other.contents is :readable(file)
-          and not design.recordings.has(file.fingerprint)
-          and not misses_every_zone(other, @design, fit) {
-        design.recordings[file.fingerprint] = LinedUp { file: other.name, fit }
-      }
-    }
-  } else {
-    design.recordings[open] = LinedUp { file: @recording().name, fit }
-  }
-
+  design.recordings[@fingerprint()] = LinedUp { file: @recording().name, fit }
   @change(design)
 }
 
+fn Study.check_in_range(self, fit: Fit) {
+  if @design.shapes(fit) is none {
+    fail Refusal { reason: "That would put a zone beyond ±1,000,000." }
+  }
+}
+
+// Identical files are lined up as one, and count once. `skipped` has the name of every file.
+pub data Accepted { lined_up: Size = 0, skipped: List<Text> = [] }
+
+// Accepts the drawing where it's shown for all the recordings that aren't lined up yet, as when the
+// camera never moved. It skips any whose track is in no zone.
+pub fn Study.accept_for_the_rest(edit self) -> Accepted {
+  spec shown = (old @fit()) else Fit.as_drawn()
+  claim if can_take(old self, shown) {
+    succeeds and are_rest_given_fit(old self, @design, shown)
+  } else {
+    fails
+  }
+
+  claim @design == Design { ..old @design, recordings: @design.recordings }
+
+  fit = @shown_fit()
+  @check_in_range(fit)
+  _ = @file()  // An unreadable recording shows no drawing to accept.
+
+  var design = @design, accepted = Accepted {}
+  for i, other in @batch.value {
+    invariant design == Design { ..@design, recordings: design.recordings }
+    invariant every fingerprint: Text {
+      had = @design.fit_of(fingerprint)
+      is_given = had is none and any j in 0..i {
+        has_fingerprint(@batch.value[j], fingerprint)
+          and not is_seen_in_no_zone(@batch.value[j], @design, fit)
+      }
+
+      design.fit_of(fingerprint) == if is_given { fit } else { had }
+    }
+
+    :readable(file) = other.contents else continue
+    if design.recordings.has(file.fingerprint) { continue }
+    if is_in_no_zone(other, @design, fit) {
+      accepted.skipped.push(other.name)
+    } else {
+      design.recordings[file.fingerprint] = LinedUp { file: other.name, fit }
+      accepted.lined_up += 1
+    }
+  }
+
+  @change(design)
+  accepted
+}
+
 // Such a track was probably filmed from elsewhere, or is in other units.
-fn misses_every_zone(recording: Recording, design: Design, fit: Fit) -> Bool {
-  claim result == is_astray(recording, design, fit)
+fn is_in_no_zone(recording: Recording, design: Design, fit: Fit) -> Bool {
+  claim result == is_seen_in_no_zone(recording, design, fit)
 
   track = track_of(design, recording) else return false
   zones = design.shapes(fit) else return false
@@ -431,15 +459,6 @@ fn misses_every_zone(recording: Recording, design: Design, fit: Fit) -> Bool {
   not track.samples.any(
     sample => zones.any(own => own.any(shape => shape.contains(sample.position)))
   )
-}
-
-// The names of the recordings that can be read, but aren't lined up.
-pub fn Study.not_lined_up(self) -> List<Text> {
-  waiting = @batch.value.filter(recording => {
-    recording.contents is :readable(file) and not @design.recordings.has(file.fingerprint)
-  })
-
-  waiting.map(recording => recording.name)
 }
 
 fn parse_name(typed: Str) -> ZoneName {

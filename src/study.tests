@@ -69,7 +69,7 @@ test "a zone holds what it did as drawn, on each recording that's lined up ident
   expect study.holds_exactly(job.shape()) and study.reopened().holds_exactly(job.shape())
 
   if each(true, false) {
-    study.accept(for_the_rest: true)
+    _ = study.accept_for_the_rest()
     study.open(2)
   } else {
     study.open(2)

@@ -16,7 +16,7 @@ spec fn has_fingerprint(recording: Recording, fingerprint: Str) -> Bool {
 }
 
 // There are zones and the mouse was seen, but with this fit it's never in one.
-spec fn is_astray(recording: Recording, design: Design, fit: Fit) -> Bool {
+spec fn is_seen_in_no_zone(recording: Recording, design: Design, fit: Fit) -> Bool {
   :readable(file) = recording.contents else return false
   samples = file.track(design.stand_in).samples
   not design.zones.is_empty() and not samples.is_empty() and every zone in design.zones {
@@ -26,34 +26,25 @@ spec fn is_astray(recording: Recording, design: Design, fit: Fit) -> Bool {
   }
 }
 
-// The open recording now has this fit. If it's `for_the_rest`, then instead each one in the batch
-// does that had none and isn't astray. Every other recording is as it was, whether or not it's in
-// the batch.
-spec fn is_given_fit(before: Study, after: Study, fit: Fit, for_the_rest: Bool) -> Bool {
+// The open recording now has this fit. Every other is as it was, whether or not it's in the batch.
+spec fn is_open_given_fit(before: Study, after: Design, fit: Fit) -> Bool {
   every fingerprint: Text {
-    had = before.design.fit_of(fingerprint)
-    is_given = if for_the_rest {
-      had is none and any other in before.batch.value {
-        has_fingerprint(other, fingerprint) and not is_astray(other, before.design, fit)
-      }
-    } else {
-      has_fingerprint(before.batch.value[before.current], fingerprint)
-    }
-
-    after.design.fit_of(fingerprint) == if is_given { fit } else { had }
+    is_open = has_fingerprint(before.batch.value[before.current], fingerprint)
+    after.fit_of(fingerprint) == if is_open { fit } else { before.design.fit_of(fingerprint) }
   }
 }
 
-spec fn has_same_drawing(a: Design, b: Design) -> Bool {
-  a.zones == b.zones
-    and a.rules == b.rules
-    and a.stand_in == b.stand_in
-    and a.landmarks == b.landmarks
-    and a.marked_on == b.marked_on
-    and a.starts == b.starts
-    and a.starts_by_name == b.starts_by_name
-    and a.duration == b.duration
-    and a.bin_length == b.bin_length
+// Each recording in the batch that had no fit now has this one, unless it's seen in no zone. Every
+// other is as it was, whether or not it's in the batch.
+spec fn are_rest_given_fit(before: Study, after: Design, fit: Fit) -> Bool {
+  every fingerprint: Text {
+    had = before.design.fit_of(fingerprint)
+    is_given = had is none and any other in before.batch.value {
+      has_fingerprint(other, fingerprint) and not is_seen_in_no_zone(other, before.design, fit)
+    }
+
+    after.fit_of(fingerprint) == if is_given { fit } else { had }
+  }
 }
 
 // The open recording can be read, and this fit puts every zone in range.
