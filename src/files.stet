@@ -2,7 +2,7 @@
 import cores
 import io
 import ./design { Design }
-import ./recording { Recording, Source, fingerprint_of }
+import ./recording { Reading, Recording, Source }
 import ./results
 
 // In words for the technician.
@@ -116,7 +116,8 @@ pub fn load_batch(folder: Path) -> List<Recording> {
     fail Problem { message: "can't list the recordings: {e}" }
   }
 
-  loaded = cores.map(names, name => load_recording(folder, name))
+  loaded =
+    cores.map(names, name => read_recording(folder, name).map(reading => Recording(name, reading)))
   batch = loaded.filter_map(recording => recording)
   if batch.is_empty() {
     fail Problem { message: "{folder.display()} has no .csv or .tsv recordings" }
@@ -134,7 +135,7 @@ pub fn check_unchanged(folder: Path, batch: [Recording]) {
 
   var found = Map<Text, Source>()
   for name in names {
-    if read_source(folder, name) is some(source) { found[name] = source }
+    if read_recording(folder, name) is some(reading) { found[name] = reading.source() }
   }
 
   if first_change(batch, found) is some(change) { fail out_of_date(change) }
@@ -145,7 +146,7 @@ fn out_of_date(change: Str) -> NotExported { :failed("{change}. Open the program
 // `found` has the recordings that the folder holds now, by name.
 fn first_change(batch: [Recording], found: Map<Text, Source>) -> Text? {
   claim (result is none)
-    == ((every recording in batch { found.get(recording.name) == recording.source })
+    == ((every recording in batch { found.get(recording.name) == recording.source() })
       and every name, _ in found {
         any recording in batch { recording.name == name }
       })
@@ -157,7 +158,7 @@ fn first_change(batch: [Recording], found: Map<Text, Source>) -> Text? {
 
   for recording in batch {
     source = found.get(recording.name) else return "{recording.name} is gone"
-    if source != recording.source { return "{recording.name} has changed" }
+    if source != recording.source() { return "{recording.name} has changed" }
   }
 
   none
@@ -172,22 +173,12 @@ fn is_recording_name(name: Str) -> Bool {
   not name.starts_with(".") and (lower.ends_with(".csv") or lower.ends_with(".tsv"))
 }
 
-fn load_recording(folder: Path, name: Str) -> Recording? {
-  bytes = read_recording(folder, name) catch e { return Recording.not_opened(name, e.unquoted()) }
-  Recording.parse(name, try bytes)
-}
-
-fn read_source(folder: Path, name: Str) -> Source? {
-  bytes = read_recording(folder, name) catch e { return :not_opened(e.unquoted()) }
-  :fingerprint(fingerprint_of(try bytes))
-}
-
 // Returns none if the file is a table of results.
-fn read_recording(folder: Path, name: Str) -> List<u8>? {
+fn read_recording(folder: Path, name: Str) -> Reading? {
   path: Path = "{folder}/{name}"
-  bytes = io.read(path)
+  bytes = io.read(path) catch e { return :not_opened(e.unquoted()) }
   is_table = if bytes.is_empty() { is_our_output(path) } else { results.is_table(bytes) }
-  if is_table { none } else { bytes }
+  if is_table { none } else { :bytes(bytes) }
 }
 
 // After `--table > FILE`, the shell has made the table's file before there's anything in it. If

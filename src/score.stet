@@ -118,7 +118,8 @@ pub type Outcome =
 pub fn outcome(design: Design, recording: Recording) -> Outcome {
   // A recording is scored by its own lining up, and only if it has one.
   claim match recording.contents {
-    :unreadable(reason) => result is :unreadable(given) and given == reason
+    :not_a_track(_, reason) | :not_opened(reason) =>
+      result is :unreadable(given) and given == reason
     :readable(file) => match design.recordings.get(file.fingerprint) {
       none => result is :not_lined_up
       some(own) => if any zone in design.zones { zone.shapes_on(own.fit) is none } {
@@ -140,7 +141,7 @@ pub fn outcome(design: Design, recording: Recording) -> Outcome {
   claim if result is :scored(_, planned) { planned.period(100_001) is none }
 
   match recording.contents {
-    :unreadable(reason) => :unreadable(reason)
+    :not_a_track(_, reason) | :not_opened(reason) => :unreadable(reason)
     :readable(file) => {
       fit = design.fit_of(file.fingerprint) else return :not_lined_up
       shapes = design.shapes(fit) else return :out_of_range
