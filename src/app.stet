@@ -7,7 +7,7 @@ import ./schedule { BinLength, Period, TestDuration, whole_test }
 import ./score { Outcome }
 import ./sketch { Sketch, Tool }
 import ./study { Refusal, Study }
-import ./tally { CountedVisit, Measure, Part, Tally, parts_for, parts_in }
+import ./tally { CountedVisit, Measure, PeriodPiece, Tally, pieces_for, pieces_in }
 import ./timeline { GapLimit, Rules, SampleCount }
 import ./track { Elapsed }
 import ./viewport { Viewport }
@@ -172,14 +172,14 @@ pub fn App.move_selection(edit self, right: Int, down: Int) {
   @settle()
 }
 
-// The parts of the recording that the selected number was made from.
-pub fn App.selected_parts(self) -> List<Part> {
+// The pieces of the recording that the selected number was made from.
+pub fn App.selected_pieces(self) -> List<PeriodPiece> {
   claim if @study.outcome.value is :scored(score, _) and @period() is some(period) {
     match @highlight {
       :nothing => result.is_empty()
       :number => score.zones.get(@zone) is some(zone)
-        and result == parts_for(parts_in(zone, period), period, @measure)
-      :visit => tally.order(score, period).get(@visit) is some(visit) and result == [visit.part]
+        and result == pieces_for(pieces_in(zone, period), period, @measure)
+      :visit => tally.order(score, period).get(@visit) is some(visit) and result == [visit.piece]
     }
   } else {
     result.is_empty()
@@ -188,29 +188,29 @@ pub fn App.selected_parts(self) -> List<Part> {
   match @highlight {
     :nothing => []
     :number => @tally(@zone)?.behind(@measure) else []
-    :visit => [@order()[@visit].part]
+    :visit => [@order()[@visit].piece]
   }
 }
 
-pub fn App.highlighted(self) -> List<Part> {
+pub fn App.highlighted(self) -> List<PeriodPiece> {
   claim if @piece is some(one) {
-    @selected_parts().get(one) is some(part) and result == [part]
+    @selected_pieces().get(one) is some(piece) and result == [piece]
   } else {
-    result == @selected_parts()
+    result == @selected_pieces()
   }
 
-  parts = @selected_parts()
-  if @piece is some(one) { [parts[one]] } else { parts }
+  pieces = @selected_pieces()
+  if @piece is some(one) { [pieces[one]] } else { pieces }
 }
 
 // Goes through the selection's pieces one at a time, with all of them after the last.
 pub fn App.step_piece(edit self, steps: Int) {
-  parts = @selected_parts()
-  next = ((@piece else parts.size) + steps).floor_mod(parts.size + 1)
-  @piece = if next == parts.size { none } else { next }
-  if parts.get(next) is some(part)
+  pieces = @selected_pieces()
+  next = ((@piece else pieces.size) + steps).floor_mod(pieces.size + 1)
+  @piece = if next == pieces.size { none } else { next }
+  if pieces.get(next) is some(piece)
       and @study.track is some(track)
-      and part.path(track.samples).first() is some(start) {
+      and piece.path(track.samples).first() is some(start) {
     @put_cursor(start.position)
   }
 }

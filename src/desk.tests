@@ -100,8 +100,8 @@ pub fn Desk.center_after(edit self, keys: Str, name: Str = "mouse1.csv") -> List
 pub fn Desk.lit_after(edit self, keys: Str) -> List<Text> {
   _ = @press(keys)
   samples = (@app.study.track else panic("it can be read")).samples
-  @app.highlighted().map(part => {
-    path = part.path(samples)
+  @app.highlighted().map(piece => {
+    path = piece.path(samples)
     (from, to) = (path[0].time, path[path.size - 1].time)
     expect path == samples.filter(sample => from <= sample.time <= to)
     "{from.text().without_trailing_zeros()} to {to.text().without_trailing_zeros()}"

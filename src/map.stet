@@ -37,8 +37,8 @@ pub fn draw(edit frame: Frame, app: App) {
   }
 
   plot.pick_pen(highlight_style)
-  for part in app.highlighted() {
-    path = part.path(track.samples)
+  for piece in app.highlighted() {
+    path = piece.path(track.samples)
     for i, sample in path { plot.line(path[max(i - 1, 0)].position, sample.position) }
   }
 

@@ -103,7 +103,7 @@ fn score_cell(app: App, zone: Size, column: Size) -> Run {
     if counted.is_blank(app.measure) {
       result.text == ""
     } else {
-      is_number_for(result.text, app.measure, app.selected_parts())
+      is_number_for(result.text, app.measure, app.selected_pieces())
     }
   }
 
@@ -131,9 +131,9 @@ fn order_list(app: App, name: Column, time_width: Size) {
     Run {
       text: match column {
         1 => "{row + 1}"
-        2 => "{visit.part.from}"
-        3 => "{visit.part.to}"
-        else => "{visit.part.duration()}"
+        2 => "{visit.piece.from}"
+        3 => "{visit.piece.to}"
+        else => "{visit.piece.duration()}"
       },
       style: if app.highlight is :visit and row == app.visit {
         selection_style(app)

@@ -120,11 +120,11 @@ fn Plot.spot(self, point: Point) -> Spot {
   }
 }
 
-// Only the part of the line that's on the screen is walked, so zooming in doesn't slow it down.
+// The line is walked only where it's on the screen, so zooming in doesn't slow it down.
 fn Plot.join(edit self, from: Spot, to: Spot) {
   (dx, dy) = (to.x - from.x, to.y - from.y)
-  across = visible_part(from.x, dx, F64(2 * @columns)) else return
-  down = visible_part(from.y, dy, F64(4 * @rows)) else return
+  across = visible_range(from.x, dx, F64(2 * @columns)) else return
+  down = visible_range(from.y, dy, F64(4 * @rows)) else return
   (enter, leave) = (max(across.0, down.0), min(across.1, down.1))
   if enter > leave { return }
 
@@ -136,7 +136,7 @@ fn Plot.join(edit self, from: Spot, to: Spot) {
 }
 
 // Returns the shares of the way along a line at which it enters and leaves 0..size, on one axis.
-fn visible_part(start: F64, change: F64, size: F64) -> (F64, F64)? {
+fn visible_range(start: F64, change: F64, size: F64) -> (F64, F64)? {
   if max(start, start + change) < 0.0 or min(start, start + change) > size { return none }
   if min(start, start + change) >= 0.0 and max(start, start + change) <= size { return (0.0, 1.0) }
   (one, other) = (-start / change, (size - start) / change)

@@ -1,7 +1,7 @@
 import ./timeline { Piece }
 
-fn piece(from: Elapsed, to: Elapsed) -> Part {
-  Part { piece: Piece { state: :inside, first: 0, end: 0, from, to }, from, to }
+fn piece(from: Elapsed, to: Elapsed) -> PeriodPiece {
+  PeriodPiece { whole: Piece { state: :inside, first: 0, end: 0, from, to }, from, to }
 }
 
 test "a column is as tall as its share of highlighted time" {

@@ -79,7 +79,7 @@ test "each period has the numbers and the order that the plain version gives it"
   planned = trial.schedule(scored.length)
   for period in planned.periods() {
     visits = scored.order.filter(visit => model_counts(visit.piece, planned, period.bin))
-    expect order(scored, period).map(visit => (visit.zone, visit.part.piece))
+    expect order(scored, period).map(visit => (visit.zone, visit.piece.whole))
       == visits.map(visit => (visit.zone, visit.piece))
 
     for i, zone in scored.zones {

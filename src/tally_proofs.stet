@@ -43,8 +43,8 @@ pub proof fn a_moment_keeps_its_state(
   state: State,
 ) {
   require period.is_within(zone.length)
-  claim (any part in parts_in(zone, period) {
-    part.piece.state == state and part.from <= moment < part.to
+  claim (any piece in pieces_in(zone, period) {
+    piece.whole.state == state and piece.from <= moment < piece.to
   })
     == (period.from <= moment < period.to
       and any piece in zone.pieces { piece.state == state and piece.from <= moment < piece.to })
@@ -56,7 +56,7 @@ pub proof fn nothing_set_cuts_nothing(zone: ZoneScore) {
     every piece in zone.pieces {
       is_in(piece, period)
         and is_visit_in(piece, period) == (piece.state is :inside)
-        and cut_to(piece, period) == Part { piece, from: piece.from, to: piece.to }
+        and cut_to(piece, period) == PeriodPiece { whole: piece, from: piece.from, to: piece.to }
     }
   }
 }
@@ -67,23 +67,23 @@ pub proof fn latency_ends_at_first_visit(zone: ZoneScore, period: Period) {
   claim Tally(zone, period).is_blank(:latency)
     == (period.bin != whole_test or amount(zone, period, :visits) == 0)
   claim if period.bin == whole_test
-      and parts_for(parts_in(zone, period), period, :visits).first() is some(visit) {
+      and pieces_for(pieces_in(zone, period), period, :visits).first() is some(visit) {
     amount(zone, period, :latency) == visit.from.units - period.from.units
   }
 
-  parts = parts_in(zone, period)
-  parts_follow_on(zone, period)
-  if parts.find_where(part => is_visit_in(part.piece, period)) is some(first) {
-    prove parts_for(parts, period, :visits).first() == parts[first]
-    time_before(parts, first)
+  pieces = pieces_in(zone, period)
+  pieces_follow_on(zone, period)
+  if pieces.find_where(piece => is_visit_in(piece.whole, period)) is some(first) {
+    prove pieces_for(pieces, period, :visits).first() == pieces[first]
+    time_before(pieces, first)
   }
 }
 
-proof fn parts_follow_on(zone: ZoneScore, period: Period) {
+proof fn pieces_follow_on(zone: ZoneScore, period: Period) {
   require period.is_within(zone.length)
-  claim if parts_in(zone, period).first() is some(part) { part.from == period.from }
-  claim every i in 1..parts_in(zone, period).size {
-    parts_in(zone, period)[i].from == parts_in(zone, period)[i - 1].to
+  claim if pieces_in(zone, period).first() is some(piece) { piece.from == period.from }
+  claim every i in 1..pieces_in(zone, period).size {
+    pieces_in(zone, period)[i].from == pieces_in(zone, period)[i - 1].to
   }
 
   first = zone.pieces.partition_point(piece => is_before(piece, period))
@@ -91,12 +91,12 @@ proof fn parts_follow_on(zone: ZoneScore, period: Period) {
   filter_is_slice(zone.pieces, first, end, piece => is_in(piece, period))
 }
 
-proof fn time_before(parts: [Part], count: Size) {
-  require count < parts.size and every i in 1..parts.size { parts[i].from == parts[i - 1].to }
-  claim parts[..count].sum(part => part.to.units - part.from.units)
-    == parts[count].from.units - parts[0].from.units
+proof fn time_before(pieces: [PeriodPiece], count: Size) {
+  require count < pieces.size and every i in 1..pieces.size { pieces[i].from == pieces[i - 1].to }
+  claim pieces[..count].sum(piece => piece.to.units - piece.from.units)
+    == pieces[count].from.units - pieces[0].from.units
 
-  if count > 0 { time_before(parts, count - 1) }
+  if count > 0 { time_before(pieces, count - 1) }
 }
 
 // What one piece adds to an amount.
@@ -132,8 +132,8 @@ proof fn time_by_pieces(pieces: [Piece], period: Period, state: State, measure: 
   claim pieces
       .filter(piece => is_in(piece, period))
       .map(piece => cut_to(piece, period))
-      .filter(part => part.piece.state == state)
-      .sum(part => part.to.units - part.from.units)
+      .filter(piece => piece.whole.state == state)
+      .sum(piece => piece.to.units - piece.from.units)
     == pieces.sum(piece => share(piece, period, measure))
 
   if pieces.size > 0 {
@@ -145,7 +145,7 @@ proof fn visits_by_pieces(pieces: [Piece], period: Period) {
   claim pieces
       .filter(piece => is_in(piece, period))
       .map(piece => cut_to(piece, period))
-      .filter(part => is_visit_in(part.piece, period)).size
+      .filter(piece => is_visit_in(piece.whole, period)).size
     == pieces.sum(piece => share(piece, period, :visits))
 
   if pieces.size > 0 { visits_by_pieces(pieces[..pieces.size - 1], period) }

@@ -18,43 +18,47 @@ pub spec fn is_visit_in(piece: Piece, period: Period) -> Bool {
     and (begins_in(piece, period) or (starts_test and piece.from < period.from < piece.to))
 }
 
-pub spec fn cut_to(piece: Piece, period: Period) -> Part {
-  Part {
-    piece,
+pub spec fn cut_to(piece: Piece, period: Period) -> PeriodPiece {
+  PeriodPiece {
+    whole: piece,
     from: if piece.from < period.from { period.from } else { piece.from },
     to: if piece.to > period.to { period.to } else { piece.to },
   }
 }
 
 // The zone's pieces that are in the period, each cut to it.
-pub spec fn parts_in(zone: ZoneScore, period: Period) -> [Part] {
+pub spec fn pieces_in(zone: ZoneScore, period: Period) -> [PeriodPiece] {
   zone.pieces.filter(piece => is_in(piece, period)).map(piece => cut_to(piece, period))
 }
 
 // Those that count toward this number. For a latency, they're the ones before the first visit.
-pub spec fn parts_for(parts: [Part], period: Period, measure: Measure) -> [Part] {
+pub spec fn pieces_for(pieces: [PeriodPiece], period: Period, measure: Measure) -> [PeriodPiece] {
   match measure {
-    :visits => parts.filter(part => is_visit_in(part.piece, period))
-    :inside => parts.filter(part => part.piece.state is :inside)
-    :outside => parts.filter(part => part.piece.state is :outside)
-    :unknown => parts.filter(part => part.piece.state is :unknown)
+    :visits => pieces.filter(piece => is_visit_in(piece.whole, period))
+    :inside => pieces.filter(piece => piece.whole.state is :inside)
+    :outside => pieces.filter(piece => piece.whole.state is :outside)
+    :unknown => pieces.filter(piece => piece.whole.state is :unknown)
     :latency => {
-      first = parts.find_where(part => is_visit_in(part.piece, period))
-      if period.bin == whole_test { parts[..first else 0] } else { [] }
+      first = pieces.find_where(piece => is_visit_in(piece.whole, period))
+      if period.bin == whole_test { pieces[..first else 0] } else { [] }
     }
   }
 }
 
-// The text says how many the parts are, or else how long they last in all.
-pub spec fn is_number_for(text: Str, measure: Measure, parts: [Part]) -> Bool {
-  if measure is :visits { return text == signed_decimal(parts.size) }
+// The text says how many the pieces are, or else how long they last in all.
+pub spec fn is_number_for(text: Str, measure: Measure, pieces: [PeriodPiece]) -> Bool {
+  if measure is :visits { return text == signed_decimal(pieces.size) }
   every total: Seconds {
-    if total.units == parts.sum(part => part.to.units - part.from.units) { text == "{total}" }
+    if total.units == pieces.sum(piece => piece.to.units - piece.from.units) { text == "{total}" }
   }
 }
 
 // A zone's visits in the period, or else its time there in milliseconds.
 pub spec fn amount(zone: ZoneScore, period: Period, measure: Measure) -> Int {
-  parts = parts_for(parts_in(zone, period), period, measure)
-  if measure is :visits { parts.size } else { parts.sum(part => part.to.units - part.from.units) }
+  pieces = pieces_for(pieces_in(zone, period), period, measure)
+  if measure is :visits {
+    pieces.size
+  } else {
+    pieces.sum(piece => piece.to.units - piece.from.units)
+  }
 }

@@ -49,19 +49,19 @@ test "no stay is long enough for the largest setting" {
 }
 
 // A plain version, which rewrites the picture as text. It finds the long gaps first, and then in
-// each part between them, the visits.
+// each stretch between them, the visits.
 fn model(picture: Str, need: Int) -> (Text, Int) {
   var drawn = List.filled(picture.size, u8('?')), visits = 0
   seen = List.filled_by(picture.size, i => i).filter(second => picture[second] != '?')
-  var parts = List<List<Int>>()
+  var stretches = List<List<Int>>()
   for i, second in seen {
-    if i == 0 or second - seen[i - 1] > 2 { parts.push([]) }
-    parts[parts.size - 1].push(second)
+    if i == 0 or second - seen[i - 1] > 2 { stretches.push([]) }
+    stretches[stretches.size - 1].push(second)
   }
 
-  for part in parts {
-    var marks = part.map(second => picture[second]), done = 0
-    var states = List.filled(part.size, u8('.'))
+  for stretch in stretches {
+    var marks = stretch.map(second => picture[second]), done = 0
+    var states = List.filled(stretch.size, u8('.'))
     while marks[done..].find_bytes("#".repeat(need)) is some(skipped) {
       first = done + skipped
       left = first + (marks[first..].find_bytes(".".repeat(need)) else marks.size - first)
@@ -70,8 +70,8 @@ fn model(picture: Str, need: Int) -> (Text, Int) {
       visits += 1
     }
 
-    for i in 1..part.size {
-      for second in part[i - 1]..part[i] { drawn[second] = states[i - 1] }
+    for i in 1..stretch.size {
+      for second in stretch[i - 1]..stretch[i] { drawn[second] = states[i - 1] }
     }
   }
 

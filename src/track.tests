@@ -135,9 +135,9 @@ test "every line is read as a row, or else the first whose note runs on is named
       samples.push(Sample { time: Seconds(i - 1), position: at(i, 7) })
     }
 
-    parts = [cells.replace(",", separator), Text(line.note.text)]
+    halves = [cells.replace(",", separator), Text(line.note.text)]
     text.add(
-      "{(if is_note_first { parts.reversed() } else { copy parts[..] }).join(separator)}{ending}"
+      "{(if is_note_first { halves.reversed() } else { copy halves[..] }).join(separator)}{ending}"
     )
   }
 

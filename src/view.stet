@@ -9,7 +9,7 @@ import ./map
 import ./panel
 import ./schedule { whole_test }
 import ./strip
-import ./tally { Part }
+import ./tally { PeriodPiece }
 
 const alarm_style = Style { color: :red, bold: true }
 const notice_style = Style { color: :yellow, bold: true }
@@ -69,12 +69,12 @@ fn caption(app: App) -> Text {
     return if app.study.score() is none { app.study.outcome.value.status() } else { "" }
   }
 
-  (zones, parts) = (app.study.design.zones, app.selected_parts())
+  (zones, pieces) = (app.study.design.zones, app.selected_pieces())
   match app.highlight {
     :nothing => ""
     :visit => {
       order = app.order()
-      "Visit {app.visit + 1} of {order.size}, to {zones[order[app.visit].zone].name}: {span(parts[0])}"
+      "Visit {app.visit + 1} of {order.size}, to {zones[order[app.visit].zone].name}: {span(pieces[0])}"
     }
     :number => {
       counted = app.tally(app.zone) else return ""
@@ -84,15 +84,15 @@ fn caption(app: App) -> Text {
       }
 
       if app.piece is some(one) {
-        return "{subject}: piece {one + 1} of {parts.size}, {span(parts[one])}"
+        return "{subject}: piece {one + 1} of {pieces.size}, {span(pieces[one])}"
       }
 
-      "{subject}: {parts.size.with_noun("piece", "pieces")}, {counted.time(app.measure)} s in all"
+      "{subject}: {pieces.size.with_noun("piece", "pieces")}, {counted.time(app.measure)} s in all"
     }
   }
 }
 
-fn span(part: Part) -> Text { "{part.duration()} s, from {part.from} to {part.to}" }
+fn span(piece: PeriodPiece) -> Text { "{piece.duration()} s, from {piece.from} to {piece.to}" }
 
 table prompt(question: Question) -> Str {
   :position    => "Jump to x and y"
