@@ -6,6 +6,7 @@ import ./grid
 import ./recording { Recording }
 import ./timeline { Piece }
 import ./track { Elapsed, Seconds }
+import ./viewport { Viewport }
 
 table Heading | dx: Int | dy: Int {
   east        | 1       | 0

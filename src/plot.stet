@@ -3,7 +3,6 @@
 import math { tau }
 import extra/tui { Frame, Style }
 import ./geometry { Point, Shape }
-import ./labels { Area }
 import ./viewport { Viewport }
 
 // A cell has only one style, so a new pen replaces the dots that an earlier one left there.
@@ -13,9 +12,9 @@ data Cell { dots: u8 = 0, pen: Size = 0 }
 data Spot { x: F64, y: F64 }
 
 pub type Plot {
-  columns: Size,
-  rows: Size,
-  viewport: Viewport,
+  pub readonly columns: Size,
+  pub readonly rows: Size,
+  pub readonly viewport: Viewport,
   dots_per_unit: F64,
   cells: List<Cell>,
   pens: List<Style> = [Style {}],
@@ -70,39 +69,22 @@ pub fn Plot.cell_of(self, point: Point) -> (Int, Int)? {
   (x / 2, y / 4)
 }
 
-// Returns as much of the box around the shape as is on the screen, which has to have a cell.
-pub fn Plot.area_of(self, shape: Shape) -> Area {
-  spots = shape.extremes().map(point => @spot(point))
-  columns = spots.map(spot => (spot.x / 2.0).to_int_clamped(0, @columns - 1)).sorted()
-  rows = spots.map(spot => (spot.y / 4.0).to_int_clamped(0, @rows - 1)).sorted()
-  Area {
-    left: columns[0],
-    top: rows[0],
-    right: columns[spots.size - 1],
-    bottom: rows[spots.size - 1],
-  }
+// Returns the column and row of the cell that's nearest to the point. The plot has to have one.
+pub fn Plot.nearest_cell(self, point: Point) -> (Int, Int) {
+  spot = @spot(point)
+  ((spot.x / 2.0).to_int_clamped(0, @columns - 1), (spot.y / 4.0).to_int_clamped(0, @rows - 1))
 }
 
-// Whether the cell is on the screen, and has been drawn in or has its middle in the shape.
-pub fn Plot.is_covered(self, column: Int, row: Int, shape: Shape) -> Bool {
-  if not (0 <= column < @columns and 0 <= row < @rows) { return false }
+pub fn Plot.has_dots(self, column: Size, row: Size) -> Bool {
   @cells[row * @columns + column].dots != 0
-    or (@middle_of(column, row) is some(point) and shape.contains(point))
 }
 
 // Returns none if it's beyond the range of coordinates.
-fn Plot.middle_of(self, column: Int, row: Int) -> Point? {
+pub fn Plot.middle_of(self, column: Int, row: Int) -> Point? {
   Point {
     x: try geometry.coordinate(@viewport.x + F64(2 * column + 1 - @columns) / @dots_per_unit),
     y: try geometry.coordinate(@viewport.y + F64(4 * row + 2 - 2 * @rows) / @dots_per_unit),
   }
-}
-
-// Returns a plot of the same view, with nothing on it but the shape's outline.
-pub fn Plot.with_only(self, shape: Shape) -> Plot {
-  var traced = Plot(@columns, @rows, @viewport)
-  traced.outline(shape)
-  traced
 }
 
 pub fn Plot.paint(self, edit frame: Frame) {
