@@ -1,14 +1,15 @@
-// The state of the interface, and what the technician can do to it. This module knows nothing
-// about keys or the screen.
+// The state of the interface, and what the technician can do to it. keys.stet binds those actions
+// to keys. Some notices here name a key, and have to change if that does.
+import ./answers
 import ./fit { Fit }
-import ./geometry { Coordinate, Point, Shape }
+import ./geometry { Point, Shape }
 import ./results
-import ./schedule { BinLength, Period, TestDuration, whole_test }
+import ./schedule { Period, whole_test }
 import ./score { Outcome }
 import ./sketch { Sketch, Tool }
 import ./study { Refusal, Study }
 import ./tally { CountedVisit, Measure, PeriodPiece, Tally, pieces_for, pieces_in }
-import ./timeline { GapLimit, Rules, SampleCount }
+import ./timeline { Rules }
 import ./track { Elapsed }
 import ./viewport { Viewport }
 
@@ -327,8 +328,7 @@ pub fn App.ask(edit self, take question: Question) { (@question, @typed) = (ques
 // If the answer is refused, the question stays open.
 pub fn App.answer(edit self) {
   match @question else return {
-    :position => @put_cursor(parse_point(@typed)
-      else fail Refusal { reason: "Type two numbers, as in 12.5 30" })
+    :position => @put_cursor(answers.point(@typed))
     :new_name(shape) => {
       if @study.add_zone(@typed, shape) is some(joined) { @note_join(joined) }
       @sketch = none
@@ -337,23 +337,16 @@ pub fn App.answer(edit self) {
       @note_join(joined)
       @zone = joined  // Its old position may be another zone's now, which x would remove.
     }
-    :min_samples => {
-      min_samples = parse_sample_count(@typed)
-        else fail Refusal { reason: "Type a whole number, 1 or more." }
-      @study.set_rules(Rules { ..@study.design.rules, min_samples })
-    }
-    :max_gap => {
-      max_gap = parse_gap(@typed)
-        else fail Refusal { reason: "Type a number of seconds, 0.001 or more." }
-      @study.set_rules(Rules { ..@study.design.rules, max_gap })
-    }
+    :min_samples =>
+      @study.set_rules(Rules { ..@study.design.rules, min_samples: answers.sample_count(@typed) })
+    :max_gap => @study.set_rules(Rules { ..@study.design.rules, max_gap: answers.gap(@typed) })
     :stand_in => {
-      @study.set_stand_in(parse_stand_in(@typed))
+      @study.set_stand_in(answers.stand_in(@typed))
       @reset_view()
     }
-    :start => @study.set_start(parse_start(@typed))
-    :duration => @study.set_duration(parse_duration(@typed))
-    :bin_length => @study.set_bin_length(parse_bin_length(@typed))
+    :start => @study.set_start(answers.start(@typed))
+    :duration => @study.set_duration(answers.duration(@typed))
+    :bin_length => @study.set_bin_length(answers.bin_length(@typed))
   }
 
   @question = none
@@ -363,49 +356,3 @@ pub fn App.answer(edit self) {
 fn App.note_join(edit self, zone: Size) {
   @notice = "The two zones were joined as {@study.design.zones[zone].name}. Press u to undo."
 }
-
-fn parse_point(text: Str) -> Point? {
-  [x, y] = text.replace(",", " ").words().map(word => word.to_float()) else return none
-  Point { x: try geometry.coordinate(try x), y: try geometry.coordinate(try y) }
-}
-
-// It takes no decimal comma, or the pair 999,999 would pass for one number and match no row.
-fn parse_stand_in(text: Str) -> Coordinate? {
-  if text.is_blank() { return none }
-  if text.trim().to_float() is some(number) and geometry.coordinate(number) is some(stand_in) {
-    return stand_in
-  }
-
-  fail Refusal { reason: "Type one number within ±1,000,000, as in -1, or nothing." }
-}
-
-fn parse_start(text: Str) -> Elapsed {
-  if text.is_blank() { return 0 }
-  if track.parse_seconds(text) is some(seconds) and Elapsed.of(seconds) is some(start) {
-    return start
-  }
-
-  fail Refusal { reason: "Type a number of seconds, 0 or more, or nothing." }
-}
-
-fn parse_duration(text: Str) -> TestDuration? {
-  if text.is_blank() { return none }
-  if track.parse_seconds(text) is some(seconds) and TestDuration.of(seconds) is some(duration) {
-    return duration
-  }
-
-  fail Refusal { reason: "Type a number of seconds, 0.001 or more, or nothing." }
-}
-
-fn parse_bin_length(text: Str) -> BinLength? {
-  if text.is_blank() { return none }
-  if track.parse_seconds(text) is some(seconds) and BinLength.of(seconds) is some(bin_length) {
-    return bin_length
-  }
-
-  fail Refusal { reason: "Type a number of seconds, 1 or more, or nothing." }
-}
-
-fn parse_sample_count(text: Str) -> SampleCount? { SampleCount.of(try text.trim().to_int()) }
-
-fn parse_gap(text: Str) -> GapLimit? { GapLimit.of(try track.parse_seconds(text)) }
