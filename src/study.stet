@@ -424,7 +424,6 @@ pub fn Study.accept_for_the_rest(edit self) -> Accepted {
 
   var design = @design, accepted = Accepted {}
   for i, other in @batch.value {
-    invariant design == Design { ..@design, recordings: design.recordings }
     invariant every fingerprint: Text {
       had = @design.fit_of(fingerprint)
       is_given = had is none and any j in 0..i {
